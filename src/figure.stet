@@ -1,0 +1,85 @@
+// A figure is what a call of a stroke or of a figure comes to: strokes in the order that they're
+// written, with their measures and named points. It's all in dots, so it suits any pen.
+import ./curve { Knot, Knots }
+import ./dots { Point }
+import ./measure { Measure }
+
+pub data Figure {
+  strokes: List<Knots> = [],
+  measures: List<Measure> = [],
+  anchors: Map<Text, Point> = Map(),
+}
+
+pub type NoSuchAnchor {}
+
+// Whether `after` lies from `target` exactly as `before` lay from `anchor`.
+spec fn follows(before: Point, after: Point, anchor: Point, target: Point) -> Bool {
+  after.x.units - target.x.units == before.x.units - anchor.x.units
+    and after.y.units - target.y.units == before.y.units - anchor.y.units
+}
+
+spec fn stroke_follows(before: [Knot], after: [Knot], anchor: Point, target: Point) -> Bool {
+  after.size == before.size and every i in 0..before.size {
+    follows(before[i].at, after[i].at, anchor, target)
+      and after[i] == Knot { ..before[i], at: after[i].at }
+  }
+}
+
+spec fn measure_follows(before: Measure, after: Measure, anchor: Point, target: Point) -> Bool {
+  follows(before.from, after.from, anchor, target)
+    and follows(before.to, after.to, anchor, target)
+    and after.axis == before.axis
+    and after.shift == before.shift
+}
+
+// Returns the figure, moved so that the anchor with this name is at `target`.
+pub fn Figure.joined(self, name: Str, target: Point) -> Figure {
+  // The anchor lands exactly on its target.
+  claim if succeeds { result.anchors.get(name) == target }
+
+  // The strokes and measures go with it, in the same order and with nothing else changed. So a
+  // stroke that passed through the anchor now passes through the target.
+  claim if succeeds {
+    @anchors.get(name) is some(anchor)
+      and result.strokes.size == @strokes.size
+      and result.measures.size == @measures.size
+      and every i in 0..@strokes.size {
+        stroke_follows(@strokes[i], result.strokes[i], anchor, target)
+      }
+      and every i in 0..@measures.size {
+        measure_follows(@measures[i], result.measures[i], anchor, target)
+      }
+  }
+
+  // So do the other anchors, which later strokes may be joined to.
+  claim if succeeds and @anchors.get(name) is some(anchor) {
+    every other, point in @anchors {
+      result.anchors.get(other) is some(moved) and follows(point, moved, anchor, target)
+    }
+  }
+
+  anchor = @anchors.get(name) else fail NoSuchAnchor {}
+  offset = target.minus(anchor)
+  var anchors = copy @anchors
+  for _, edit point in anchors { point = point.plus(offset) }
+  Figure {
+    strokes: @strokes.map(knots => moved_stroke(knots, offset)),
+    measures: @measures.map(each => {
+      Measure { ..each, from: each.from.plus(offset), to: each.to.plus(offset) }
+    }),
+    anchors,
+  }
+}
+
+fn moved_stroke(knots: Knots, offset: Point) -> Knots {
+  knots.map(knot => Knot { ..knot, at: knot.at.plus(offset) })
+}
+
+// Adds a part's strokes and measures. Its anchors stay its own.
+pub fn Figure.add(edit self, part: Figure) {
+  // The part's strokes come after the earlier ones, and none is lost or repeated.
+  claim @strokes == old @strokes + part.strokes
+
+  @strokes.extend(part.strokes)
+  @measures.extend(part.measures)
+}
