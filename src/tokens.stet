@@ -1,0 +1,148 @@
+// Splits a source file into tokens, and hands them to the parser one at a time.
+import scan
+import unicode
+import ./dots { Exact, Number }
+
+// Something for the teacher to mend. `at` is a byte offset in her file.
+pub data Mistake { at: Size, message: Text }
+
+pub data Name { at: Size, text: Text }
+
+type Kind = name(Text) | number(Number) | quoted(Text) | symbol(Char) | line_end | file_end
+
+data Token { at: Size, kind: Kind }
+
+// The last token is always the end of the file, and the position never passes it.
+pub type Tokens { all: List<Token>, position: Size = 0 } where position < all.size
+
+const digits = ascii_set("0123456789")
+
+pub fn read(source: Str) -> Tokens {
+  var input = scan.new(source), all = List<Token>(), open_parentheses = 0
+  loop {
+    _ = input.eat_chars_while(c => c != '\n' and is_blank(c))
+    if input.eat("#") { _ = input.eat_until('\n') }
+    at = input.offset()
+    kind = read_token(edit input)
+    if kind == :symbol('(') { open_parentheses += 1 }
+    if kind == :symbol(')') { open_parentheses -= 1 }
+
+    // A line goes on inside parentheses, and after a comma.
+    if kind is :line_end and (open_parentheses > 0 or all.last()?.kind == Kind.symbol(',')) {
+      continue
+    }
+
+    all.push(Token { at, kind })
+    if kind is :file_end { return Tokens { all } }
+  }
+}
+
+// Editors leave byte-order marks, and direction marks around Arabic, that nobody can see to remove.
+fn is_blank(c: Char) -> Bool { c.is_space() or unicode.is_default_ignorable(c) }
+
+fn is_in_name(c: Char) -> Bool {
+  unicode.is_letter(c) or unicode.category(c).label.starts_with("M") or c is '0'..='9' | '_'
+}
+
+fn read_token(edit input: scan.Scanner) -> Kind {
+  at = input.offset()
+  first = input.peek() else return :file_end
+  if first is '0'..='9' { return :number(read_number(edit input)) }
+  if is_in_name(first) { return :name(unicode.nfc(input.eat_chars_while(is_in_name))) }
+
+  _ = input.next()
+  match first {
+    '\n' | ';' => :line_end
+    '(' | ')' | '{' | '}' | ',' | ':' | '.' | '=' | '+' | '-' | '*' | '/' => :symbol(first)
+    '"' => {
+      text = input.eat_chars_while(c => c is not '"' | '\n')
+      if not input.eat("\"") { fail Mistake { at, message: "this quote isn't closed" } }
+      :quoted(text)
+    }
+    else => fail Mistake { at, message: "unexpected character '{first}'" }
+  }
+}
+
+fn read_number(edit input: scan.Scanner) -> Number {
+  at = input.offset()
+  input.skip_while(digits)
+  if input.eat(".") and not 1 <= input.eat_while(digits).size <= 5 {
+    fail Mistake { at, message: "write 1 to 5 digits after a decimal point" }
+  }
+
+  if Exact.read(input.text_since(at)) is some(exact) and Number.of(exact) is some(number) {
+    return number
+  }
+
+  fail Mistake { at, message: "a number can be at most 10000" }
+}
+
+// The offset of the next token.
+pub fn Tokens.at(self) -> Size { @all[@position].at }
+
+pub fn Tokens.is_at_end(self) -> Bool { @all[@position].kind is :file_end }
+
+pub fn Tokens.is_at(self, symbol: Char) -> Bool { @all[@position].kind == :symbol(symbol) }
+
+// The `eat` methods consume the next token only if it's what they're asked for.
+pub fn Tokens.eat(edit self, symbol: Char) -> Bool { @eat_kind(:symbol(symbol)) }
+
+pub fn Tokens.eat_word(edit self, word: Str) -> Bool { @eat_kind(:name(word)) }
+
+pub fn Tokens.eat_line_end(edit self) -> Bool { @eat_kind(:line_end) }
+
+fn Tokens.eat_kind(edit self, kind: Kind) -> Bool {
+  is_next = @all[@position].kind == kind
+  if is_next { @position += 1 }
+  is_next
+}
+
+pub fn Tokens.eat_name(edit self) -> Name? {
+  :name(text) = @all[@position].kind else return none
+  name = Name { at: @at(), text }
+  @position += 1
+  name
+}
+
+pub fn Tokens.eat_number(edit self) -> Number? {
+  :number(number) = @all[@position].kind else return none
+  @position += 1
+  number
+}
+
+pub fn Tokens.eat_quoted(edit self) -> Text? {
+  :quoted(text) = @all[@position].kind else return none
+  @position += 1
+  text
+}
+
+// A label is a name and a colon.
+pub fn Tokens.eat_label(edit self) -> Name? {
+  if @all.get(@position + 1)?.kind != Kind.symbol(':') { return none }
+  name = try @eat_name()
+  @position += 1
+  name
+}
+
+pub fn Tokens.need(edit self, symbol: Char) {
+  if not @eat(symbol) { fail @expected("'{symbol}'") }
+}
+
+pub fn Tokens.need_word(edit self, word: Str) {
+  if not @eat_word(word) { fail @expected("'{word}'") }
+}
+
+pub fn Tokens.need_name(edit self) -> Name { @eat_name() else fail @expected("a name") }
+
+pub fn Tokens.expected(self, wanted: Str) -> Mistake {
+  found: Text = match @all[@position].kind {
+    :name(text) => "'{text}'"
+    :number(number) => dots.show(number)
+    :quoted(_) => "text in quotes"
+    :symbol(symbol) => "'{symbol}'"
+    :line_end => "the end of the line"
+    :file_end => "the end of the file"
+  }
+
+  Mistake { at: @at(), message: "expected {wanted}, but found {found}" }
+}

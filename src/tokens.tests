@@ -1,0 +1,43 @@
+fn kinds(source: Str) -> List<Kind> { read(source).all.map(token => token.kind) }
+
+test "each kind of token is read, and comments are skipped" {
+  expect kinds("pen 2.5mm # wide\r\n\"a # b\";-") == [
+    :name("pen"),
+    :number(2.5),
+    :name("mm"),
+    :line_end,
+    :quoted("a # b"),
+    :line_end,
+    :symbol('-'),
+    :file_end,
+  ]
+}
+
+test "names can be Turkish or Arabic, however their accents are typed" {
+  expect kinds("\u{feff}c\u{327}anak أَلِف\u{200e}") == [:name("çanak"), :name("أَلِف"), :file_end]
+}
+
+test "a line goes on inside parentheses and after a comma" {
+  expect kinds("(1\n),\n\n2") == kinds("(1), 2")
+}
+
+test "what can't be read is pointed out" {
+  expect read("a \"b\nc\"") fails Mistake { at: 2, message: "this quote isn't closed" }
+  expect read("a ?") fails Mistake { at: 2, message: "unexpected character '?'" }
+  expect read(each("1.", "1.000001")) fails Mistake {
+    at: 0,
+    message: "write 1 to 5 digits after a decimal point",
+  }
+
+  expect read(each("10000.1", "99999999999999999999999")) fails Mistake {
+    at: 0,
+    message: "a number can be at most 10000",
+  }
+}
+
+test "a label is only taken with its colon" {
+  var input = read("top: foot")
+  expect input.eat_label() == Name { at: 0, text: "top" }
+  expect input.eat_label() is none
+  expect input.expected("a point").message == "expected a point, but found 'foot'"
+}
