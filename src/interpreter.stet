@@ -1,0 +1,135 @@
+// Runs a call of a stroke, and returns what it draws.
+import ./curve { Knot, Knots, Touch }
+import ./dots { Number, Point }
+import ./expression { Expression, Scope, Value }
+import ./figure { Figure }
+import ./measure { Measure }
+import ./syntax { Argument, Call, Definition, KnotLine, MeasureLine, Parameter }
+import ./tokens { Mistake, Name }
+
+// What a source file defines.
+pub data Library {
+  definitions: Map<Text, Definition> = Map(),
+  constants: Map<Text, Value> = Map(),
+  nib: Number = 70,  // The angle of a stroke that doesn't state its own.
+}
+
+pub fn Library.define(edit self, take definition: Definition) {
+  name = definition.name
+  if @definitions.has(name.text) { fail expression.already_defined(name) }
+  @definitions[name.text] = definition
+}
+
+pub fn Library.draw(self, call: Call) -> Figure {
+  definition = @definitions.get(call.name.text)
+    else fail Mistake { at: call.name.at, message: "no stroke is named '{call.name.text}'" }
+  var scope = @bind(definition, call, Scope { sheet: @constants })
+  var figure = Figure {}, knots = List<Knot>()
+  for statement in definition.statements {
+    match statement {
+      :constant(constant) => scope.define(constant.name, scope.value(constant.value))
+      :knot(line) => {
+        knot = @knot(line, knots.last(), scope)
+        if line.label is some(label) { name_point(edit figure, edit scope, label, knot.at) }
+        knots.push(knot)
+      }
+    }
+  }
+
+  figure.strokes.push(Knots.of(knots) else fail lacks(definition, "at least two points"))
+  name_ends(edit figure, edit scope)
+  for line in definition.measures { figure.measures.push(measure_of(line, scope)) }
+  figure
+}
+
+fn lacks(definition: Definition, what: Str) -> Mistake {
+  Mistake { at: definition.name.at, message: "'{definition.name.text}' needs {what}" }
+}
+
+// Returns the scope that a definition starts with. A default can use the parameters before it.
+fn Library.bind(self, definition: Definition, call: Call, caller: Scope) -> Scope {
+  var given = Map<Text, Value>()
+  for position, argument in call.arguments {
+    name = parameter_for(definition, argument, position)
+    if given.has(name.text) { fail syntax.given_twice(name) }
+    given[name.text] = caller.value(argument.value)
+  }
+
+  var scope = Scope { sheet: @constants }
+  for Parameter { name, default } in definition.parameters {
+    value = match (given.get(name.text), default) {
+      (some(argument), _) => argument
+      (none, some(written)) => scope.value(written)
+      (none, none) => {
+        fail Mistake { at: call.name.at, message: "'{call.name.text}' needs its '{name.text}'" }
+      }
+    }
+
+    scope.define(name, value)
+  }
+
+  scope
+}
+
+// The name that's returned is placed at the argument, for messages.
+fn parameter_for(definition: Definition, argument: Argument, position: Size) -> Name {
+  (called, at) = (definition.name.text, argument.value.at)
+  if argument.label is some(label) {
+    if definition.parameters.any(each => each.name.text == label.text) { return label }
+    fail Mistake { at: label.at, message: "'{called}' has no parameter '{label.text}'" }
+  }
+
+  parameter = definition.parameters.get(position) else fail Mistake {
+    at,
+    message: "'{called}' takes {definition.parameters.size.with_noun("value", "values")}",
+  }
+
+  Name { at, text: parameter.name.text }
+}
+
+// The nib keeps its angle and its touch until a point states others.
+fn Library.knot(self, line: KnotLine, previous: Knot?, scope: Scope) -> Knot {
+  at = scope.point(line.at)
+  if previous?.at == at {
+    fail Mistake { at: line.at.at, message: "this point is the same as the one before it" }
+  }
+
+  var knot = Knot { ..(previous else Knot { at, nib: @nib }), at, heading: none }
+  knot.is_corner = line.is_corner
+  if line.heading is some(heading) { knot.heading = angle(heading, scope) }
+  if line.nib is some(nib) { knot.nib = angle(nib, scope) }
+  if line.touch is some(touch) {
+    knot.touch = Touch.of(scope.number(touch))
+      else fail Mistake { at: touch.at, message: "a touch is from 0 to 1" }
+  }
+
+  knot
+}
+
+pub fn angle(written: Expression, scope: Scope) -> Number {
+  degrees = scope.number(written)
+  if -360 <= degrees <= 360 { return degrees }
+  fail Mistake { at: written.at, message: "an angle is from -360 to 360" }
+}
+
+fn name_point(edit figure: Figure, edit scope: Scope, name: Name, point: Point) {
+  scope.define(name, :point(point))
+  figure.anchors[name.text] = point
+}
+
+// `start` and `end` are where the pen first lands and last lifts, unless the teacher has given
+// those names to something else.
+fn name_ends(edit figure: Figure, edit scope: Scope) {
+  last_stroke = figure.strokes[figure.strokes.size - 1]
+  ends = [("start", figure.strokes[0][0].at), ("end", last_stroke[last_stroke.size - 1].at)]
+  for (name, point) in ends {
+    _ = figure.anchors.get_or_insert(name, point)
+    _ = scope.own.get_or_insert(name, :point(point))
+  }
+}
+
+fn measure_of(line: MeasureLine, scope: Scope) -> Measure {
+  var measure = Measure { axis: line.axis, from: scope.point(line.from), to: scope.point(line.to) }
+  if line.shift is some(shift) { measure.shift = scope.number(shift) }
+  measure
+}

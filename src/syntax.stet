@@ -1,0 +1,137 @@
+// Reads the definitions of strokes, and the calls of them. README.md describes the language.
+import ./expression { Expression }
+import ./measure { Axis }
+import ./tokens { Mistake, Name, Tokens }
+
+pub data Definition {
+  name: Name,
+  parameters: List<Parameter>,
+  statements: List<Statement> = [],
+  measures: List<MeasureLine> = [],
+}
+
+pub data Parameter { name: Name, default: Expression? }
+
+pub type Statement = constant(Constant) | knot(KnotLine)
+
+pub data Constant { name: Name, value: Expression }
+
+pub data KnotLine {
+  label: Name?,
+  at: Expression,
+  heading: Expression? = none,
+  nib: Expression? = none,
+  touch: Expression? = none,
+  is_corner: Bool = false,
+}
+
+pub data MeasureLine { axis: Axis, from: Expression, to: Expression, shift: Expression? }
+
+pub data Call { name: Name, arguments: List<Argument> }
+
+pub data Argument { label: Name?, value: Expression }
+
+// Reads what follows the word `stroke`.
+pub fn parse_definition(edit input: Tokens) -> Definition {
+  name = input.need_name()
+  var definition = Definition { name, parameters: parse_list(edit input, parse_parameter) }
+  input.need('{')
+  loop {
+    while input.eat_line_end() {}
+    if input.eat('}') { return definition }
+    if input.is_at_end() {
+      fail Mistake { at: name.at, message: "'{name.text}' has no closing '}'" }
+    }
+
+    label = input.eat_label()
+    if label is none and input.eat_word("measure") {
+      definition.measures.push(parse_measure(edit input))
+    } else if label is none and input.eat_word("let") {
+      definition.statements.push(:constant(parse_constant(edit input)))
+    } else {
+      definition.statements.push(:knot(parse_knot(edit input, label)))
+    }
+
+    if not input.is_at('}') { need_line_end(edit input) }
+  }
+}
+
+pub fn need_line_end(edit input: Tokens) {
+  if not input.is_at_end() and not input.eat_line_end() {
+    fail input.expected("the end of the line")
+  }
+}
+
+// Reads items in parentheses, which can be left out if there are none.
+fn parse_list<T>(edit input: Tokens, parse_item: fn(edit Tokens) -> T fails Mistake) -> List<T> {
+  var items = List<T>()
+  if not input.eat('(') { return items }
+  while not input.eat(')') {
+    items.push(parse_item(edit input))
+    if not input.eat(',') and not input.is_at(')') { fail input.expected("',' or ')'") }
+  }
+
+  items
+}
+
+fn parse_parameter(edit input: Tokens) -> Parameter {
+  name = input.need_name()
+  Parameter { name, default: if input.eat('=') { expression.parse(edit input) } else { none } }
+}
+
+// Reads what follows the word `let`.
+pub fn parse_constant(edit input: Tokens) -> Constant {
+  name = input.need_name()
+  input.need('=')
+  Constant { name, value: expression.parse(edit input) }
+}
+
+fn parse_knot(edit input: Tokens, take label: Name?) -> KnotLine {
+  var line = KnotLine { label, at: expression.parse(edit input) }
+  while input.eat_name() is some(word) {
+    match word.text {
+      "heading" => set_once(edit line.heading, word, expression.parse(edit input))
+      "nib" => set_once(edit line.nib, word, expression.parse(edit input))
+      "touch" => set_once(edit line.touch, word, expression.parse(edit input))
+      "corner" => line.is_corner = true
+      else => fail unknown_word(word, "heading, nib, touch or corner")
+    }
+  }
+
+  line
+}
+
+pub fn set_once<T>(edit setting: T?, word: Name, take value: T) {
+  if setting is not none { fail given_twice(word) }
+  setting = value
+}
+
+pub fn given_twice(word: Name) -> Mistake {
+  Mistake { at: word.at, message: "'{word.text}' is given twice" }
+}
+
+pub fn unknown_word(word: Name, choices: Str) -> Mistake {
+  Mistake { at: word.at, message: "expected {choices}, but found '{word.text}'" }
+}
+
+fn parse_measure(edit input: Tokens) -> MeasureLine {
+  choices = "height, width or length"
+  word = input.eat_name() else fail input.expected(choices)
+  axis = Axis.from_name(word.text) else fail unknown_word(word, choices)
+  input.need_word("from")
+  from = expression.parse(edit input)
+  input.need_word("to")
+  to = expression.parse(edit input)
+  shift: Expression? = if input.eat_word("shift") { expression.parse(edit input) } else { none }
+  MeasureLine { axis, from, to, shift }
+}
+
+pub fn parse_call(edit input: Tokens) -> Call {
+  name = input.need_name()
+  Call { name, arguments: parse_list(edit input, parse_argument) }
+}
+
+fn parse_argument(edit input: Tokens) -> Argument {
+  label = input.eat_label()
+  Argument { label, value: expression.parse(edit input) }
+}

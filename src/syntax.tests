@@ -1,0 +1,38 @@
+fn parse(source: Str) -> Definition {
+  var input = tokens.read(source)
+  parse_definition(edit input)
+}
+
+fn mistake_in(source: Str) -> Text {
+  _ = parse(source) catch mistake { return "{mistake.at}: {mistake.message}" }
+  "no mistake"
+}
+
+test "a stroke has parameters, points and measures" {
+  definition = parse(`
+    elif(height, lean = 0.5) {
+      let middle = height / 2
+      top: (0, height) nib 70 heading down
+
+      (lean, middle) corner; measure: (0, 0) touch 0.5
+      measure height from top to measure shift -1 }
+    `)
+
+  expect definition.parameters.map(each => each.default is none) == [true, false]
+  expect definition.statements is [:constant(_), :knot(top), :knot(middle), :knot(foot)]
+    and top.heading is not none
+    and middle.is_corner
+    and foot.label?.text == "measure"
+  expect definition.measures is [MeasureLine { axis: :height, shift: some(_), .. }]
+}
+
+test "a line that makes no sense is pointed out" {
+  expect mistake_in("a \{ (0, 0)\n") == "0: 'a' has no closing '}'"
+  expect mistake_in("a(x y) \{}") == "4: expected ',' or ')', but found 'y'"
+  expect mistake_in("a \{ (0, 0) (1, 1) }") == "11: expected the end of the line, but found '('"
+  expect mistake_in("a \{ (0, 0) nib 1 nib 2 }") == "17: 'nib' is given twice"
+  expect mistake_in("a \{ (0, 0) angle 1 }")
+    == "11: expected heading, nib, touch or corner, but found 'angle'"
+  expect mistake_in("a \{ measure from a to b }")
+    == "12: expected height, width or length, but found 'from'"
+}
