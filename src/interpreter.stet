@@ -1,11 +1,15 @@
-// Runs a call of a stroke, and returns what it draws.
+// Runs a call of a stroke or a figure, and returns what it draws.
 import ./curve { Knot, Knots, Touch }
 import ./dots { Number, Point }
 import ./expression { Expression, Scope, Value }
 import ./figure { Figure }
 import ./measure { Measure }
-import ./syntax { Argument, Call, Definition, KnotLine, MeasureLine, Parameter }
+import ./syntax { Argument, Call, Definition, DrawLine, KnotLine, MeasureLine, Parameter }
 import ./tokens { Mistake, Name }
+
+// A few lines can double a figure again and again, so these stop it before memory runs out.
+const max_strokes = 999
+const max_nesting = 100
 
 // What a source file defines.
 pub data Library {
@@ -20,26 +24,72 @@ pub fn Library.define(edit self, take definition: Definition) {
   @definitions[name.text] = definition
 }
 
-pub fn Library.draw(self, call: Call) -> Figure {
-  definition = @definitions.get(call.name.text)
-    else fail Mistake { at: call.name.at, message: "no stroke is named '{call.name.text}'" }
-  var scope = @bind(definition, call, Scope { sheet: @constants })
+pub fn Library.draw(self, call: Call) -> Figure { @run(call, Scope { sheet: @constants }, []) }
+
+// `callers` names the figures that are being drawn, outermost first.
+fn Library.run(self, call: Call, caller: Scope, callers: [Text]) -> Figure {
+  Name { at, text: name } = call.name
+  definition = @definitions.get(name)
+    else fail Mistake { at, message: "no stroke or figure is named '{name}'" }
+  if callers.has(name) {
+    fail Mistake { at, message: "'{name}' is drawn inside itself" }
+  }
+
+  if callers.size == max_nesting {
+    fail Mistake { at, message: "figures can be nested at most {max_nesting} deep" }
+  }
+
+  scope = @bind(definition, call, caller)
+  @run_body(definition, scope, callers + [name]) catch mistake {
+    fail Mistake { ..mistake, calls: mistake.calls + [call.name] }
+  }
+}
+
+fn Library.run_body(self, definition: Definition, take scope: Scope, callers: [Text]) -> Figure {
   var figure = Figure {}, knots = List<Knot>()
   for statement in definition.statements {
     match statement {
       :constant(constant) => scope.define(constant.name, scope.value(constant.value))
+      :anchor(name, point) => name_point(edit figure, edit scope, name, scope.point(point))
       :knot(line) => {
         knot = @knot(line, knots.last(), scope)
         if line.label is some(label) { name_point(edit figure, edit scope, label, knot.at) }
         knots.push(knot)
       }
+      :draw(line) => {
+        part = @part(line, scope, callers)
+        figure.add(part)
+        if figure.strokes.size > max_strokes {
+          fail lacks(definition, "at most {max_strokes} strokes")
+        }
+
+        if line.label is some(label) { scope.define(label, :part(part.anchors)) }
+      }
     }
   }
 
-  figure.strokes.push(Knots.of(knots) else fail lacks(definition, "at least two points"))
+  match definition.kind {
+    :stroke =>
+      figure.strokes.push(Knots.of(knots) else fail lacks(definition, "at least two points"))
+    :figure => if figure.strokes.is_empty() { fail lacks(definition, "something to draw") }
+  }
+
   name_ends(edit figure, edit scope)
   for line in definition.measures { figure.measures.push(measure_of(line, scope)) }
   figure
+}
+
+fn Library.part(self, line: DrawLine, scope: Scope, callers: [Text]) -> Figure {
+  var part = @run(line.call, scope, callers)
+  if line.is_bare { part.measures.clear() }
+  join = line.join else return part
+  target = scope.point(join.target)
+  part.joined(join.anchor.text, target) catch failure {
+    fail match failure {
+      figure.NoSuchAnchor(_) => expression.no_such_anchor(join.anchor, part.anchors)
+      dots.ArithmeticError(error) => expression.arithmetic_mistake(error, join.target.at)
+    }
+  }
 }
 
 fn lacks(definition: Definition, what: Str) -> Mistake {

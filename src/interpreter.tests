@@ -3,8 +3,8 @@ import ./samples { knot }
 // The source is definitions, and then one call.
 fn run(source: Str) -> Figure {
   var input = tokens.read(source), library = Library {}
-  while input.eat_word("stroke") {
-    library.define(syntax.parse_definition(edit input))
+  while syntax.Kind.all.first_where(kind => input.eat_word(kind.name)) is some(kind) {
+    library.define(syntax.parse_definition(edit input, kind))
     while input.eat_line_end() {}
   }
 
@@ -52,7 +52,7 @@ test "the teacher can say where a stroke's end is" {
 }
 
 test "a wrong call is pointed out" {
-  expect mistake_in(bar + "bat(1)") == "bat(1): no stroke is named 'bat'"
+  expect mistake_in(bar + "bat(1)") == "bat(1): no stroke or figure is named 'bat'"
   expect mistake_in(bar + "bar") == "bar: 'bar' needs its 'length'"
   expect mistake_in(bar + "bar(1, 2, 3)") == "3): 'bar' takes 2 values"
   expect mistake_in(bar + "bar(size: 1)") == "size: : 'bar' has no parameter 'size'"
@@ -66,4 +66,67 @@ test "a stroke that can't be drawn is pointed out" {
   expect mistake_in(`stroke s { (0, 0) touch 2 }; s`) == "2 }; s: a touch is from 0 to 1"
   expect mistake_in(`stroke s { (0, 0) nib 361 }; s`) == "361 };: an angle is from -360 to 360"
   expect mistake_in(`stroke s { a: (0, 0); a: (1, 1) }; s`) == "a: (1,: 'a' is already defined"
+}
+
+const word = `
+  figure pair(length) {
+    first: draw bar(length, 0)
+    second: draw bar(2, 1) at first.tip bare
+    elbow: second.start
+  }
+  figure word {
+    head: draw pair(1 / 3)
+    draw pair(4) with elbow at head.end + (0, 1)
+    measure length from start to head.elbow
+  };
+  `
+
+test "parts meet at their anchors, in the order that they're written" {
+  figure = run(bar + word + "word")
+  expect figure.strokes == [
+    [knot(0, 0), knot(-0.33333, 0)],
+    [knot(-0.33333, 0), knot(-2.33333, 1)],
+    [knot(1.66667, 2), knot(-2.33333, 2)],
+    [knot(-2.33333, 2), knot(-4.33333, 3)],
+  ]
+  expect figure.measures.map(each => each.count().label()) == ["0.33", "4", "0.33"]
+  expect figure.anchors.get("end") == Point { x: -4.33333, y: 3 }
+}
+
+test "a figure that can't be drawn is pointed out" {
+  expect mistake_in(`figure f {}; f`) == `f {}; : 'f' needs something to draw`
+  expect mistake_in(`figure f { (0, 0) }; f`)
+    == "(0, 0): expected draw, measure, let or a label, but found '('"
+  expect mistake_in(`figure f { draw g }; figure g { draw f }; f`)
+    == "f }; f: 'f' is drawn inside itself"
+  expect mistake_in(bar + `figure f { draw bar(1) with top at (0, 0) }; f`)
+    == "top at: there's no point named 'top', only tip, start, end"
+  expect mistake_in(bar + `figure f { draw bar(9) at (-9999, 0) }; f`)
+    == "(-9999: this goes outside the range -10000 to 10000"
+}
+
+test "a mistake lists the calls that led to it" {
+  _ = run(bar + word + "pair(0)") catch mistake {
+    expect mistake.calls.map(call => call.text) == ["bar", "pair"]
+    return
+  }
+
+  expect false
+}
+
+// Each level draws the one below it `copies` times.
+fn tower(levels: Int, copies: Int) -> Text {
+  var source = bar + `figure f0 { draw bar(1) };`
+  for level in 1..=levels {
+    source += "figure f{level} \{ {"draw f{level - 1};".repeat(copies)} };"
+  }
+
+  source + "f{levels}"
+}
+
+test "a figure can't grow without bound" {
+  expect run(tower(1, 999)).strokes.size == 999
+  expect mistake_in(tower(60, 2)).ends_with("'f10' needs at most 999 strokes")
+  expect run(tower(98, 1)).strokes.size == 1
+  expect mistake_in(tower(99, 1)).ends_with("figures can be nested at most 100 deep")
 }

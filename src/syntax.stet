@@ -1,9 +1,13 @@
-// Reads the definitions of strokes, and the calls of them. README.md describes the language.
+// Reads the definitions of strokes and figures, and the calls of them. README.md has the language.
 import ./expression { Expression }
 import ./measure { Axis }
 import ./tokens { Mistake, Name, Tokens }
 
+// A stroke is one movement of the pen, and a figure puts strokes and other figures together.
+pub type Kind = stroke | figure
+
 pub data Definition {
+  kind: Kind,
   name: Name,
   parameters: List<Parameter>,
   statements: List<Statement> = [],
@@ -12,7 +16,7 @@ pub data Definition {
 
 pub data Parameter { name: Name, default: Expression? }
 
-pub type Statement = constant(Constant) | knot(KnotLine)
+pub type Statement = constant(Constant) | knot(KnotLine) | anchor(Name, Expression) | draw(DrawLine)
 
 pub data Constant { name: Name, value: Expression }
 
@@ -25,16 +29,20 @@ pub data KnotLine {
   is_corner: Bool = false,
 }
 
+pub data DrawLine { label: Name?, call: Call, join: Join?, is_bare: Bool }
+
+pub data Join { anchor: Name, target: Expression }
+
 pub data MeasureLine { axis: Axis, from: Expression, to: Expression, shift: Expression? }
 
 pub data Call { name: Name, arguments: List<Argument> }
 
 pub data Argument { label: Name?, value: Expression }
 
-// Reads what follows the word `stroke`.
-pub fn parse_definition(edit input: Tokens) -> Definition {
+// Reads what follows the word `stroke` or `figure`.
+pub fn parse_definition(edit input: Tokens, kind: Kind) -> Definition {
   name = input.need_name()
-  var definition = Definition { name, parameters: parse_list(edit input, parse_parameter) }
+  var definition = Definition { kind, name, parameters: parse_list(edit input, parse_parameter) }
   input.need('{')
   loop {
     while input.eat_line_end() {}
@@ -49,7 +57,10 @@ pub fn parse_definition(edit input: Tokens) -> Definition {
     } else if label is none and input.eat_word("let") {
       definition.statements.push(:constant(parse_constant(edit input)))
     } else {
-      definition.statements.push(:knot(parse_knot(edit input, label)))
+      definition.statements.push(match kind {
+        :stroke => :knot(parse_knot(edit input, label))
+        :figure => parse_figure_line(edit input, label)
+      })
     }
 
     if not input.is_at('}') { need_line_end(edit input) }
@@ -99,6 +110,30 @@ fn parse_knot(edit input: Tokens, take label: Name?) -> KnotLine {
   }
 
   line
+}
+
+fn parse_figure_line(edit input: Tokens, take label: Name?) -> Statement {
+  if input.eat_word("draw") {
+    call = parse_call(edit input)
+    join = parse_join(edit input)
+    return :draw(DrawLine { label, call, join, is_bare: input.eat_word("bare") })
+  }
+
+  name = label else fail input.expected("draw, measure, let or a label")
+  :anchor(name, expression.parse(edit input))
+}
+
+// `at P` is short for `with start at P`.
+fn parse_join(edit input: Tokens) -> Join? {
+  var anchor = Name { at: input.at(), text: "start" }
+  if input.eat_word("with") {
+    anchor = input.need_name()
+    input.need_word("at")
+  } else if not input.eat_word("at") {
+    return none
+  }
+
+  Join { anchor, target: expression.parse(edit input) }
 }
 
 pub fn set_once<T>(edit setting: T?, word: Name, take value: T) {

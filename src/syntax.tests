@@ -1,6 +1,6 @@
 fn parse(source: Str) -> Definition {
   var input = tokens.read(source)
-  parse_definition(edit input)
+  parse_definition(edit input, :stroke)
 }
 
 fn mistake_in(source: Str) -> Text {

@@ -4,7 +4,11 @@ import unicode
 import ./dots { Exact, Number }
 
 // Something for the teacher to mend. `at` is a byte offset in her file.
-pub data Mistake { at: Size, message: Text }
+pub data Mistake {
+  at: Size,
+  message: Text,
+  calls: List<Name> = [],  // The calls that led there, innermost first.
+}
 
 pub data Name { at: Size, text: Text }
 

@@ -21,18 +21,16 @@ test "a line goes on inside parentheses and after a comma" {
   expect kinds("(1\n),\n\n2") == kinds("(1), 2")
 }
 
-test "what can't be read is pointed out" {
-  expect read("a \"b\nc\"") fails Mistake { at: 2, message: "this quote isn't closed" }
-  expect read("a ?") fails Mistake { at: 2, message: "unexpected character '?'" }
-  expect read(each("1.", "1.000001")) fails Mistake {
-    at: 0,
-    message: "write 1 to 5 digits after a decimal point",
-  }
+fn mistake_in(source: Str) -> Text {
+  _ = read(source) catch mistake { return "{mistake.at}: {mistake.message}" }
+  "no mistake"
+}
 
-  expect read(each("10000.1", "99999999999999999999999")) fails Mistake {
-    at: 0,
-    message: "a number can be at most 10000",
-  }
+test "what can't be read is pointed out" {
+  expect mistake_in("a \"b\nc\"") == "2: this quote isn't closed"
+  expect mistake_in("a ?") == "2: unexpected character '?'"
+  expect mistake_in(each("1.", "1.000001")) == "0: write 1 to 5 digits after a decimal point"
+  expect mistake_in(each("10000.1", "9".repeat(30))) == "0: a number can be at most 10000"
 }
 
 test "a label is only taken with its colon" {
