@@ -1,0 +1,132 @@
+// Runs a whole source file, and returns the sheet that it describes, still in dots.
+import ./dots { Number }
+import ./expression { Expression, Scope }
+import ./figure { Figure }
+import ./interpreter { Library }
+import ./pen { Pen }
+import ./syntax { Call, Constant, set_once }
+import ./tokens { Mistake, Name, Tokens }
+
+pub data Sheet { title: Text?, pens: List<Pen>, paper: Paper, rows: List<Row> }
+
+pub data Row { caption: Text?, models: List<Model> }
+
+// A figure for students to copy, and the call that asked for it.
+pub data Model { name: Name, figure: Figure }
+
+// In millimeters.
+pub data Paper { width: Side, height: Side }
+
+type Side = Int where 148 <= it <= 420
+
+table PaperSize | short: Side | long: Side {
+  a3            | 297         | 420
+  a4            | 210         | 297
+  a5            | 148         | 210
+  letter        | 216         | 279
+}
+
+// The file as it's written. Definitions can come after the rows that call them.
+data Source {
+  title: Text? = none,
+  pens: List<Pen>? = none,
+  paper: Paper? = none,
+  nib: Expression? = none,
+  constants: List<Constant> = [],
+  library: Library = Library {},
+  rows: List<RowLine> = [],
+}
+
+data RowLine { caption: Text?, calls: List<Call> }
+
+pub fn read(text: Str) -> Sheet {
+  var source = parse(text)
+  source.define_constants()
+  if source.rows.is_empty() {
+    fail Mistake {
+      at: text.size,
+      message: "there's nothing to draw: add a line such as 'row elif'",
+    }
+  }
+
+  Sheet {
+    title: source.title,
+    pens: source.pens else [Pen { width: 3 }],
+    paper: source.paper else PaperSize.a4.upright(),
+    rows: source.rows.map(row => Row {
+      caption: row.caption,
+      models: row.calls.map(call => Model { name: call.name, figure: source.library.draw(call) }),
+    }),
+  }
+}
+
+fn Source.define_constants(edit self) {
+  nothing = Map<Text, expression.Value>()
+  var scope = Scope { sheet: nothing }
+  for constant in @constants { scope.define(constant.name, scope.value(constant.value)) }
+  if @nib is some(nib) { @library.nib = interpreter.angle(nib, scope) }
+  @library.constants = scope.own
+}
+
+fn parse(text: Str) -> Source {
+  choices = "title, pen, paper, nib, let, stroke, figure or row"
+  var input = tokens.read(text), source = Source {}
+  loop {
+    while input.eat_line_end() {}
+    if input.is_at_end() { return source }
+
+    word = input.eat_name() else fail input.expected(choices)
+    match word.text {
+      "title" => set_once(edit source.title, word, parse_title(edit input))
+      "pen" => set_once(edit source.pens, word, parse_pens(edit input))
+      "paper" => set_once(edit source.paper, word, parse_paper(edit input))
+      "nib" => set_once(edit source.nib, word, expression.parse(edit input))
+      "let" => source.constants.push(syntax.parse_constant(edit input))
+      "stroke" => source.library.define(syntax.parse_definition(edit input, :stroke))
+      "figure" => source.library.define(syntax.parse_definition(edit input, :figure))
+      "row" => source.rows.push(parse_row(edit input))
+      else => fail syntax.unknown_word(word, choices)
+    }
+
+    syntax.need_line_end(edit input)
+  }
+}
+
+fn parse_title(edit input: Tokens) -> Text {
+  input.eat_quoted() else fail input.expected("a title in quotes")
+}
+
+// Each width needs its `mm`, so that 2,5 with a decimal comma isn't taken for two pens.
+fn parse_pens(edit input: Tokens) -> List<Pen> {
+  var pens = List<Pen>()
+  loop {
+    at = input.at()
+    number = input.eat_number() else fail input.expected("a width, such as 2.5 mm")
+    width = pen.Width.of(number)
+      else fail Mistake { at, message: "a pen is from 0.1 to 50 mm wide" }
+    pens.push(Pen { width })
+    input.need_word("mm")
+    if not input.eat(',') { return pens }
+  }
+}
+
+fn parse_paper(edit input: Tokens) -> Paper {
+  choices = "A3, A4, A5 or letter"
+  word = input.eat_name() else fail input.expected(choices)
+  size = PaperSize.from_name(word.text.lower_ascii()) else fail syntax.unknown_word(word, choices)
+  if input.eat_word("landscape") {
+    Paper { width: size.long, height: size.short }
+  } else {
+    size.upright()
+  }
+}
+
+fn PaperSize.upright(self) -> Paper { Paper { width: @short, height: @long } }
+
+fn parse_row(edit input: Tokens) -> RowLine {
+  var row = RowLine { caption: input.eat_quoted(), calls: [] }
+  loop {
+    row.calls.push(syntax.parse_call(edit input))
+    if not input.eat(',') { return row }
+  }
+}
