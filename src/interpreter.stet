@@ -107,15 +107,16 @@ fn Library.bind(self, definition: Definition, call: Call, caller: Scope) -> Scop
 
   var scope = Scope { sheet: @constants }
   for Parameter { name, default } in definition.parameters {
-    value = match (given.get(name.text), default) {
-      (some(argument), _) => argument
-      (none, some(written)) => scope.value(written)
-      (none, none) => {
-        fail Mistake { at: call.name.at, message: "'{call.name.text}' needs its '{name.text}'" }
+    if given.swap_remove(name.text) is some(argument) {
+      scope.define(name, argument)
+    } else {
+      written = default else fail Mistake {
+        at: call.name.at,
+        message: "'{call.name.text}' needs its '{name.text}'",
       }
-    }
 
-    scope.define(name, value)
+      scope.define(name, scope.value(written))
+    }
   }
 
   scope
