@@ -1,0 +1,77 @@
+const area = Area { width: 100, height: 100 }
+
+fn entry(width: Size, above: Size, below: Size) -> Entry {
+  Entry {
+    model: Extent { left: width, right: 5, above, below },
+    tracing: Extent { left: width, right: 0, above: above / 2, below },
+  }
+}
+
+fn row(entries: [Entry]) -> Row { Row { has_caption: true, entries } }
+
+test "a row runs from the right, and tracings fill its line" {
+  [page] = arrange([row([entry(20, 10, 4)])], area) else panic("one page")
+  [line] = page.lines else panic("one line")
+  expect line.items.map(item => (item.is_tracing, item.x)) == [(false, 95), (true, 68), (true, 41)]
+  expect (line.top, line.baseline, line.height) == (0, 16, 20)
+}
+
+test "a figure that just fits is traced on the next page" {
+  pages = arrange([row([entry(95, 90, 4)])], area)
+  expect pages.map(page => page.lines.map(line => line.has_caption)) == [[true], [false]]
+}
+
+test "a figure that doesn't fit is refused" {
+  small = entry(1, 1, 1)
+  expect arrange([row([small]), row([small, entry(96, 1, 1)])], area) fails DoesNotFit {
+    row: 1,
+    entry: 1,
+    width: 101,
+    height: 2,
+  }
+
+  expect arrange([row([entry(1, 91, 4)])], area) fails DoesNotFit {
+    row: 0,
+    entry: 0,
+    width: 6,
+    height: 101,
+  }
+}
+
+type Wide = Int where 0 <= it <= 95
+type Tall = Int where 0 <= it <= 47
+
+test "every figure is on a page once, is traced, and touches no other" (
+  sizes: List<List<(Wide, Tall, Tall)>>,
+) {
+  rows =
+    sizes.filter(each => each.size > 0).map(each => row(each.map(((w, a, b)) => entry(w, a, b))))
+  var models = List<(Int, Int)>(), traced = Set<(Int, Int)>()
+  for page in arrange(rows, area) {
+    expect page.lines.size > 0
+    var boxes = List<(Int, Int, Int, Int)>()
+    for line in page.lines {
+      if line.has_caption { boxes.push((0, line.top, 100, line.top + 5)) }
+      for item in line.items {
+        Extent { left, right, above, below } = rows[line.row].extent(item)
+        box = (item.x - left, line.baseline - above, item.x + right, line.baseline + below)
+        expect box.0 >= 0 and box.1 >= 0 and box.2 <= 100 and box.3 <= 100
+        expect boxes.all(it => it.2 < box.0 or box.2 < it.0 or it.3 < box.1 or box.3 < it.1)
+        boxes.push(box)
+        if item.is_tracing {
+          traced.add((line.row, item.entry))
+        } else {
+          models.push((line.row, item.entry))
+        }
+      }
+    }
+  }
+
+  var expected = List<(Int, Int)>()
+  for i, each in rows {
+    for j in 0..each.entries.size { expected.push((i, j)) }
+  }
+
+  expect models == expected
+  expect traced == Set.of(expected)
+}
