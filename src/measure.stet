@@ -18,7 +18,7 @@ pub data Count { whole: Size, hundredths: Hundredths }
 pub type Hundredths = Int where 0 <= it <= 99
 
 // Whether the measure spans exactly n dots. For a length, that's by Pythagoras.
-spec fn spans(measure: Measure, n: Int) -> Bool {
+pub spec fn spans(measure: Measure, n: Int) -> Bool {
   across = measure.to.x.units - measure.from.x.units
   up = measure.to.y.units - measure.from.y.units
   match measure.axis {
