@@ -1,0 +1,147 @@
+// Sets a sheet's rows on pages, at true size, once for each pen.
+import markup
+import unicode
+import ./drawing { Drawing }
+import ./layout { Area, DoesNotFit, Line }
+import ./pen { Pen }
+import ./sheet { Model, Paper, Row, Sheet }
+import ./svg { faint_color, ink_color }
+import ./tokens { Mistake }
+import ./dots
+
+// In millimeters. The title is above the area for figures, and the footer is below it.
+const side_margin = 12
+const top_margin = 24
+const bottom_margin = 20
+
+// Returns one SVG image, with its pages one below another.
+pub fn as_svg(sheet: Sheet) -> Text {
+  Paper { width, height } = sheet.paper
+  var stack = List<Html>()
+  for i, page in all_pages(sheet) {
+    stack.push("<g class=\"page\" transform=\"translate(0,{i * height})\">\n{page}</g>\n")
+  }
+
+  image(width, height * stack.size, Html.join(stack)).xml()
+}
+
+fn image(width: Int, height: Int, content: Html) -> Html {
+  """
+    <svg xmlns="http://www.w3.org/2000/svg" width="{width}mm" height="{height}mm" viewBox="0 0 {width} {height}" font-family="serif" stroke-linejoin="round">
+    {content}</svg>
+
+    """
+}
+
+fn all_pages(sheet: Sheet) -> List<Html> {
+  var pages = List<Html>()
+  for pen in sheet.pens { pages.append(pages_for(sheet, pen)) }
+  pages
+}
+
+fn area_of(paper: Paper) -> Area {
+  Area { width: paper.width - 2 * side_margin, height: paper.height - top_margin - bottom_margin }
+}
+
+fn pages_for(sheet: Sheet, pen: Pen) -> List<Html> {
+  area = area_of(sheet.paper)
+  drawings = sheet.rows.map(row => row.models.map(model => draw(model, pen, area)))
+  rows = List.filled_by(sheet.rows.size, i => layout.Row {
+    has_caption: sheet.rows[i].caption is not none,
+    entries: drawings[i].map(each => each.extents()),
+  })
+
+  pages = layout.arrange(rows, area) catch DoesNotFit { row, entry, width, height } {
+    fail too_large(sheet.rows[row].models[entry], pen, width, height, area)
+  }
+
+  List.filled_by(pages.size, i => {
+    lines =
+      pages[i].lines.map(line => set_line(line, sheet.rows[line.row], drawings[line.row], area))
+    """
+      {furniture(sheet, pen, "{i + 1} / {pages.size}")}<g transform="translate({side_margin},{top_margin})">
+      {lines}</g>
+
+      """
+  })
+}
+
+fn draw(model: Model, pen: Pen, area: Area) -> Drawing {
+  least = drawing.least_extent(model.figure, pen)
+  if least.width() > area.width or least.height() > area.height {
+    fail too_large(model, pen, least.width(), least.height(), area)
+  }
+
+  drawing.draw(model.figure, pen)
+}
+
+fn too_large(model: Model, pen: Pen, width: Int, height: Int, area: Area) -> Mistake {
+  Mistake {
+    at: model.name.at,
+    message: "with a {dots.show(pen.width)} mm pen, '{model.name.text}' needs at least "
+      + "{width} by {height} mm, but the paper has room for {area.width} by {area.height}",
+  }
+}
+
+fn set_line(line: Line, row: Row, drawings: [Drawing], area: Area) -> Html {
+  var parts: List<Html> = [
+    """
+      <path d="M0,{line.baseline}h{area.width}" stroke="{faint_color}" stroke-width="0.15"/>
+
+      """,
+  ]
+
+  if line.has_caption and row.caption is some(caption) {
+    parts.push(heading(caption, area.width, line.top + 4, 3.6, area.width))
+  }
+
+  for item in line.items {
+    drawn = drawings[item.entry]
+    (kind, content) = if item.is_tracing {
+      ("tracing", svg.tracing(drawn))
+    } else {
+      ("model", svg.model(drawn))
+    }
+
+    parts.push("""
+      <g class="{kind}" transform="translate({item.x},{line.baseline})">
+      {content}</g>
+
+      """)
+  }
+
+  Html.join(parts)
+}
+
+// Text that ends at x. The viewer chooses the font, so long text is made smaller by a generous
+// guess at its width.
+fn heading(text: Str, x: Int, y: Int, size: F64, room: Int) -> Html {
+  guess = 0.7 * size * F64(unicode.display_width(text))
+  fitted = if guess > F64(room) { size * F64(room) / guess } else { size }
+  """
+    <text x="{x}" y="{y}" font-size="{svg.number(fitted)}" text-anchor="end" fill="{ink_color}">{text}</text>
+
+    """
+}
+
+// The paper, the title and the footer. The footer's 50 mm bar shows whether a printer has scaled
+// the page.
+fn furniture(sheet: Sheet, pen: Pen, page_number: Str) -> Html {
+  Paper { width, height } = sheet.paper
+  (right, foot) = (width - side_margin, height - 11)
+  title: Html = match sheet.title {
+    some(text) => heading(text, right, 17, 6.0, right - side_margin)
+    none => ""
+  }
+
+  """
+    <rect width="{width}" height="{height}" fill="#fff"/>
+    {title}<g font-size="3" fill="{ink_color}">
+    <path d="M{side_margin},{foot - 2}v2h50v-2" fill="none" stroke="{ink_color}" stroke-width="0.15"/>
+    <text x="{side_margin + 25}" y="{foot - 1}" text-anchor="middle">50 mm</text>
+    <text x="{width / 2}" y="{foot}" text-anchor="middle">{page_number}</text>
+    <text x="{right}" y="{foot}" text-anchor="end">{dots.show(pen.width)} mm · ◆ {pen.dot_size().to_fixed(2)} mm</text>
+    </g>
+
+    """
+}

@@ -1,0 +1,47 @@
+const upright = `
+  stroke upright(height) {
+    (0, height); (0, 0)
+    measure height from end to start shift 1.5
+  };
+  `
+
+fn render(source: Str) -> Text { as_svg(sheet.read(upright + source)) }
+
+fn mistake_in(source: Str) -> Text {
+  _ = render(source) catch mistake { return mistake.message }
+  "no mistake"
+}
+
+test "a length of n dots is printed with n dots, whatever the pen" {
+  (n, width) = (each(1..=12), each("0.1", "1.7", "5"))
+  image = render("pen {width} mm; row upright({n} / 3 * 3)")
+  expect image.count(`class="dot"`) == n
+  expect image.count(`class="part-dot"`) == 0
+}
+
+test "what's left over is a part of a dot" {
+  image = render("row upright(2.5)")
+  expect (image.count(`class="dot"`), image.count(`class="part-dot"`)) == (2, 1)
+}
+
+test "each pen gets pages of its own, at true size" {
+  image = render("pen 2 mm, 20 mm; row upright(5); row upright(5)")
+  expect image.contains(`width="210mm" height="891mm" viewBox="0 0 210 891"`)
+  expect image.count(">2 mm · ◆ 2.83 mm<") == 1
+  expect image.count(">20 mm · ◆ 28.28 mm<") == 2
+  expect image.count(`class="model"`) == 4
+}
+
+test "a title or a caption can't break the image" {
+  image = render("title \"<b> & \u{1}\"; row \"</svg>\" upright(1)")
+  expect image.contains(">&lt;b&gt; &amp; \u{fffd}</text>")
+  expect image.count("</svg>") == 1
+}
+
+test "a figure that's too large is refused, and not shrunk" {
+  expect mistake_in("pen 10 mm; row upright(17)") == "no mistake"
+  expect mistake_in(`pen 10 mm; row "Elif" upright(17)`)
+    == "with a 10 mm pen, 'upright' needs at least 32 by 258 mm, but the paper has room for 186 by 253"
+  expect mistake_in("row upright(10000)")
+    == "with a 3 mm pen, 'upright' needs at least 2 by 42428 mm, but the paper has room for 186 by 253"
+}
