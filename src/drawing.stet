@@ -1,12 +1,22 @@
 // A figure as one pen draws it: in millimeters from the figure's origin, with y running down.
+import vectors { vec2 }
+import ./curve { Knots }
 import ./dots { Vector }
 import ./figure { Figure }
+import ./labels { Clearing }
 import ./layout { Entry, Extent }
 import ./measure { Measure, spans }
 import ./nib { Ring }
 import ./pen { Pen }
 
-pub data Drawing { ink: List<Ring>, gauges: List<Gauge> }
+pub data Drawing { ink: List<Ring>, gauges: List<Gauge>, guides: List<Guide>, counts: List<Label> }
+
+// Shows how to write one stroke: the path of the nib's middle as Bézier curves, an arrowhead at its
+// end, and its place in the order.
+pub data Guide { path: List<[Vector; 4]>, arrowhead: Ring, number: Int, badge: Vector }
+
+// How many dots a gauge has, in figures.
+pub data Label { text: Text, center: Vector }
 
 // A measure's dots, and the thin lines from their two ends to the points that are measured.
 pub data Gauge { whole: List<Ring>, part: Ring?, witnesses: [Stretch; 2] }
@@ -16,12 +26,71 @@ pub data Stretch { from: Vector, to: Vector }
 // Room for the thickness of the lines.
 const margin = 0.5
 
+// Numbers have to be legible, so they're the same size for every pen.
+pub const badge_radius = 1.8
+pub const label_size = 3.0
+const label_gap = 1.0
+
 pub fn draw(figure: Figure, pen: Pen) -> Drawing {
-  Drawing {
-    ink: figure.strokes.flat_map(knots => nib.ink(nib.sweep(knots))).map(ring => scaled(ring, pen)),
-    gauges: figure.measures.map(each => gauge(each, pen)),
+  // The strokes are numbered from 1, in the figure's order.
+  claim result.guides.size == figure.strokes.size
+  claim every i, guide in result.guides {
+    guide.number == i + 1
+      and identical(guide.path[0][0], pen.on_paper(figure.strokes[i][0].at.vector()))
+  }
+
+  ink = figure.strokes.flat_map(knots => nib.ink(nib.sweep(knots))).map(ring => scaled(ring, pen))
+  gauges = figure.measures.map(each => gauge(each, pen))
+
+  var clearing = Clearing()
+  for ring in ink + gauges.flat_map(each => each.rings()) { clearing.avoid(ring) }
+
+  var guides = List<Guide>(), counts = List<Label>()
+  for i, knots in figure.strokes { guides.push(guide_for(knots, i + 1, pen, edit clearing)) }
+  for measure in figure.measures { counts.push(count_label(measure, pen, edit clearing)) }
+  Drawing { ink, gauges, guides, counts }
+}
+
+// The badge goes behind the stroke's start, if there's room.
+fn guide_for(knots: Knots, number: Int, pen: Pen, edit clearing: Clearing) -> Guide {
+  segments = curve.through(knots)
+  path = segments.map(segment => {
+    [a, b, c, d] = segment.controls()
+    [pen.on_paper(a), pen.on_paper(b), pen.on_paper(c), pen.on_paper(d)]
+  })
+
+  behind = pen.on_paper(segments[0].leaving).scale(-1.0)
+  distance = F64(pen.width) / 2.0 + badge_radius + label_gap
+  badge = clearing.place(path[0][0], behind, distance, badge_half())
+  Guide { path, arrowhead: arrowhead(segments[segments.size - 1], pen), number, badge }
+}
+
+fn badge_half() -> Vector { vec2(badge_radius, badge_radius) }
+
+// It's small enough to fit inside a single dot.
+fn arrowhead(last: curve.Segment, pen: Pen) -> Ring {
+  tip = pen.on_paper(last.to.vector())
+  shaft = pen.on_paper(last.arriving).normalize_or_zero().scale(min(0.5 * F64(pen.width), 2.0))
+  barb = shaft.perpendicular().scale(0.35)
+  [tip, tip - shaft + barb, tip - shaft - barb]
+}
+
+// The count goes beside the middle of its dots, on the side away from what they measure.
+fn count_label(measure: Measure, pen: Pen, edit clearing: Clearing) -> Label {
+  (text, track) = (measure.count().label(), measure.track())
+  middle = pen.on_paper(track.start.mix(track.end, 0.5))
+  across = pen.on_paper(track.along).perpendicular()
+  outward = middle - pen.on_paper(measure.from.vector())
+  toward = if across.dot(outward) < 0.0 { across.scale(-1.0) } else { across }
+  half = label_half(text)
+  reach = toward.normalize_or_zero().abs().dot(half)
+  Label {
+    text,
+    center: clearing.place(middle, toward, pen.dot_size() / 2.0 + reach + label_gap, half),
   }
 }
+
+fn label_half(text: Str) -> Vector { vec2(0.33 * F64(text.size), 0.45).scale(label_size) }
 
 fn scaled(points: [Vector], pen: Pen) -> List<Vector> { points.map(point => pen.on_paper(point)) }
 
@@ -49,12 +118,16 @@ fn Gauge.rings(self) -> List<Ring> {
 }
 
 pub fn Drawing.extents(self) -> Entry {
-  rings = @ink + @gauges.flat_map(each => each.rings())
+  notes = @gauges.flat_map(each => each.rings())
+    + @guides.map(guide => guide.arrowhead + corners(guide.badge, badge_half()))
+    + @counts.map(label => corners(label.center, label_half(label.text)))
   Entry {
-    model: extent_of(rings.flat_map(ring => ring)),
+    model: extent_of((@ink + notes).flat_map(ring => ring)),
     tracing: extent_of(@ink.flat_map(ring => ring)),
   }
 }
+
+fn corners(center: Vector, half: Vector) -> Ring { [center - half, center + half] }
 
 // The room that the figure's stated points take, which its drawing needs at the least. This is
 // quick even for a figure that's far too large to draw.

@@ -1,7 +1,7 @@
 // Writes drawings as SVG, in which one unit is one millimeter.
 import markup
 import ./dots { Vector }
-import ./drawing { Drawing, Gauge, Stretch }
+import ./drawing { Drawing, Gauge, Guide, Label, Stretch, badge_radius, label_size }
 import ./nib { Ring }
 
 pub const ink_color = "#2b2118"
@@ -9,6 +9,7 @@ pub const faint_color = "#b9ad9c"
 
 // Teachers mark their measures in red.
 const measure_color = "#c0392b"
+const guide_color = "#1f5f8b"
 
 pub fn number(value: F64) -> Text { value.round_to(3).to_fixed(3).without_trailing_zeros() }
 
@@ -23,7 +24,12 @@ fn open_path(stretches: [Stretch]) -> Text {
 }
 
 pub fn model(drawing: Drawing) -> Html {
-  "{outline(drawing.ink, ink_color, "#efe6d5")}{drawing.gauges.map(each => gauge(each))}"
+  Html.join(
+    [outline(drawing.ink, ink_color, "#efe6d5")]
+      + drawing.gauges.map(each => gauge(each))
+      + drawing.counts.map(each => count(each))
+      + drawing.guides.map(each => guide(each))
+  )
 }
 
 pub fn tracing(drawing: Drawing) -> Html { outline(drawing.ink, faint_color, "#fff") }
@@ -55,3 +61,33 @@ fn gauge(gauge: Gauge) -> Html {
 }
 
 fn dot(ring: Ring) -> Html { "<path class=\"dot\" d=\"{closed_path([ring])}\"/>\n" }
+
+fn count(label: Label) -> Html {
+  centered(label.text, label.center, label_size, measure_color)
+}
+
+// A thin line ties the numbered badge to the point where the pen lands.
+fn guide(guide: Guide) -> Html {
+  (start, badge) = (guide.path[0][0], guide.badge)
+  curves = guide.path.map(each => "C{pair(each[1])} {pair(each[2])} {pair(each[3])}").join("")
+  digits = "{guide.number}"
+  size = min(2.5, 4.6 / F64(digits.size))
+  """
+    <g class="guide" fill="{guide_color}">
+    <path class="route" d="M{pair(start)}{curves}" fill="none" stroke="{guide_color}" stroke-width="0.15" stroke-dasharray="0.8 0.5"/>
+    <path d="{closed_path([guide.arrowhead])}"/>
+    <path d="M{pair(start)} {pair(badge)}" stroke="{guide_color}" stroke-width="0.1"/>
+    <circle cx="{number(start.x)}" cy="{number(start.y)}" r="0.3"/>
+    <circle cx="{number(badge.x)}" cy="{number(badge.y)}" r="{number(badge_radius)}"/>
+    {centered(digits, badge, size, "#fff")}</g>
+
+    """
+}
+
+// A digit is about 0.72 of its font's size high.
+fn centered(digits: Str, center: Vector, size: F64, color: Str) -> Html {
+  """
+    <text x="{number(center.x)}" y="{number(center.y + 0.36 * size)}" font-size="{number(size)}" font-family="sans-serif" text-anchor="middle" fill="{color}">{digits}</text>
+
+    """
+}

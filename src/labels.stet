@@ -1,0 +1,66 @@
+// Finds a clear place on the paper for each number, near what it stands for.
+import math { tau }
+import ./dots { Vector, direction }
+
+// In millimeters.
+const cell_size = 0.5
+
+// The cells of a grid that something has been drawn in.
+pub type Clearing { taken: Set<(Int, Int)> = Set() }
+
+pub fn Clearing.new() -> Clearing { Clearing {} }
+
+fn cell_of(point: Vector) -> (Int, Int) { (index_of(point.x), index_of(point.y)) }
+
+fn index_of(position: F64) -> Int {
+  (position / cell_size).floor().to_int() else panic("a drawing is finite")
+}
+
+// Keeps labels off a polygon's edges.
+pub fn Clearing.avoid(edit self, ring: [Vector]) {
+  for i, from in ring {
+    to = ring[(i + 1) % ring.size]
+    steps = index_of((to - from).length()) + 1
+    for step in 0..steps { @taken.add(cell_of(from.mix(to, F64(step) / F64(steps)))) }
+  }
+}
+
+// Returns the center of a free box that reaches `half` each way, and takes that box. It's at least
+// `distance` from `near`, as close as it can be, and then as nearly `toward` as it can be.
+pub fn Clearing.place(
+  edit self,
+  near: Vector,
+  toward: Vector,
+  distance: F64,
+  half: Vector,
+) -> Vector {
+  preferred = toward.y.atan2(toward.x)
+  var radius = distance
+  loop {
+    // The tries are about a millimeter apart, and alternate to either side.
+    tries = index_of(radius * tau / 2.0) + 1
+    for i in 0..tries {
+      turns = F64(if i % 2 == 0 { i / 2 } else { -(i + 1) / 2 }) / F64(tries)
+      center = near + direction(preferred + turns * tau).scale(radius)
+      if @take_box(center - half, center + half) { return center }
+    }
+
+    radius += 1.0
+  }
+}
+
+// Takes nothing, and returns false, if any of the box is taken already.
+fn Clearing.take_box(edit self, low: Vector, high: Vector) -> Bool {
+  ((left, top), (right, bottom)) = (cell_of(low), cell_of(high))
+  for x in left..=right {
+    for y in top..=bottom {
+      if @taken.has((x, y)) { return false }
+    }
+  }
+
+  for x in left..=right {
+    for y in top..=bottom { @taken.add((x, y)) }
+  }
+
+  true
+}
