@@ -12,11 +12,14 @@ data Options {
   source: cli.FileOrDash,  // the sheet's source, or - for standard input
   out: cli.File?,          // where to save the sheet, in place of printing it
   pens: List<pen.Width>,   // a pen's width, in place of the source's. Repeat it for more pens
+  format: Format?,         // html prints page by page. The default is OUT's ending, or svg
 }
 
 Options is cli.Cli {
-  source as "FILE", out as "-o --out OUT", pens as "-p --pen MM"
+  source as "FILE", out as "-o --out OUT", pens as "-p --pen MM", format as "--format"
 }
+
+type Format = svg | html
 
 type Failure = mistake(Text) | cannot_start(Text) | cannot_write(Text)
 
@@ -28,10 +31,22 @@ fn read_source(options: Options) -> Text {
   bytes.into_text() else fail Failure.cannot_start("{options.source.text()} isn't UTF-8 text")
 }
 
-fn render(source: Str, options: Options) -> Text {
+// An ending such as .pdf is refused, so that a file's name never hides what's in it.
+fn format_for(options: Options) -> Format {
+  if options.format is some(format) { return format }
+  out = options.out else return :svg
+  name = out.text().lower_ascii()
+  Format.all.first_where(format => name.ends_with(".{format.name}"))
+    else fail Failure.cannot_start("end the name after --out with .svg or .html, or give --format")
+}
+
+fn render(source: Str, options: Options, format: Format) -> Text {
   var practice = sheet.read(source)
   if not options.pens.is_empty() { practice.pens = options.pens.map(width => Pen { width }) }
-  pages.as_svg(practice)
+  match format {
+    :svg => pages.as_svg(practice)
+    :html => pages.as_html(practice)
+  }
 }
 
 fn describe(mistake: Mistake, file: Str, source: Str) -> Text {
@@ -55,12 +70,13 @@ fn run(options: Options) {
   // Nothing is written until the whole sheet has been drawn without a mistake.
   claim before io.save_or_print(_, _) { render returned _ }
 
+  format = format_for(options)
   source = read_source(options)
   if options.source.path() is some(path) and options.out is some(out) {
     refuse_to_overwrite(path, out.path())
   }
 
-  document = render(source, options) catch mistake {
+  document = render(source, options, format) catch mistake {
     fail Failure.mistake(describe(mistake, options.source.text(), source))
   }
 

@@ -36,6 +36,19 @@ test "a sheet is printed or saved, from a file or from standard input" with scen
   })
 }
 
+test "the format goes by --format, or else by the name of the output" with scenarios {
+  with_tool(() => {
+    page = run_command("in.reed --format html").stdout
+    expect page.starts_with("<!doctype html>")
+    expect run_command("in.reed -o a.HTML") == CommandResult {}
+    expect read_file("a.HTML") == page
+    expect run_command("in.reed -o a.pdf") == CommandResult {
+      exit_code: 2,
+      stderr: "reed: end the name after --out with .svg or .html, or give --format\n",
+    }
+  })
+}
+
 test "--pen replaces the source's pens" with scenarios {
   with_tool(() => {
     image = run_command("in.reed --pen 1.5 -p 4").stdout

@@ -4,7 +4,7 @@ import unicode
 import ./drawing { Drawing }
 import ./layout { Area, DoesNotFit, Line }
 import ./pen { Pen }
-import ./sheet { Model, Paper, Row, Sheet }
+import ./sheet { Model, Paper, PaperSize, Row, Sheet }
 import ./svg { faint_color, ink_color }
 import ./tokens { Mistake }
 import ./dots
@@ -16,13 +16,46 @@ const bottom_margin = 20
 
 // Returns one SVG image, with its pages one below another.
 pub fn as_svg(sheet: Sheet) -> Text {
-  Paper { width, height } = sheet.paper
+  (width, height) = sheet.paper.sides()
   var stack = List<Html>()
   for i, page in all_pages(sheet) {
     stack.push("<g class=\"page\" transform=\"translate(0,{i * height})\">\n{page}</g>\n")
   }
 
   image(width, height * stack.size, Html.join(stack)).xml()
+}
+
+// Returns a web page that a browser prints with each page on its own piece of paper.
+pub fn as_html(sheet: Sheet) -> Text {
+  (width, height) = sheet.paper.sides()
+  images = all_pages(sheet).map(page => image(width, height, page))
+  document: Html = """
+    <!doctype html>
+    <meta charset="utf-8">
+    <title>{sheet.title else "reed"}</title>
+    {page_style(sheet.paper.size, sheet.paper.is_landscape)}
+    <style>
+    @page \{ margin: 0 }
+    body \{ margin: 0 }
+    svg \{ display: block; break-inside: avoid }
+    svg + svg \{ break-before: page }
+    @media screen \{ body \{ background: #8c857b } svg \{ margin: 8mm auto } }
+    </style>
+    {images}
+    """
+  document.into_text()
+}
+
+// These are written out because a value can't be interpolated into a style sheet.
+table page_style(size: PaperSize, is_landscape: Bool) -> Html {
+  :a3     | false => "<style>@page \{ size: A3 portrait }</style>"
+  :a3     | true  => "<style>@page \{ size: A3 landscape }</style>"
+  :a4     | false => "<style>@page \{ size: A4 portrait }</style>"
+  :a4     | true  => "<style>@page \{ size: A4 landscape }</style>"
+  :a5     | false => "<style>@page \{ size: A5 portrait }</style>"
+  :a5     | true  => "<style>@page \{ size: A5 landscape }</style>"
+  :letter | false => "<style>@page \{ size: letter portrait }</style>"
+  :letter | true  => "<style>@page \{ size: letter landscape }</style>"
 }
 
 fn image(width: Int, height: Int, content: Html) -> Html {
@@ -40,7 +73,8 @@ fn all_pages(sheet: Sheet) -> List<Html> {
 }
 
 fn area_of(paper: Paper) -> Area {
-  Area { width: paper.width - 2 * side_margin, height: paper.height - top_margin - bottom_margin }
+  (width, height) = paper.sides()
+  Area { width: width - 2 * side_margin, height: height - top_margin - bottom_margin }
 }
 
 fn pages_for(sheet: Sheet, pen: Pen) -> List<Html> {
@@ -127,7 +161,7 @@ fn heading(text: Str, x: Int, y: Int, size: F64, room: Int) -> Html {
 // The paper, the title and the footer. The footer's 50 mm bar shows whether a printer has scaled
 // the page.
 fn furniture(sheet: Sheet, pen: Pen, page_number: Str) -> Html {
-  Paper { width, height } = sheet.paper
+  (width, height) = sheet.paper.sides()
   (right, foot) = (width - side_margin, height - 11)
   title: Html = match sheet.title {
     some(text) => heading(text, right, 17, 6.0, right - side_margin)

@@ -45,3 +45,10 @@ test "a figure that's too large is refused, and not shrunk" {
   expect mistake_in("row upright(10000)")
     == "with a 3 mm pen, 'upright' needs at least 2 by 42428 mm, but the paper has room for 186 by 253"
 }
+
+test "a web page has an image for each piece of paper" {
+  page = as_html(sheet.read(upright + `title "A & B"; paper A5; pen 2 mm, 3 mm; row upright(5)`))
+  expect page.contains("<title>A &amp; B</title>") and page.contains("size: A5 portrait")
+  expect page.count(`width="148mm" height="210mm" viewBox="0 0 148 210"`) == 2
+  expect page.count(`class="dot"`) == 10
+}

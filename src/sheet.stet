@@ -14,16 +14,20 @@ pub data Row { caption: Text?, models: List<Model> }
 // A figure for students to copy, and the call that asked for it.
 pub data Model { name: Name, figure: Figure }
 
+pub data Paper { size: PaperSize, is_landscape: Bool = false }
+
 // In millimeters.
-pub data Paper { width: Side, height: Side }
+pub type Side = Int where 148 <= it <= 420
 
-type Side = Int where 148 <= it <= 420
+pub table PaperSize | short: Side | long: Side {
+  a3                | 297         | 420
+  a4                | 210         | 297
+  a5                | 148         | 210
+  letter            | 216         | 279
+}
 
-table PaperSize | short: Side | long: Side {
-  a3            | 297         | 420
-  a4            | 210         | 297
-  a5            | 148         | 210
-  letter        | 216         | 279
+pub fn Paper.sides(self) -> (Side, Side) {
+  if @is_landscape { (@size.long, @size.short) } else { (@size.short, @size.long) }
 }
 
 // The file as it's written. Definitions can come after the rows that call them.
@@ -52,7 +56,7 @@ pub fn read(text: Str) -> Sheet {
   Sheet {
     title: source.title,
     pens: source.pens else [Pen { width: 3 }],
-    paper: source.paper else PaperSize.a4.upright(),
+    paper: source.paper else Paper { size: :a4 },
     rows: source.rows.map(row => Row {
       caption: row.caption,
       models: row.calls.map(call => Model { name: call.name, figure: source.library.draw(call) }),
@@ -114,14 +118,8 @@ fn parse_paper(edit input: Tokens) -> Paper {
   choices = "A3, A4, A5 or letter"
   word = input.eat_name() else fail input.expected(choices)
   size = PaperSize.from_name(word.text.lower_ascii()) else fail syntax.unknown_word(word, choices)
-  if input.eat_word("landscape") {
-    Paper { width: size.long, height: size.short }
-  } else {
-    size.upright()
-  }
+  Paper { size, is_landscape: input.eat_word("landscape") }
 }
-
-fn PaperSize.upright(self) -> Paper { Paper { width: @short, height: @long } }
 
 fn parse_row(edit input: Tokens) -> RowLine {
   var row = RowLine { caption: input.eat_quoted(), calls: [] }

@@ -20,7 +20,7 @@ test "a sheet has its settings and its rows" {
 
   expect sheet.title == "Meşk"
   expect sheet.pens == [Pen { width: 2 }, Pen { width: 3.5 }]
-  expect sheet.paper == Paper { width: 420, height: 297 }
+  expect sheet.paper.sides() == (420, 297)
   expect sheet.rows.map(row => row.caption else "none") == ["Keşide", "none"]
   ends = sheet.rows[0].models.map(model => model.figure.strokes[0][1])
   expect ends.map(knot => "{dots.show(knot.at.x)} at {dots.show(knot.nib)}")
@@ -31,7 +31,7 @@ test "the settings can be left out" {
   sheet = read(bar + "row bar")
   expect sheet.title is none
   expect sheet.pens == [Pen { width: 3 }]
-  expect sheet.paper == Paper { width: 210, height: 297 }
+  expect sheet.paper.sides() == (210, 297)
   expect sheet.rows[0].models[0].figure.strokes[0][0].nib == 70
 }
 
