@@ -52,3 +52,15 @@ test "a web page has an image for each piece of paper" {
   expect page.count(`width="148mm" height="210mm" viewBox="0 0 148 210"`) == 2
   expect page.count(`class="dot"`) == 10
 }
+
+const letters: [u8] = embed "../examples/letters.reed"
+const words: [u8] = embed "../examples/words.reed"
+
+// Returns how many models, strokes, whole dots and parts of dots an example has.
+fn tally(example: [u8]) -> List<Int> {
+  image = as_svg(sheet.read(example.utf8_lossy()))
+  ["model", "guide", "dot", "part-dot"].map(kind => image.count("class=\"{kind}\""))
+}
+
+expect tally(letters) == [6, 16, 7 + 6 + 11 + 5 + 2 + 4 + 6, 1]
+expect tally(words) == [2 * 3, 2 * 15, 2 * (3 + 9 + 5 + 3 * 6), 0]
