@@ -11,7 +11,7 @@ import ./tokens { Mistake }
 data Options {
   source: cli.FileOrDash,  // the sheet's source, or - for standard input
   out: cli.File?,          // where to save the sheet, in place of printing it
-  pens: List<pen.Width>,   // a pen's width, in place of the source's. Repeat it for more pens
+  pens: List<pen.Width>,   // a pen's width, in place of the source's
   format: Format?,         // html prints page by page. The default is OUT's ending, or svg
 }
 

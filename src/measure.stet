@@ -45,8 +45,6 @@ pub fn Measure.count(self) -> Count {
   Count { whole: hundredths / 100, hundredths: hundredths % 100 }
 }
 
-pub fn Count.is_zero(self) -> Bool { @whole == 0 and @hundredths == 0 }
-
 pub fn Count.label(self) -> Text {
   "{@whole}.{@hundredths.zero_pad(2)}".without_trailing_zeros()
 }

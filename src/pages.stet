@@ -117,34 +117,32 @@ fn too_large(model: Model, pen: Pen, width: Int, height: Int, area: Area) -> Mis
   }
 }
 
+// The baseline shows through the tracings, but goes under the models so that it crosses out no
+// number.
 fn set_line(line: Line, row: Row, drawings: [Drawing], area: Area) -> Html {
-  var parts: List<Html> = [
-    """
-      <path d="M0,{line.baseline}h{area.width}" stroke="{faint_color}" stroke-width="0.15"/>
-
-      """,
-  ]
-
-  if line.has_caption and row.caption is some(caption) {
-    parts.push(heading(caption, area.width, line.top + 4, 3.6, area.width))
-  }
-
+  var tracings = List<Html>(), models = List<Html>()
   for item in line.items {
     drawn = drawings[item.entry]
-    (kind, content) = if item.is_tracing {
-      ("tracing", svg.tracing(drawn))
+    if item.is_tracing {
+      tracings.push(placed("tracing", svg.tracing(drawn), item.x, line.baseline))
     } else {
-      ("model", svg.model(drawn))
+      models.push(placed("model", svg.model(drawn), item.x, line.baseline))
     }
-
-    parts.push("""
-      <g class="{kind}" transform="translate({item.x},{line.baseline})">
-      {content}</g>
-
-      """)
   }
 
-  Html.join(parts)
+  caption: Html = match row.caption {
+    some(text) if line.has_caption => heading(text, area.width, line.top + 4, 3.6, area.width)
+    else => ""
+  }
+
+  """
+    {caption}{tracings}<path d="M0,{line.baseline}h{area.width}" stroke="{faint_color}" stroke-width="0.15"/>
+    {models}
+    """
+}
+
+fn placed(kind: Str, content: Html, x: Int, y: Int) -> Html {
+  "<g class=\"{kind}\" transform=\"translate({x},{y})\">\n{content}</g>\n"
 }
 
 // Text that ends at x. The viewer chooses the font, so long text is made smaller by a generous

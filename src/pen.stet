@@ -1,9 +1,9 @@
 // The one place where dots become millimeters.
 import vectors { vec2 }
-import ./dots { Number, Vector }
+import ./dots { Exact, Vector }
 
 // The width of the nib, in millimeters.
-pub type Width = Number where 0.1 <= it <= 50, "a pen is from 0.1 to 50 mm wide"
+pub type Width = Exact where 0.1 <= it <= 50, "a pen is from 0.1 to 50 mm wide"
 
 pub data Pen { width: Width }
 
