@@ -132,9 +132,12 @@ fn corners(center: Vector, half: Vector) -> Ring { [center - half, center + half
 // The room that the figure's stated points take, which its drawing needs at the least. This is
 // quick even for a figure that's far too large to draw.
 pub fn least_extent(figure: Figure, pen: Pen) -> Extent {
-  points = figure.strokes.flat_map(knots => knots.map(knot => knot.at))
-    + figure.measures.flat_map(each => [each.from, each.to])
-  extent_of(points.map(point => pen.on_paper(point.vector())))
+  var points = figure.strokes.flat_map(knots => knots.map(knot => knot.at.vector()))
+  for each in figure.measures {
+    points.extend([each.from.vector(), each.to.vector(), each.track().start, each.track().end])
+  }
+
+  extent_of(scaled(points, pen))
 }
 
 // The baseline always counts, so that it runs through the figure's line.

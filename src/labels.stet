@@ -5,12 +5,16 @@ import ./dots { Vector, direction }
 // In millimeters.
 const cell_size = 0.5
 
-// The cells of a grid that something has been drawn in.
-pub type Clearing { taken: Set<(Int, Int)> = Set() }
+type Cell = (Int, Int)
+
+pub type Clearing {
+  taken: Set<Cell> = Set(),          // The cells of a grid that something has been drawn in.
+  searched: Map<Cell, F64> = Map(),  // How far out the last search from a cell went.
+}
 
 pub fn Clearing.new() -> Clearing { Clearing {} }
 
-fn cell_of(point: Vector) -> (Int, Int) { (index_of(point.x), index_of(point.y)) }
+fn cell_of(point: Vector) -> Cell { (index_of(point.x), index_of(point.y)) }
 
 fn index_of(position: F64) -> Int {
   (position / cell_size).floor().to_int() else panic("a drawing is finite")
@@ -35,7 +39,7 @@ pub fn Clearing.place(
   half: Vector,
 ) -> Vector {
   preferred = toward.y.atan2(toward.x)
-  var radius = distance
+  var radius = max(distance, @searched.get(cell_of(near)) else 0.0)
   loop {
     // The tries are about a millimeter apart, and alternate to either side.
     tries = index_of(radius * tau / 2.0) + 1
@@ -46,6 +50,7 @@ pub fn Clearing.place(
     }
 
     radius += 1.0
+    @searched[cell_of(near)] = radius
   }
 }
 

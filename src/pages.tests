@@ -43,7 +43,7 @@ test "a figure that's too large is refused, and not shrunk" {
   expect mistake_in(`pen 10 mm; row "Elif" upright(16.7)`)
     == "with a 10 mm pen, 'upright' needs at least 41 by 259 mm, but the paper has room for 186 by 253"
   expect mistake_in("row upright(10000)")
-    == "with a 3 mm pen, 'upright' needs at least 2 by 42428 mm, but the paper has room for 186 by 253"
+    == "with a 3 mm pen, 'upright' needs at least 8 by 42428 mm, but the paper has room for 186 by 253"
 }
 
 test "a web page has an image for each piece of paper" {
