@@ -1,3 +1,6 @@
+import ./samples { Sketch, Step, sketched }
+import ./curve
+
 const upright = `
   stroke upright(height) {
     (0, height); (0, 0)
@@ -64,3 +67,56 @@ fn tally(example: [u8]) -> List<Int> {
 
 expect tally(letters) == [6, 16, 7 + 6 + 11 + 5 + 2 + 4 + 6, 1]
 expect tally(words) == [2 * 3, 2 * 15, 2 * (3 + 9 + 5 + 3 * 6), 0]
+
+fn written(name: Str, knots: curve.Knots) -> Text {
+  var source = "stroke {name} \{\n"
+  for i, knot in knots {
+    source += "p{i}: ({knot.at.x}, {knot.at.y}) nib {knot.nib} touch {knot.touch}"
+    if knot.heading is some(heading) { source += " heading {heading}" }
+    source += if knot.is_corner { " corner\n" } else { "\n" }
+  }
+
+  source + "}\n"
+}
+
+// Reads back, from one stroke's guide in an image, the points that its curves start and end at.
+fn route_in(guide: Str) -> List<(F64, F64)> {
+  path = guide.split_text(`class="route" d="M`).get(1) else panic("a guide has a route")
+  path.cut('"').0.split('C').map(piece => {
+    last = piece.words().last() else panic("a curve has points")
+    (x, some(y)) = last.cut(',') else panic("a point is a pair")
+    (x.to_float() else panic("x is a number"), y.to_float() else panic("y is a number"))
+  })
+}
+
+test "the printed strokes pass through their points, meet at their anchors, and are in order" (
+  first: [Sketch; 2],
+  second: [Sketch; 2],
+  tenths: Step,
+) {
+  (a, b) = (sketched(first), sketched(second))
+  width = 1.0 + F64(tenths) / 10.0
+  image = render(
+    written("a", a)
+      + written("b", b)
+      + `
+        figure both { one: draw a; draw b with p1 at one.p1 }
+        paper A3 landscape
+        row both
+        `
+      + "\npen {width.to_fixed(1)} mm"
+  )
+
+  [_, guide_a, guide_b] = image.split_text(`class="guide"`).list() else panic("two strokes")
+  expect guide_a.contains(">1</text>") and guide_b.contains(">2</text>")
+  expect route_in(guide_a)[1] == route_in(guide_b)[1]
+
+  dot = width * 1.41421356
+  for (knots, route) in [(a, route_in(guide_a)), (b, route_in(guide_b))] {
+    expect route.size == knots.size
+    for i, knot in knots {
+      expect (route[i].0 - dot * F64(knot.at.x - knots[1].at.x + a[1].at.x)).abs() < 0.001
+      expect (route[i].1 + dot * F64(knot.at.y - knots[1].at.y + a[1].at.y)).abs() < 0.001
+    }
+  }
+}
