@@ -42,7 +42,7 @@ pub fn sweep(knots: Knots) -> List<Pose> {
 }
 
 fn poses_between(segment: Segment, angle: Easing, touch: Easing) -> List<Pose> {
-  steps = step_count(segment, angle.change().to_radians() + touch.change())
+  steps = step_count(segment, angle.change().to_radians(), touch.change())
   List.filled_by(steps - 1, i => {
     t = F64(i + 1) / F64(steps)
     pose(segment.point_at(t), angle.at(t), touch.at(t))
@@ -50,12 +50,17 @@ fn poses_between(segment: Segment, angle: Easing, touch: Easing) -> List<Pose> {
 }
 
 // A chord strays from its curve by at most an eighth of the acceleration times the step squared.
-// A tip of the nib is accelerated both by the path and by the nib's own turning and lifting.
-fn step_count(segment: Segment, twist: F64) -> Int {
+// A tip of the nib is accelerated both by the path and by the nib's own turning and lifting. And
+// where a turning nib slides along its own edge, its middle bulges past the tips' trails.
+fn step_count(segment: Segment, turn: F64, lift: F64) -> Int {
   [a, b, c, d] = segment.controls()
   of_path = 6.0 * max((a - b + c - b).length(), (b - c + d - c).length())
+  twist = turn + lift
   of_nib = half_nib * (4.0 * twist * twist + 6.0 * twist)
-  steps = ((of_path + of_nib) / (8.0 * tolerance)).sqrt().to_int() else panic("curves are finite")
+  top_speed = 3.0 * max((b - a).length(), max((c - b).length(), (d - c).length()))
+  of_sliding = 4.0 * top_speed * turn
+  steps = ((of_path + of_nib + of_sliding) / (8.0 * tolerance)).sqrt().to_int()
+    else panic("curves are finite")
   steps + 1
 }
 

@@ -68,8 +68,7 @@ fn stamps(knots: Knots, per_segment: Int) -> List<Pose> {
   poses
 }
 
-test "there's ink wherever the nib has been" (sketches: [Sketch; 3]) {
-  knots = sketched(sketches)
+fn expect_ink_under_the_nib(knots: Knots) {
   outline = edges(ink(sweep(knots)))
   for stamp in stamps(knots, 17) {
     for share in [-1.0, -0.4, 0.0, 0.7, 1.0] {
@@ -78,6 +77,19 @@ test "there's ink wherever the nib has been" (sketches: [Sketch; 3]) {
         or outline.any(((a, b)) => distance_to_line(point, a, b) < 0.003)
     }
   }
+}
+
+test "there's ink wherever the nib has been" (sketches: [Sketch; 3]) {
+  expect_ink_under_the_nib(sketched(sketches))
+}
+
+test "there's ink where the nib turns as it slides along its own edge" {
+  expect_ink_under_the_nib([
+    knot(-5, 0),
+    Knot { ..knot(1, 3), is_corner: true, nib: 15 },
+    Knot { ..knot(0, 0), nib: 45 },
+    knot(5, 0),
+  ])
 }
 
 test "there's no ink where the nib hasn't been" (sketches: [Sketch; 3]) {
