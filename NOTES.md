@@ -17,3 +17,21 @@
 6. Every figure that I ask for is on the paper, whole, and clear of its neighbors. If that can't be,
    I'm told which line is at fault.
 7. A mistake never costs me my source file, or the sheet that I made before.
+
+## Other rules
+- Numbers are exact to five decimal places, from -10000 to 10000. Products and quotients are rounded.
+- A measure is counted to the nearest hundredth of a dot, so `5 / 3 * 3` is shown as five dots. One
+  of no length shows just the label 0.
+- A pen is from 0.1 to 50 mm wide, and an angle is from -360 to 360.
+- The nib turns by the difference as written: from 350 to 10 is 340 degrees back, and not 20 forward.
+- A stroke needs two points or more, and no point may be the same as the one before it.
+- A figure has from 1 to 999 strokes. Calls nest at most 100 deep, and none may draw itself.
+- Definitions can come in any order, but a `let` or a label has to come before its use in the same
+  block. A measure can use any name in its block. A definition that no row reaches is read but not run.
+- A name in a stroke or a figure hides the same name at the top level, or a direction such as `left`.
+- Stroke numbers, counts and the thickness of lines are the same size for every pen, to stay legible.
+  An outline is drawn just outside the ink, 0.2 mm thick.
+- Each model is traced at least once, on a new line or page if need be. More tracings fill the line.
+- A figure's room includes the baseline, and figures on one line share a baseline.
+- A title or a caption that looks too long for its line is set smaller.
+- The name after `--out` has to end in .svg or .html, unless `--format` is given.
