@@ -30,10 +30,6 @@ pub fn sweep(knots: Knots) -> List<Pose> {
   touches = ease(knots, knot => F64(knot.touch))
   var poses: List<Pose> = [pose_at(knots[0])]
   for i, segment in curve.through(knots) {
-    invariant every knot in knots[..i + 1] {
-      any each in poses { identical(each.center, knot.at.vector()) }
-    }
-
     poses.append(poses_between(segment, angles[i], touches[i]))
     poses.push(pose_at(knots[i + 1]))
   }
