@@ -23,12 +23,24 @@ type Format = svg | html
 
 type Failure = mistake(Text) | cannot_start(Text) | cannot_write(Text)
 
-fn read_source(options: Options) -> Text {
-  bytes = io.reader_or_stdin(options.source.path()).read_all() catch error {
+// `file` is what the text was read from, unless it was typed or piped to standard input.
+data Source { text: Text, file: io.Stat? }
+
+fn read_source(options: Options) -> Source {
+  (bytes, file) = read_bytes(options.source.path()) catch error {
     fail Failure.cannot_start("{error}")
   }
 
-  bytes.into_text() else fail Failure.cannot_start("{options.source.text()} isn't UTF-8 text")
+  text =
+    bytes.into_text() else fail Failure.cannot_start("{options.source.text()} isn't UTF-8 text")
+  Source { text, file }
+}
+
+// Standard input can be a file too, as in `reed - -o a.svg < a.svg`.
+fn read_bytes(named: Path?) -> (List<u8>, io.Stat?) {
+  if named is some(path) { return (io.reader(path).read_all(), io.stat(path)) }
+  file = io.open_stdin() else return (io.read_stdin(), none)
+  (file.read_all(), file.stat())
 }
 
 // An ending such as .pdf is refused, so that a file's name never hides what's in it.
@@ -59,9 +71,9 @@ fn describe(mistake: Mistake, file: Str, source: Str) -> Text {
   lines.join("\n")
 }
 
-fn refuse_to_overwrite(source: Path, out: Path) {
-  is_same = io.is_same_file(source, out) catch error { fail Failure.cannot_write("{error}") }
-  if is_same {
+fn refuse_to_overwrite(source: Source, out: Path) {
+  old_sheet = io.stat(out) catch error { fail Failure.cannot_write("{error}") }
+  if source.file is some(file) and old_sheet is some(other) and file.is_same_file(other) {
     fail Failure.cannot_start("the sheet would overwrite its source")
   }
 }
@@ -72,12 +84,10 @@ fn run(options: Options) {
 
   format = format_for(options)
   source = read_source(options)
-  if options.source.path() is some(path) and options.out is some(out) {
-    refuse_to_overwrite(path, out.path())
-  }
+  if options.out is some(out) { refuse_to_overwrite(source, out.path()) }
 
-  document = render(source, options, format) catch mistake {
-    fail Failure.mistake(describe(mistake, options.source.text(), source))
+  document = render(source.text, options, format) catch mistake {
+    fail Failure.mistake(describe(mistake, options.source.text(), source.text))
   }
 
   io.save_or_print(options.out?.path(), add => add(document)) catch error {

@@ -27,6 +27,20 @@ ln -s in.reed link.svg
 expect_exit 2 "$PROGRAM" in.reed -o link.svg
 cmp in.reed kept.reed
 
+# Standard input can be the file that --out names. From another file or a pipe, it's accepted.
+cp in.reed in.svg
+for source in - /dev/stdin; do
+  expect_exit 2 "$PROGRAM" "$source" -o in.svg < in.svg
+  expect_text err "the sheet would overwrite its source"
+  cmp in.svg kept.reed
+done
+
+echo old | tee redirected.svg > piped.svg
+expect_exit 0 "$PROGRAM" - -o redirected.svg < in.reed
+cat in.reed | expect_exit 0 "$PROGRAM" - -o piped.svg
+cmp redirected.svg sheet.svg
+cmp piped.svg sheet.svg
+
 expect_exit 1 "$PROGRAM" in.reed --pen 50
 expect_text err "in.reed:1:68: with a 50 mm pen, 's' needs at least"
 
