@@ -7,6 +7,10 @@ import ./pen { Pen }
 import ./sheet
 import ./tokens { Mistake }
 
+// There's one save in a whole run, and nothing else changes a file.
+claim never uses files except [files.read, io.save_or_print]
+claim before io.save_or_print(_, _) inside run { not io.save_or_print called }
+
 // Draws a calligraphy practice sheet from strokes that are measured in dots of the pen.
 data Options {
   source: cli.FileOrDash,  // the sheet's source, or - for standard input
@@ -81,6 +85,16 @@ fn refuse_to_overwrite(source: Source, out: Path) {
 fn run(options: Options) {
   // Nothing is written until the whole sheet has been drawn without a mistake.
   claim before io.save_or_print(_, _) { render returned _ }
+
+  // Nor until the file that it replaces has been compared with the source that was read.
+  claim before io.save_or_print(target, _) {
+    if target is some(path) {
+      last read_source returned source and refuse_to_overwrite(source, path) returned _
+    }
+  }
+
+  // A run that reports no failure has written its sheet.
+  claim if succeeds { io.save_or_print returned _ }
 
   format = format_for(options)
   source = read_source(options)
