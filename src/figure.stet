@@ -32,8 +32,29 @@ spec fn measure_follows(before: Measure, after: Measure, anchor: Point, target: 
     and after.shift == before.shift
 }
 
+// Whether `point` is still within ±10000 dots after a move from `anchor` to `target`.
+spec fn can_follow(point: Point, anchor: Point, target: Point) -> Bool {
+  (point.x.units + target.x.units - anchor.x.units).abs() <= 1_000_000_000
+    and (point.y.units + target.y.units - anchor.y.units).abs() <= 1_000_000_000
+}
+
+// The origin counts too, since the move itself has to be a Point.
+spec fn can_move(figure: Figure, anchor: Point, target: Point) -> Bool {
+  can_follow(Point { x: 0, y: 0 }, anchor, target)
+    and every knots in figure.strokes {
+      every knot in knots { can_follow(knot.at, anchor, target) }
+    }
+    and every each in figure.measures {
+      can_follow(each.from, anchor, target) and can_follow(each.to, anchor, target)
+    }
+    and every _, point in figure.anchors { can_follow(point, anchor, target) }
+}
+
 // Returns the figure, moved so that the anchor with this name is at `target`.
 pub fn Figure.joined(self, name: Str, target: Point) -> Figure {
+  // A join is only refused for a missing anchor, or a point out of range.
+  claim if @anchors.get(name) is some(anchor) and can_move(self, anchor, target) { succeeds }
+
   // The anchor lands exactly on its target.
   claim if succeeds { result.anchors.get(name) == target }
 
@@ -79,6 +100,10 @@ fn moved_stroke(knots: Knots, offset: Point) -> Knots {
 pub fn Figure.add(edit self, part: Figure) {
   // The part's strokes come after the earlier ones, and none is lost or repeated.
   claim @strokes == old @strokes + part.strokes
+
+  // So do its measures, and no named point changes.
+  claim @measures == old @measures + part.measures
+  claim identical(@anchors, old @anchors)
 
   @strokes.extend(part.strokes)
   @measures.extend(part.measures)
