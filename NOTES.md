@@ -32,6 +32,8 @@
 - Stroke numbers, counts and the thickness of lines are the same size for every pen, to stay legible.
   An outline is drawn just outside the ink, 0.2 mm thick.
 - Each model is traced at least once, on a new line or page if need be. More tracings fill the line.
-- A figure's room includes the baseline, and figures on one line share a baseline.
+- A figure's room includes the baseline, and figures on one line share a baseline. A figure starts a
+  new line if it would make its line too wide, or too tall for the page.
+- A caption stays with its row's first model, so the two have to fit on a page together.
 - A title or a caption that looks too long for its line is set smaller.
 - The name after `--out` has to end in .svg or .html, unless `--format` is given.

@@ -55,58 +55,50 @@ pub fn arrange(rows: [Row], area: Area) -> List<Page> {
 // more tracings as fill the last line. Each line's top is left at 0.
 fn lines_of(row: Row, index: Size, area: Area) -> List<Line> {
   count = row.entries.size
-  wanted = List.filled_by(2 * count + area.width / figure_gap, i => {
-    Item { entry: i % count, is_tracing: i >= count, x: 0 }
-  })
-
-  if wanted.first_where(item => row.extent(item).width() > area.width) is some(item) {
+  var lines = List<Line>(), line = empty_line(index, row.has_caption), free: Int = area.width
+  for i in 0..2 * count + area.width / figure_gap {
+    item = Item { entry: i % count, is_tracing: i >= count, x: 0 }
     extent = row.extent(item)
-    fail DoesNotFit {
-      row: index,
-      entry: item.entry,
-      width: extent.width(),
-      height: extent.height(),
+
+    // A tall figure and a deep one may each fit the page, and yet not on one baseline.
+    if i > 0 and (extent.width() > free or line.height_with(extent) > area.height) {
+      if i >= 2 * count { break }
+      lines.push(line)
+      (line, free) = (empty_line(index, false), area.width)
     }
+
+    (width, height) = (extent.width(), line.height_with(extent))
+    if width > free or height > area.height {
+      fail DoesNotFit { row: index, entry: item.entry, width, height }
+    }
+
+    line.baseline = line.baseline_with(extent)
+    line.height = height
+    line.items.push(Item { ..item, x: free - extent.right })
+    free -= width + figure_gap
   }
 
-  spots = flow(wanted.map(item => row.extent(item).width()), area.width, figure_gap)
-  var runs = List.filled(spots[2 * count - 1].run + 1, List<Item>())
-  for i, spot in spots {
-    if spot.run == runs.size { break }
-    runs[spot.run].push(Item {
-      ..wanted[i],
-      x: area.width - spot.offset - row.extent(wanted[i]).right,
-    })
-  }
-
-  List.filled_by(runs.size, i => line_of(row, index, runs[i], row.has_caption and i == 0, area))
+  lines.push(line)
+  lines
 }
 
-fn line_of(row: Row, index: Size, items: [Item], has_caption: Bool, area: Area) -> Line {
-  var above = 0, below = 0
-  headroom = if has_caption { caption_height } else { 0 }
-  for item in items {
-    extent = row.extent(item)
-    above = max(above, headroom + extent.above)
-    below = max(below, extent.below)
-    if above + below > area.height {
-      fail DoesNotFit {
-        row: index,
-        entry: item.entry,
-        width: extent.width(),
-        height: above + below,
-      }
-    }
-  }
+fn empty_line(row: Size, has_caption: Bool) -> Line {
+  Line { row, has_caption, top: 0, baseline: 0, height: 0, items: [] }
+}
 
-  Line { row: index, has_caption, top: 0, baseline: above, height: above + below, items }
+fn Line.baseline_with(self, extent: Extent) -> Int {
+  max(@baseline, extent.above + if @has_caption { caption_height } else { 0 })
+}
+
+fn Line.height_with(self, extent: Extent) -> Int {
+  @baseline_with(extent) + max(@height - @baseline, extent.below)
 }
 
 fn Row.extent(self, item: Item) -> Extent {
   if item.is_tracing { @entries[item.entry].tracing } else { @entries[item.entry].model }
 }
 
-// A run is a line of figures, or a page of lines.
+// A run is a page of lines.
 data Spot { run: Size, offset: Int }
 
 // Puts each size after the one before it, and starts a new run when there's no room left.

@@ -38,14 +38,24 @@ test "a figure that doesn't fit is refused" {
   }
 }
 
+test "a tall figure and a deep one get a line each, if they can't share a baseline" {
+  pages = arrange([row([entry(10, 70, 0), entry(10, 0, 70)])], area)
+  lines = pages.flat_map(page => page.lines)
+  expect lines.map(line => line.items.map(item => (item.entry, item.is_tracing)))
+    == [[(0, false)], [(1, false)], [(0, true)], [(1, true)]]
+}
+
 type Wide = Int where 0 <= it <= 95
-type Tall = Int where 0 <= it <= 47
+type Tall = Int where 0 <= it <= 94
+
+// Any figure that fits under a caption, wherever its baseline is.
+fn fitting(width: Wide, a: Tall, b: Tall) -> Entry { entry(width, min(a, b), (a - b).abs()) }
 
 test "every figure is on a page once, is traced, and touches no other" (
   sizes: List<List<(Wide, Tall, Tall)>>,
 ) {
   rows =
-    sizes.filter(each => each.size > 0).map(each => row(each.map(((w, a, b)) => entry(w, a, b))))
+    sizes.filter(each => each.size > 0).map(each => row(each.map(((w, a, b)) => fitting(w, a, b))))
   var models = List<(Int, Int)>(), traced = Set<(Int, Int)>()
   for page in arrange(rows, area) {
     expect page.lines.size > 0
