@@ -31,12 +31,49 @@ pub const badge_radius = 1.8
 pub const label_size = 3.0
 const label_gap = 1.0
 
+// Whether `drawn` is `ring`, point for point, at the pen's size.
+spec fn is_scaled(drawn: [Vector], ring: [Vector], pen: Pen) -> Bool {
+  drawn.size == ring.size and every i in 0..ring.size { identical(drawn[i], pen.on_paper(ring[i])) }
+}
+
+// Whether a route runs from each of a stroke's points to the next, at the pen's size.
+spec fn passes_through(path: [[Vector; 4]], knots: [curve.Knot], pen: Pen) -> Bool {
+  path.size == knots.size - 1 and every i in 0..path.size {
+    identical(path[i][0], pen.on_paper(knots[i].at.vector()))
+      and identical(path[i][3], pen.on_paper(knots[i + 1].at.vector()))
+  }
+}
+
 pub fn draw(figure: Figure, pen: Pen) -> Drawing {
-  // The strokes are numbered from 1, in the figure's order.
+  // The strokes are numbered from 1, in the figure's order, and each one's route passes through
+  // all of its points.
   claim result.guides.size == figure.strokes.size
   claim every i, guide in result.guides {
-    guide.number == i + 1
-      and identical(guide.path[0][0], pen.on_paper(figure.strokes[i][0].at.vector()))
+    guide.number == i + 1 and passes_through(guide.path, figure.strokes[i], pen)
+  }
+
+  // Every stroke gets all of its ink, and there's no other ink.
+  claim every knots in figure.strokes {
+    every ring in nib.ink(nib.sweep(knots)) {
+      any drawn in result.ink { is_scaled(drawn, ring, pen) }
+    }
+  }
+
+  claim every drawn in result.ink {
+    any knots in figure.strokes {
+      any ring in nib.ink(nib.sweep(knots)) { is_scaled(drawn, ring, pen) }
+    }
+  }
+
+  // Every measure gets its dots and its count. A length of n dots gets exactly n.
+  claim result.gauges.size == figure.measures.size and result.counts.size == figure.measures.size
+  claim every i, measure in figure.measures { result.counts[i].text == measure.count().label() }
+  claim every i, measure in figure.measures {
+    every n: Int {
+      if spans(measure, n) {
+        result.gauges[i].whole.size == n and result.gauges[i].part is none
+      }
+    }
   }
 
   ink = figure.strokes.flat_map(knots => nib.ink(nib.sweep(knots))).map(ring => scaled(ring, pen))
