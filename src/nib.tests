@@ -1,5 +1,6 @@
 import vectors { vec2 }
 import ./samples { Sketch, knot, sketched }
+import ./viewer { distance_to_line, edges, is_filled }
 
 fn inked_area(knots: Knots) -> F64 { ink(sweep(knots)).sum(ring => area(ring)) }
 
@@ -35,23 +36,6 @@ test "the nib holds each stated angle at its point, and never overshoots" (sketc
       expect low - 1e-9 <= easing.at(F64(step) / 10.0) <= high + 1e-9
     }
   }
-}
-
-fn distance_to_line(point: Vector, a: Vector, b: Vector) -> F64 {
-  if a == b { return (point - a).length() }
-  t = ((point - a).dot(b - a) / (b - a).length_squared()).clamp(0.0, 1.0)
-  (point - a.mix(b, t)).length()
-}
-
-fn edges(rings: [Ring]) -> List<(Vector, Vector)> {
-  rings.flat_map(ring => List.filled_by(ring.size, i => (ring[i], ring[(i + 1) % ring.size])))
-}
-
-// The nonzero rule, as a viewer applies it.
-fn is_filled(outline: [(Vector, Vector)], point: Vector) -> Bool {
-  upward = outline.count(((a, b)) => a.y <= point.y < b.y and (b - a).cross(point - a) > 0.0)
-  downward = outline.count(((a, b)) => b.y <= point.y < a.y and (b - a).cross(point - a) < 0.0)
-  upward != downward
 }
 
 // The plain way to draw a stroke is to stamp the nib very often.

@@ -1,5 +1,4 @@
-import ./samples { Sketch, Step, sketched }
-import ./curve
+import ./samples { Sketch, Step, sketched, written }
 
 const upright = `
   stroke upright(height) {
@@ -67,17 +66,6 @@ fn tally(example: [u8]) -> List<Int> {
 
 expect tally(letters) == [6, 16, 7 + 6 + 11 + 5 + 2 + 4 + 6, 1]
 expect tally(words) == [2 * 3, 2 * 15, 2 * (3 + 9 + 5 + 3 * 6), 0]
-
-fn written(name: Str, knots: curve.Knots) -> Text {
-  var source = "stroke {name} \{\n"
-  for i, knot in knots {
-    source += "p{i}: ({knot.at.x}, {knot.at.y}) nib {knot.nib} touch {knot.touch}"
-    if knot.heading is some(heading) { source += " heading {heading}" }
-    source += if knot.is_corner { " corner\n" } else { "\n" }
-  }
-
-  source + "}\n"
-}
 
 // Reads back, from one stroke's guide in an image, the points that its curves start and end at.
 fn route_in(guide: Str) -> List<(F64, F64)> {

@@ -10,20 +10,33 @@ pub type Quarters = Int where 0 <= it <= 4
 
 pub data Sketch { x: Step, y: Step, heading: Step?, is_corner: Bool, nib: Step, lift: Quarters }
 
+pub fn Sketch.knot(self) -> Knot {
+  Knot {
+    at: Point { x: Number(@x), y: Number(@y) },
+    heading: @heading.map(step => Number(step * 45)),
+    is_corner: @is_corner,
+    nib: Number(45 + @nib * 15),
+    touch: Number.units(100_000 - @lift * 25_000),
+  }
+}
+
 // Starts left of the grid and ends right of it, so that any sketches make a stroke.
 pub fn sketched(sketches: [Sketch]) -> Knots {
   var knots: List<Knot> = [knot(-5, 0)]
-  for sketch in sketches {
-    knots.push(Knot {
-      at: Point { x: Number(sketch.x), y: Number(sketch.y) },
-      heading: sketch.heading.map(step => Number(step * 45)),
-      is_corner: sketch.is_corner,
-      nib: Number(45 + sketch.nib * 15),
-      touch: Number.units(100_000 - sketch.lift * 25_000),
-    })
-  }
-
+  for sketch in sketches { knots.push(sketch.knot()) }
   knots.push(knot(5, 0))
   knots.dedup_by(each => each.at)
   knots
+}
+
+// A stroke's definition, with its points named p0, p1 and so on.
+pub fn written(name: Str, knots: Knots) -> Text {
+  var source = "stroke {name} \{\n"
+  for i, knot in knots {
+    source += "p{i}: ({knot.at.x}, {knot.at.y}) nib {knot.nib} touch {knot.touch}"
+    if knot.heading is some(heading) { source += " heading {heading}" }
+    source += if knot.is_corner { " corner\n" } else { "\n" }
+  }
+
+  source + "}\n"
 }
