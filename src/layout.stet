@@ -37,26 +37,196 @@ const caption_height = 6
 const figure_gap = 7
 const line_gap = 6
 
-pub fn arrange(rows: [Row], area: Area) -> List<Page> {
-  var lines = List<Line>()
-  for index, row in rows { lines.append(lines_of(row, index, area)) }
+spec fn headroom(has_caption: Bool) -> Int {
+  if has_caption { caption_height } else { 0 }
+}
 
-  var pages = List<Page>()
-  for i, spot in flow(lines.map(line => line.height), area.height, line_gap) {
-    if spot.run == pages.size { pages.push(Page { lines: [] }) }
-    line = Line { ..lines[i], top: spot.offset, baseline: spot.offset + lines[i].baseline }
-    pages[spot.run].lines.push(line)
+// Whether each figure is whole within its line, below any caption, and left of the earlier ones.
+spec fn is_well_set(line: Line, row: Row, area: Area) -> Bool {
+  every item in line.items {
+    item.entry < row.entries.size
+      and 0 <= item.x - row.extent(item).left
+      and item.x + row.extent(item).right <= area.width
+      and line.top + headroom(line.has_caption) <= line.baseline - row.extent(item).above
+      and line.baseline + row.extent(item).below <= line.top + line.height
+  }
+    and every j, later in line.items {
+      every i in 0..j {
+        later.x + row.extent(later).right < line.items[i].x - row.extent(line.items[i]).left
+      }
+    }
+}
+
+// Whether each line is whole on its page, and below the earlier ones.
+spec fn is_well_stacked(lines: [Line], area: Area) -> Bool {
+  every j, line in lines {
+    0 <= line.top
+      and line.top + line.height <= area.height
+      and every i in 0..j { lines[i].top + lines[i].height < line.top }
+  }
+}
+
+spec fn shows(line: Line, entry: Int, is_tracing: Bool) -> Bool {
+  any item in line.items { item.entry == entry and item.is_tracing == is_tracing }
+}
+
+// Whether a figure would fit on a page of its own. A row's first model has the caption above it.
+spec fn fits_alone(row: Row, entry: Int, area: Area) -> Bool {
+  row.entries.get(entry) is some(Entry { model, tracing })
+    and model.left + model.right <= area.width
+    and headroom(row.has_caption and entry == 0) + model.above + model.below <= area.height
+    and tracing.left + tracing.right <= area.width
+    and tracing.above + tracing.below <= area.height
+}
+
+pub fn arrange(rows: [Row], area: Area) -> List<Page> {
+  // Every figure is shown as a model, and as a tracing.
+  claim if succeeds {
+    every index, row in rows {
+      every entry in 0..row.entries.size {
+        every is_tracing: Bool {
+          any page in result {
+            any line in page.lines { line.row == index and shows(line, entry, is_tracing) }
+          }
+        }
+      }
+    }
   }
 
+  // Nothing runs over an edge, and no two figures touch.
+  claim if succeeds {
+    every page in result { is_well_stacked(page.lines, area) }
+  }
+
+  claim if succeeds {
+    every page in result {
+      every line in page.lines {
+        line.row < rows.size and is_well_set(line, rows[line.row], area)
+      }
+    }
+  }
+
+  // A sheet is only refused for a figure that's too large by itself, and that one is named.
+  claim if fails DoesNotFit { row, entry, .. } {
+    row < rows.size and entry < rows[row].entries.size and not fits_alone(rows[row], entry, area)
+  }
+
+  var lines = List<Line>()
+  for index, row in rows {
+    invariant every line in lines {
+      line.row < rows.size and is_well_set(line, rows[line.row], area)
+    }
+
+    invariant every done in 0..index {
+      every entry in 0..rows[done].entries.size {
+        every is_tracing: Bool {
+          any line in lines { line.row == done and shows(line, entry, is_tracing) }
+        }
+      }
+    }
+
+    lines.append(lines_of(row, index, area))
+  }
+
+  pages_of(lines, area)
+}
+
+spec fn is_moved(after: Line, before: Line) -> Bool {
+  after == Line { ..before, top: after.top, baseline: after.baseline }
+    and after.baseline - after.top == before.baseline - before.top
+}
+
+// Puts each line below the one before it, and starts a new page when there's no room left.
+fn pages_of(lines: [Line], area: Area) -> List<Page> {
+  require every line in lines { 0 <= line.height <= area.height }
+
+  claim every page in result { is_well_stacked(page.lines, area) }
+
+  // No line is lost or made up.
+  claim every line in lines {
+    any page in result {
+      any placed in page.lines { is_moved(placed, line) }
+    }
+  }
+
+  claim every page in result {
+    every placed in page.lines {
+      any line in lines { is_moved(placed, line) }
+    }
+  }
+
+  var pages = List<Page>(), stack = List<Line>(), top = 0
+  for i, line in lines {
+    invariant top >= 0 and every placed in stack { placed.top + placed.height < top }
+    invariant is_well_stacked(stack, area)
+    invariant every page in pages { is_well_stacked(page.lines, area) }
+    invariant every placed in stack {
+      any each in lines { is_moved(placed, each) }
+    }
+
+    invariant every page in pages {
+      every placed in page.lines {
+        any each in lines { is_moved(placed, each) }
+      }
+    }
+
+    invariant every done in 0..i {
+      any placed in stack { is_moved(placed, lines[done]) } or any page in pages {
+        any placed in page.lines { is_moved(placed, lines[done]) }
+      }
+    }
+
+    if top + line.height > area.height {
+      pages.push(Page { lines: stack })
+      (stack, top) = ([], 0)
+    }
+
+    stack.push(Line { ..line, top, baseline: top + line.baseline - line.top })
+    top += line.height + line_gap
+  }
+
+  if not stack.is_empty() { pages.push(Page { lines: stack }) }
   pages
 }
 
 // Sets a row from right to left, as Arabic is read: its models, one tracing of each, and as many
 // more tracings as fill the last line. Each line's top is left at 0.
 fn lines_of(row: Row, index: Size, area: Area) -> List<Line> {
+  claim if succeeds {
+    every each in result { each.row == index and is_well_set(each, row, area) }
+  }
+
+  claim if succeeds {
+    every entry in 0..row.entries.size {
+      every is_tracing: Bool {
+        any each in result { shows(each, entry, is_tracing) }
+      }
+    }
+  }
+
+  claim if fails DoesNotFit { row: blamed, entry, .. } {
+    blamed == index and entry < row.entries.size and not fits_alone(row, entry, area)
+  }
+
   count = row.entries.size
   var lines = List<Line>(), line = empty_line(index, row.has_caption), free: Int = area.width
   for i in 0..2 * count + area.width / figure_gap {
+    invariant if i == 0 {
+      line == empty_line(index, row.has_caption) and free == area.width
+    }
+
+    invariant every each in lines { each.row == index and is_well_set(each, row, area) }
+    invariant line.row == index and line.top == 0 and free <= area.width
+    invariant is_well_set(line, row, area)
+    invariant every each in line.items { free < each.x - row.extent(each).left }
+    invariant every entry in 0..min(i, count) {
+      shows(line, entry, false) or any each in lines { shows(each, entry, false) }
+    }
+
+    invariant every entry in 0..min(i - count, count) {
+      shows(line, entry, true) or any each in lines { shows(each, entry, true) }
+    }
+
     item = Item { entry: i % count, is_tracing: i >= count, x: 0 }
     extent = row.extent(item)
 
@@ -96,34 +266,4 @@ fn Line.height_with(self, extent: Extent) -> Int {
 
 fn Row.extent(self, item: Item) -> Extent {
   if item.is_tracing { @entries[item.entry].tracing } else { @entries[item.entry].model }
-}
-
-// A run is a page of lines.
-data Spot { run: Size, offset: Int }
-
-// Puts each size after the one before it, and starts a new run when there's no room left.
-fn flow(sizes: [Int], room: Size, gap: Size) -> List<Spot> {
-  require every size in sizes { 0 <= size <= room }
-
-  // Everything gets a place, and nothing runs over the edge.
-  claim result.size == sizes.size
-  claim every i in 0..sizes.size { 0 <= result[i].offset <= room - sizes[i] }
-
-  // Everything keeps its order, and nothing overlaps.
-  claim every j in 0..sizes.size {
-    every i in 0..j {
-      result[i].run < result[j].run
-        or (result[i].run == result[j].run
-          and result[i].offset + sizes[i] + gap <= result[j].offset)
-    }
-  }
-
-  var spots = List<Spot>(), run: Size = 0, offset = 0
-  for size in sizes {
-    if offset + size > room { (run, offset) = (run + 1, 0) }
-    spots.push(Spot { run, offset })
-    offset += size + gap
-  }
-
-  spots
 }
