@@ -1,0 +1,135 @@
+// The measuring dots on a printed sheet, compared with README.md's rules for them.
+import vectors { vec2 }
+import ./dots { Vector }
+import ./measure { Axis }
+import ./pages
+import ./sheet
+import ./viewer { Element, are_at, edges, images_in, is_at, is_filled }
+
+type Halves = Int where -6 <= it <= 6
+
+data Ruler { axis: Axis, from: (Halves, Halves), to: (Halves, Halves), shift: Halves }
+
+// In tenths of a millimeter.
+type Tenths = Int where 1 <= it <= 80
+
+// A stroke that has these measures, and is joined at `joint`.
+data Lesson { rulers: [Ruler; 3], joint: (Halves, Halves), pen: Tenths }
+
+fn in_dots(point: (Halves, Halves)) -> Vector { vec2(F64(point.0), F64(point.1)).scale(0.5) }
+
+fn written(point: (Halves, Halves)) -> Text { "({point.0}, {point.1}) / 2" }
+
+fn image_of(source: Str) -> Element { images_in(pages.as_svg(sheet.read(source)))[0] }
+
+fn Lesson.image(self) -> Element {
+  lines = @rulers.map(it => {
+    "measure {it.axis.name} from {written(it.from)} to {written(it.to)} shift {it.shift} / 2"
+  })
+
+  image_of("""
+    pen {@pen / 10}.{@pen % 10} mm; paper A3
+    stroke s \{ (0, 0); (0, 1); {lines.join("; ")} }
+    figure f \{ draw s at {written(@joint)}; draw s bare }
+    row f
+    """)
+}
+
+// Where one of the stroke's points belongs on the page.
+fn Lesson.place(self, model: Element, point: Vector) -> Vector {
+  joined = point + in_dots(@joint)
+  model.origin + vec2(joined.x, -joined.y).scale(F64(@pen) * 0.141421356)
+}
+
+// The row of dots that a measure should get.
+data Chain { start: Vector, step: Vector, hundredths: Int }
+
+fn Ruler.chain(self) -> Chain {
+  (from, shift) = (in_dots(@from), F64(@shift) / 2.0)
+  var span = in_dots(@to) - from
+  if @axis is :height { span.x = 0.0 }
+  if @axis is :width { span.y = 0.0 }
+  step = span.normalize_or_zero()
+  aside = match @axis {
+    :height => vec2(shift, 0.0)
+    :width => vec2(0.0, shift)
+    :length => vec2(-step.y * shift, step.x * shift)
+  }
+
+  hundredths = (span.length() * 100.0).round().to_int() else panic("a length is finite")
+  Chain { start: from + aside, step, hundredths }
+}
+
+// The corners of a square that stands on its tip at `place` dots along, cut off after `share`.
+fn Chain.corners(self, place: Int, share: F64) -> List<Vector> {
+  [0.0, min(share, 0.5), share].flat_map(ahead => {
+    middle = @start + @step.scale(F64(place) + ahead)
+    across = vec2(@step.y, -@step.x).scale(min(ahead, 1.0 - ahead))
+    [middle + across, middle - across]
+  })
+}
+
+// Whether the element is one convex polygon, with just these corners.
+fn has_corners(element: Element, corners: [Vector]) -> Bool {
+  [ring] = element.rings() else return false
+  turns = edges([ring]).flat_map(((a, b)) => ring.map(point => (b - a).cross(point - a)))
+  (turns.all(turn => turn >= 0.0) or turns.all(turn => turn <= 0.0))
+    and ring.all(point => corners.any(corner => is_at(point, corner)))
+    and corners.all(corner => ring.any(point => is_at(point, corner)))
+}
+
+test "five dots of a 2 mm pen stand on one another, and reach 14.142 mm" {
+  model = image_of(`pen 2 mm; stroke s { (0, 5); (0, 0); measure height from end to start }; row s`)
+    .only("model")
+  tips = [0.0, 2.828, 5.657, 8.485, 11.314, 14.142]
+  expect model.all("dot").size == 5
+  for i, dot in model.all("dot") {
+    waist = (tips[i] + tips[i + 1]) / 2.0
+    corners = [(0.0, tips[i]), (1.414, waist), (0.0, tips[i + 1]), (-1.414, waist)]
+    expect has_corners(dot, corners.map(((x, up)) => model.origin + vec2(x, -up)))
+  }
+}
+
+test "every measure's dots lie tip to tip along it, at the pen's size" (lesson: Lesson) {
+  image = lesson.image()
+  model = image.only("model")
+  expect model.all("measure").size == 3
+  expect image.all("dot").size == lesson.rulers.sum(ruler => ruler.chain().hundredths / 100)
+  for i, gauge in model.all("measure") {
+    chain = lesson.rulers[i].chain()
+    (whole, rest) = (chain.hundredths / 100, chain.hundredths % 100)
+    expect (gauge.all("dot").size, gauge.all("part-dot").size) == (whole, min(rest, 1))
+    for place, dot in gauge.all("dot") + gauge.all("part-dot") {
+      corners = chain.corners(place, if place < whole { 1.0 } else { F64(rest) / 100.0 })
+      expect has_corners(dot, corners.map(corner => lesson.place(model, corner)))
+    }
+  }
+}
+
+test "every measure has its count, and thin lines to the two points that it measures" (
+  lesson: Lesson,
+) {
+  model = lesson.image().only("model")
+  counts = model.children.filter(child => child.tag == "text")
+  expect counts.size == 3
+  for i, ruler in lesson.rulers {
+    chain = ruler.chain()
+    expect counts[i].text == "{F64(chain.hundredths) / 100.0}"
+
+    (from, to) = (in_dots(ruler.from), in_dots(ruler.to))
+    end = chain.start + chain.step.scale((to - from).dot(chain.step))
+    [first, last] = model.all("measure")[i].children[0].trails else panic("two thin lines")
+    expect are_at(first.points, [chain.start, from].map(point => lesson.place(model, point)))
+    expect are_at(last.points, [end, to].map(point => lesson.place(model, point)))
+  }
+}
+
+test "a count is printed beside the middle of its dots" {
+  model = image_of(`stroke s { (0, 4); (0, 0); measure height from end to start shift 2 }; row s`)
+    .only("model")
+  [count] = model.children.filter(child => child.tag == "text") else panic("one count")
+
+  // The dots' right tips are 10.607 mm out, and their middle is 8.485 mm up.
+  expect (count.get("x"), count.get("y"), count.get("text-anchor"))
+    == ("12.597", "-7.405", "middle")
+}
