@@ -31,6 +31,7 @@
 - A name in a stroke or a figure hides the same name at the top level, or a direction such as `left`.
 - Stroke numbers, counts and the thickness of lines are the same size for every pen, to stay legible.
   An outline is drawn just outside the ink, 0.2 mm thick.
+- A stroke's number or a count is never put on a whole measuring dot, or on another number.
 - Each model is traced at least once, on a new line or page if need be. More tracings fill the line.
 - A figure's room includes the baseline, and figures on one line share a baseline. A figure starts a
   new line if it would make its line too wide, or too tall for the page.

@@ -82,6 +82,11 @@ pub fn draw(figure: Figure, pen: Pen) -> Drawing {
   var clearing = Clearing()
   for ring in ink + gauges.flat_map(each => each.rings()) { clearing.avoid(ring) }
 
+  // A wide pen's dot has room for a count, which would be red on red.
+  for each in gauges {
+    for dot in each.whole { clearing.avoid_inside(dot, dot[0].mix(dot[2], 0.5)) }
+  }
+
   var guides = List<Guide>(), counts = List<Label>()
   for i, knots in figure.strokes { guides.push(guide_for(knots, i + 1, pen, edit clearing)) }
   for measure in figure.measures { counts.push(count_label(measure, pen, edit clearing)) }

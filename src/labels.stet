@@ -29,6 +29,16 @@ pub fn Clearing.avoid(edit self, ring: [Vector]) {
   }
 }
 
+// Keeps labels off the inside of a convex polygon, by smaller and smaller copies of its edges that
+// are too close for a label to fit between.
+pub fn Clearing.avoid_inside(edit self, ring: [Vector], center: Vector) {
+  reach = ring.map(corner => (corner - center).length()).max() else return
+  layers = index_of(reach) / 3 + 1  // They're at most three cells apart.
+  for layer in 1..layers {
+    @avoid(ring.map(corner => center.mix(corner, F64(layer) / F64(layers))))
+  }
+}
+
 // Returns the center of a free box that reaches `half` each way, and takes that box. It's at least
 // `distance` from `near`, as close as it can be, and then as nearly `toward` as it can be.
 pub fn Clearing.place(

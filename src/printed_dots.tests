@@ -133,3 +133,30 @@ test "a count is printed beside the middle of its dots" {
   expect (count.get("x"), count.get("y"), count.get("text-anchor"))
     == ("12.597", "-7.405", "middle")
 }
+
+// Counts and dots are both red, so a count on a dot can't be seen.
+fn expect_counts_off_the_dots(model: Element) {
+  for count in model.children.filter(child => child.tag == "text") {
+    middle = count.origin + vec2(count.number("x"), count.number("y") - 1.0)
+    expect not model.all("dot").any(dot => is_filled(edges(dot.rings()), middle))
+  }
+}
+
+test "no count is hidden on a dot" (lesson: Lesson) {
+  expect_counts_off_the_dots(lesson.image().only("model"))
+}
+
+test "a count isn't put inside a wide pen's dot, though it would fit there" {
+  expect_counts_off_the_dots(
+    image_of("""
+      pen {each(6, 10, 25)} mm; paper A3
+      stroke s \{
+        (0, 3); (0, 0)
+        measure height from end to start shift 1
+        measure width from (1, 1.5) to (3, 1.5)
+      }
+      row s
+      """)
+      .only("model")
+  )
+}
