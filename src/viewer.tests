@@ -169,3 +169,50 @@ pub fn is_filled(outline: [(Vector, Vector)], point: Vector) -> Bool {
   downward = outline.count(((a, b)) => b.y <= point.y < a.y and (b - a).cross(point - a) < 0.0)
   upward != downward
 }
+
+pub data Bounds { low: Vector, high: Vector }
+
+pub fn Bounds.holds(self, other: Bounds) -> Bool {
+  @low.min(other.low) == @low and @high.max(other.high) == @high
+}
+
+pub fn Bounds.is_clear_of(self, other: Bounds) -> Bool {
+  (low, high) = (@low.max(other.low), @high.min(other.high))
+  low.x > high.x or low.y > high.y
+}
+
+// The box around all that an element paints, with the thickness of its lines.
+pub fn Element.bounds(self) -> Bounds {
+  edge = if @attributes.has("stroke") { @number("stroke-width") / 2.0 } else { 0.0 }
+  points = @extremes().flat_map(point => [point - vec2(edge, edge), point + vec2(edge, edge)])
+    + @children.map(child => child.bounds()).flat_map(box => [box.low, box.high])
+  var box = Bounds { low: points[0], high: points[0] }
+  for point in points {
+    box = Bounds { low: box.low.min(point), high: box.high.max(point) }
+  }
+
+  box
+}
+
+// Text is taken to be 0.6 of its font's size wide for each character, and 0.72 of it high.
+fn Element.extremes(self) -> List<Vector> {
+  match @tag {
+    "circle" => [-@number("r"), @number("r")].map(r => @center() + vec2(r, r))
+    "rect" => [@origin, @origin + vec2(@number("width"), @number("height"))]
+    "text" => {
+      size = vec2(0.6 * F64(@text.char_count()), 0.72).scale(@number("font-size"))
+      ahead = match @get("text-anchor") {
+        "end" => 0.0
+        "middle" => size.x / 2.0
+        else => size.x
+      }
+
+      end = @origin + vec2(@number("x") + ahead, @number("y"))
+      [end - size, end]
+    }
+    else => @trails.flat_map(trail => {
+      trail.points
+        + List.filled_by(trail.handles.size * 20, i => trail.point_at(i / 20, F64(i % 20) / 20.0))
+    })
+  }
+}

@@ -1,0 +1,254 @@
+// Whole printed pages: which figures are on them, where they stand, and what surrounds them.
+import vectors { vec2 }
+import ./pages
+import ./sheet
+import ./viewer { Bounds, Element, are_at, images_in }
+
+// Each letter has a shape of its own. They reach above and below the baseline, lie far from their
+// origins, bulge past their points, and have their dots on every side.
+const alphabet = `
+  stroke tall { (0, 9); (0.3, 0); measure height from end to start shift 1.5 }
+  stroke deep { (0, -1); (-1, -8.5); measure length from start to end shift -1 }
+  stroke wide { (0, 1); (-5, 0); (-10.25, 1); measure width from start to end shift 2 }
+  stroke far { (500, 3); (502, 4); measure width from start to end shift -4 }
+  stroke bowl { (0, 0) heading 150; (1.5, 0) heading 210 }
+  figure pair { first: draw tall bare; draw bowl at first.end }
+  `
+
+type Letter = tall | deep | wide | far | bowl | pair
+
+const letters_example: [u8] = embed "../examples/letters.reed"
+const words_example: [u8] = embed "../examples/words.reed"
+
+table Stock   | setting: Str       | css: Str           | width: Int | height: Int {
+  a3          | "A3"               | "A3 portrait"      | 297        | 420
+  a4          | "A4"               | "A4 portrait"      | 210        | 297
+  a5          | "A5"               | "A5 portrait"      | 148        | 210
+  letter      | "letter"           | "letter portrait"  | 216        | 279
+  a3_wide     | "A3 landscape"     | "A3 landscape"     | 420        | 297
+  a4_wide     | "A4 landscape"     | "A4 landscape"     | 297        | 210
+  a5_wide     | "A5 landscape"     | "A5 landscape"     | 210        | 148
+  letter_wide | "letter landscape" | "letter landscape" | 279        | 216
+}
+
+// With these pens, each letter fits the smallest paper.
+type Millimeters = Int where 2 <= it <= 6
+
+data Exercise { has_caption: Bool, letters: List<Letter> } where 1 <= letters.size <= 4
+
+data Lesson { stock: Stock, pens: List<Millimeters>, rows: List<Exercise> }
+  where 1 <= pens.size <= 2, 1 <= rows.size <= 6
+
+fn Lesson.sheet(self) -> sheet.Sheet {
+  var source = "{alphabet}\ntitle \"Meşk\"; paper {@stock.setting}"
+  source += "\npen {@pens.map(width => "{width} mm").join(", ")}"
+  for i, row in @rows {
+    source += if row.has_caption { "\nrow \"Row {i}\" " } else { "\nrow " }
+    source += row.letters.map(letter => letter.name).join(", ")
+  }
+
+  sheet.read(source)
+}
+
+fn Lesson.pages(self) -> List<Element> { images_in(pages.as_svg(@sheet()))[0].all("page") }
+
+// A page's captions, baselines, models and tracings.
+fn contents(page: Element) -> [Element] { page.children[page.children.size - 1].children }
+
+fn footer(page: Element) -> [Element] { page.children[page.children.size - 2].children }
+
+fn is_figure(element: Element) -> Bool { element.class is "model" | "tracing" }
+
+fn shape_of(figure: Element) -> Text { figure.only("ink").get("d") }
+
+// Tells a figure's letter by its ink, which is compared with each letter's when it's printed alone.
+fn reading_of(printed: [Element], pen: Millimeters) -> List<Text> {
+  shapes = Letter.all.map(letter => {
+    alone = pages.as_svg(sheet.read("{alphabet}\npen {pen} mm; paper A5; row {letter.name}"))
+    shape_of(images_in(alone)[0].only("model"))
+  })
+
+  printed.flat_map(page => {
+    items = contents(page).filter(item => item.tag != "path").sorted_by(item => {
+      if is_figure(item) {
+        (item.origin.y, -item.bounds().low.x)
+      } else {
+        (item.bounds().high.y, 0.0)
+      }
+    })
+
+    items.map(item => {
+      if not is_figure(item) { return item.text }
+      letter = shapes.find(shape_of(item)) else panic("this isn't any letter, at this pen's size")
+      "{item.class} {Letter.all[letter].name}"
+    })
+  })
+}
+
+fn expect_rows(reading: [Text], rows: [Exercise]) {
+  var at = 0
+  for i, row in rows {
+    caption: List<Text> = if row.has_caption { ["Row {i}"] } else { [] }
+    expected = caption + row.letters.map(letter => "model {letter.name}")
+    expect reading[at..].first_items(expected.size) == expected
+    at += expected.size
+
+    traced =
+      reading[at..].find_where(item => not item.starts_with("tracing")) else (reading.size - at)
+    expect traced >= row.letters.size
+    for j in 0..traced {
+      expect reading[at + j] == "tracing {row.letters[j % row.letters.size].name}"
+    }
+
+    at += traced
+  }
+
+  expect at == reading.size
+}
+
+test "each pen's pages have every row: its caption, its models, and their tracings in turn" (
+  lesson: Lesson,
+) {
+  printed = lesson.pages()
+  var first = 0
+  for pen in lesson.pens {
+    count = footer(printed[first])[2].text.trim_prefix("1 / ").to_int() else panic("a first page")
+    own = printed[first..first + count]
+    for i, page in own {
+      expect footer(page)[2].text == "{i + 1} / {count}"
+      expect footer(page)[3].text == "{pen} mm · ◆ {(F64(pen) * 1.41421).to_fixed(2)} mm"
+    }
+
+    expect_rows(reading_of(own, pen), lesson.rows)
+    first += count
+  }
+
+  expect first == printed.size
+}
+
+test "every model and tracing stands on a printed baseline" (lesson: Lesson) {
+  for page in lesson.pages() {
+    baselines = contents(page).flat_map(item => item.trails)
+    figures = contents(page).filter(is_figure)
+    expect figures.size > 0
+    expect baselines.all(line => figures.any(figure => figure.origin.y == line.end().y))
+    for figure in figures {
+      ends = [12, lesson.stock.width - 12].map(x => vec2(F64(x), figure.origin.y))
+      expect baselines.count(line => are_at(line.points, ends)) == 1
+    }
+  }
+}
+
+fn expect_apart(boxes: [Bounds]) {
+  for i, box in boxes { expect boxes[..i].all(other => box.is_clear_of(other)) }
+}
+
+// A printer can't reach the last few millimeters of its paper.
+fn expect_whole_and_apart(page: Element) {
+  paper = page.only("rect").bounds()
+  printable = Bounds { low: vec2(10.0, 10.0), high: paper.high - vec2(10.0, 10.0) }
+  title = page.children.filter(child => child.tag == "text")
+  items = title + footer(page)[1..] + contents(page).filter(item => item.tag != "path")
+  boxes = items.map(item => item.bounds())
+  expect boxes.all(box => printable.holds(box))
+  expect_apart(boxes)
+  for model in page.all("model") { expect_apart(model.all("text").map(text => text.bounds())) }
+
+  // The figures keep to the margins too, which are the ends of their baselines.
+  area = Bounds { low: vec2(12.0, 24.0), high: paper.high - vec2(12.0, 20.0) }
+  expect items.filter(is_figure).all(figure => area.holds(figure.bounds()))
+}
+
+test "everything is whole on the paper, and clear of its neighbors" (lesson: Lesson) {
+  for page in lesson.pages() { expect_whole_and_apart(page) }
+}
+
+test "the examples are whole on the paper, and so are a long title and a long caption" {
+  long = "Meşk ".repeat(60)
+  source = each(
+    letters_example.utf8_lossy(),
+    words_example.utf8_lossy(),
+    "{alphabet}\ntitle \"{long}\"; row \"{long}\" tall",
+  )
+
+  for page in images_in(pages.as_svg(sheet.read(source)))[0].all("page") {
+    expect_whole_and_apart(page)
+  }
+}
+
+test "both formats have the same pages, at true size, on every paper" {
+  stock = each(Stock.all)
+  rows = Letter.all.map(letter => Exercise { has_caption: true, letters: [letter, :deep] })
+  lesson = Lesson { stock, pens: [6, 3], rows }
+  (width, height) = (stock.width, stock.height)
+  web_page = pages.as_html(lesson.sheet())
+  leaves = images_in(web_page)
+  [image] = images_in(pages.as_svg(lesson.sheet())) else panic("one image")
+
+  expect web_page.contains("@page \{ size: {stock.css} }")
+  for rule in [`@page { margin: 0 }`, `body { margin: 0 }`, `svg + svg { break-before: page }`] {
+    expect web_page.contains(rule)
+  }
+
+  expect is_true_size(image, width, height * leaves.size)
+  expect image.children.size == leaves.size and leaves.size > 2
+  for i, page in image.children {
+    expect page.get("transform") == "translate(0,{i * height})"
+    expect is_true_size(leaves[i], width, height) and leaves[i].children == page.children
+    expect page.children[0].bounds().high == vec2(F64(width), F64(height))
+    expect page.children[1].text == "Meşk"
+
+    bar = footer(page)[0].trails[0]
+    expect bar.end() - bar.points[0] == vec2(50.0, 0.0) and footer(page)[1].text == "50 mm"
+  }
+}
+
+fn is_true_size(image: Element, width: Int, height: Int) -> Bool {
+  image.get("width") == "{width}mm"
+    and image.get("height") == "{height}mm"
+    and image.get("viewbox") == "0 0 {width} {height}"
+}
+
+// A mark's name and paint. An edge is left out if it wouldn't show.
+fn paint_of(mark: Element) -> Text {
+  name = if mark.class == "" { mark.tag } else { mark.class }
+  var paint = "{name} {mark.attributes.get("fill") else "black"}"
+  if mark.attributes.has("stroke") and mark.number("stroke-width") > 0.0 {
+    paint += ", edge {mark.get("stroke")} {mark.get("stroke-width")}"
+    if mark.attributes.has("stroke-dasharray") { paint += " dashed" }
+    if mark.attributes.get("paint-order") == "stroke" { paint += " under the fill" }
+  }
+
+  if mark.tag == "text" { paint += ", size {mark.get("font-size")}" }
+  if mark.tag == "circle" { paint += ", radius {mark.get("r")}" }
+  paint
+}
+
+test "each mark shows against what's under it, with the same lines and figures for every pen" {
+  source = `stroke s { (0, 1.5); (0, 0); measure height from end to start shift 1 }; row s`
+  page = images_in(pages.as_svg(sheet.read("pen {each(1, 20)} mm; {source}")))[0].only("page")
+  var paints = marks_in(page).map(paint_of)
+  paints.dedup()
+  expect paints == [
+    "rect #fff",  // The paper, and its footer.
+    "path none, edge #2b2118 0.15",
+    "text #2b2118, size 3",
+    "ink #fff, edge #b9ad9c 0.4 under the fill",  // The tracings, and the baseline.
+    "path black, edge #b9ad9c 0.15",
+    "ink #efe6d5, edge #2b2118 0.4 under the fill",  // The model.
+    "path #c0392b, edge #c0392b 0.1 dashed",         // Its measure.
+    "dot #c0392b",
+    "part-dot #fff, edge #c0392b 0.2",
+    "text #c0392b, size 3",
+    "route none, edge #1f5f8b 0.15 dashed",  // Its guide.
+    "path #1f5f8b",
+    "path #1f5f8b, edge #1f5f8b 0.1",
+    "circle #1f5f8b, radius 0.3",
+    "circle #1f5f8b, radius 1.8",
+    "text #fff, size 2.5",
+  ]
+}
+
+fn marks_in(element: Element) -> List<Element> {
+  if element.tag == "g" { element.children.flat_map(child => marks_in(child)) } else { [element] }
+}
