@@ -48,6 +48,21 @@ test "a figure that's too large is refused, and not shrunk" {
     == "with a 3 mm pen, 'upright' needs at least 8 by 42428 mm, but the paper has room for 186 by 253"
 }
 
+test "the call that's too large is the one that's pointed out" {
+  // The first is refused when it's laid out, and the second before it's drawn.
+  call = each("upright(17.5)", "upright(99)")
+  source = upright + "pen 10 mm; row upright(1), upright(2); row upright(3), {call}, upright(4)"
+  expect as_svg(sheet.read(source)) fails Mistake { .. }
+  _ = as_svg(sheet.read(source)) catch mistake { expect source[mistake.at..].starts_with(call) }
+}
+
+test "a figure can take the whole width between the margins" {
+  // Its number is above its middle, and a dot of this pen is 1.414 mm.
+  hook = `pen 1 mm; stroke s(x) { (9, 9) nib 90; (0, 0) corner; (x, 0) };`
+  expect mistake_in(hook + "row s(130.4)") == "no mistake"
+  expect mistake_in(hook + "row s(130.5)").contains("needs at least 187 by")
+}
+
 test "a web page has an image for each piece of paper" {
   page = as_html(sheet.read(upright + `title "A & B"; paper A5; pen 2 mm, 3 mm; row upright(5)`))
   expect page.contains("<title>A &amp; B</title>") and page.contains("size: A5 portrait")

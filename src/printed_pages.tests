@@ -154,6 +154,9 @@ fn expect_whole_and_apart(page: Element) {
   expect_apart(boxes)
   for model in page.all("model") { expect_apart(model.all("text").map(text => text.bounds())) }
 
+  // A mitered corner would reach past its box.
+  expect page.all("ink").all(ink => ink.get("stroke-linejoin") == "round")
+
   // The figures keep to the margins too, which are the ends of their baselines.
   area = Bounds { low: vec2(12.0, 24.0), high: paper.high - vec2(12.0, 20.0) }
   expect items.filter(is_figure).all(figure => area.holds(figure.bounds()))
@@ -190,6 +193,7 @@ test "both formats have the same pages, at true size, on every paper" {
     expect web_page.contains(rule)
   }
 
+  expect image.get("xmlns") == "http://www.w3.org/2000/svg"
   expect is_true_size(image, width, height * leaves.size)
   expect image.children.size == leaves.size and leaves.size > 2
   for i, page in image.children {

@@ -147,3 +147,14 @@ test "each stroke's number is tied to its start, and its arrow points along its 
     expect (tip - left.mix(right, 0.5)).normalize_or_zero().dot(arrival) > 0.999
   }
 }
+
+test "numbers of one, two and three digits are in order, and fit their badges" {
+  draws = List.filled_by(120, i => "draw s at ({i % 12 * 3}, {i / 12 * 3})").join("; ")
+  source = "stroke s \{ (0, 0); (0, -1) }; figure f \{ {draws} }; row f"
+  guides = images_in(pages.as_svg(sheet.read(source)))[0].all("guide")
+  expect guides.size == 120
+  for i, guide in guides {
+    number = guide.only("text")
+    expect number.text == "{i + 1}" and guide.all("circle")[1].bounds().holds(number.bounds())
+  }
+}
