@@ -43,6 +43,20 @@ test "a corner leaves both of its sides straight" {
   expect is_near(segments[1].point_at(0.5), vec2(2.0, 1.0))
 }
 
+test "a heading at a corner is only the way that the pen leaves" {
+  segments = through([knot(0, 0), Knot { ..knot(2, 0), is_corner: true, heading: 45 }, knot(2, 2)])
+  expect is_along(segments[0].arriving, vec2(1.0, 0.0))
+  expect is_along(segments[1].leaving, vec2(1.0, 1.0))
+}
+
+test "an about-face turns left, whichever way it lies and however long it is" {
+  (x, y) = each((1, 0), (-1, 0), (0, 1), (0, -1), (3, 7), (-7, 3))
+  length = each(1..=9) * 10_000
+  far = knot(Number.units(x * length), Number.units(y * length))
+  segments = through([knot(0, 0), far, knot(Number(-x), Number(-y))])
+  expect far.at.vector().cross(segments[1].leaving) > 0.0
+}
+
 test "a curve keeps to its points and headings, and only has kinks at corners" (
   sketches: List<Sketch>,
 ) {

@@ -51,6 +51,28 @@ test "the teacher can say where a stroke's end is" {
   expect figure.strokes[0][2] == knot(-2, -3)
 }
 
+test "a measure uses the end that the teacher named" {
+  figure = run(`stroke s { (0, 0); end: (5, 0); (7, 0); measure width from start to end }; s`)
+  expect figure.measures[0].count().label() == "5"
+}
+
+test "a name hides a direction" {
+  expect run(`stroke s(left) { (0, 0); (left, up) }; s(2)`).strokes[0][1] == knot(2, 90)
+}
+
+test "an angle is from -360 to 360" {
+  setting = each("nib", "heading")
+  (sign, source) = (each("", "-"), "stroke s(a) \{ (0, 0) {setting} a; (1, 0) };")
+  expect mistake_in(source + "s({sign}360)") == "no mistake"
+  expect mistake_in(source + "s({sign}360.00001)").ends_with("an angle is from -360 to 360")
+}
+
+test "a name has to come before its use, but only in a definition that's run" {
+  early = `stroke early { (0, 0); (n, 0); let n = 1 };`
+  expect mistake_in(early + "early") == "n, 0);: nothing above is named 'n'"
+  expect mistake_in(early + bar + "bar(1)") == "no mistake"
+}
+
 test "a wrong call is pointed out" {
   expect mistake_in(bar + "bat(1)") == "bat(1): no stroke or figure is named 'bat'"
   expect mistake_in(bar + "bar") == "bar: 'bar' needs its 'length'"
@@ -126,6 +148,7 @@ fn tower(levels: Int, copies: Int) -> Text {
 
 test "a figure can't grow without bound" {
   expect run(tower(1, 999)).strokes.size == 999
+  expect mistake_in(tower(1, 1000)).ends_with("'f1' needs at most 999 strokes")
   expect mistake_in(tower(60, 2)).ends_with("'f10' needs at most 999 strokes")
   expect run(tower(98, 1)).strokes.size == 1
   expect mistake_in(tower(99, 1)).ends_with("figures can be nested at most 100 deep")

@@ -42,6 +42,8 @@ test "the format goes by --format, or else by the name of the output" with scena
     expect page.starts_with("<!doctype html>")
     expect run_command("in.reed -o a.HTML") == CommandResult {}
     expect read_file("a.HTML") == page
+    expect run_command("in.reed -o a.txt --format html") == CommandResult {}
+    expect read_file("a.txt") == page
     expect run_command("in.reed -o a.pdf") == CommandResult {
       exit_code: 2,
       stderr: "reed: end the name after --out with .svg or .html, or give --format\n",

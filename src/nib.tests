@@ -38,6 +38,15 @@ test "the nib holds each stated angle at its point, and never overshoots" (sketc
   }
 }
 
+test "the nib turns by the difference as it's written" {
+  poses = sweep([Knot { ..knot(0, 0), nib: 350 }, Knot { ..knot(4, 0), nib: 10 }])
+  turns = List.filled_by(poses.size - 1, i => {
+    poses[i].half.cross(poses[i + 1].half).atan2(poses[i].half.dot(poses[i + 1].half))
+  })
+
+  expect turns.all(turn => turn < 0.0) and turns.sum().to_degrees().is_near(-340.0, 1e-6)
+}
+
 // The plain way to draw a stroke is to stamp the nib very often.
 fn stamps(knots: Knots, per_segment: Int) -> List<Pose> {
   (angles, touches) = (ease(knots, each => F64(each.nib)), ease(knots, each => F64(each.touch)))
