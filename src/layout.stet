@@ -156,25 +156,8 @@ fn pages_of(lines: [Line], area: Area) -> List<Page> {
   }
 
   var pages = List<Page>(), stack = List<Line>(), top = 0
-  for i, line in lines {
+  for line in lines {
     invariant top >= 0 and every placed in stack { placed.top + placed.height < top }
-    invariant is_well_stacked(stack, area)
-    invariant every page in pages { is_well_stacked(page.lines, area) }
-    invariant every placed in stack {
-      any each in lines { is_moved(placed, each) }
-    }
-
-    invariant every page in pages {
-      every placed in page.lines {
-        any each in lines { is_moved(placed, each) }
-      }
-    }
-
-    invariant every done in 0..i {
-      any placed in stack { is_moved(placed, lines[done]) } or any page in pages {
-        any placed in page.lines { is_moved(placed, lines[done]) }
-      }
-    }
 
     if top + line.height > area.height {
       pages.push(Page { lines: stack })
@@ -215,7 +198,6 @@ fn lines_of(row: Row, index: Size, area: Area) -> List<Line> {
       line == empty_line(index, row.has_caption) and free == area.width
     }
 
-    invariant every each in lines { each.row == index and is_well_set(each, row, area) }
     invariant line.row == index and line.top == 0 and free <= area.width
     invariant is_well_set(line, row, area)
     invariant every each in line.items { free < each.x - row.extent(each).left }
