@@ -247,5 +247,9 @@ fn Line.height_with(self, extent: Extent) -> Int {
 }
 
 fn Row.extent(self, item: Item) -> Extent {
+  // The claims above measure by this function too, so they wouldn't notice a slip in it.
+  claim if item.is_tracing { result == @entries[item.entry].tracing }
+  claim if not item.is_tracing { result == @entries[item.entry].model }
+
   if item.is_tracing { @entries[item.entry].tracing } else { @entries[item.entry].model }
 }
