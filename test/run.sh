@@ -35,6 +35,10 @@ for source in - /dev/stdin; do
   cmp in.svg kept.reed
 done
 
+# It's still that file if it's open for writing too.
+expect_exit 2 "$PROGRAM" - -o in.svg <> in.svg
+cmp in.svg kept.reed
+
 echo old | tee redirected.svg > piped.svg
 expect_exit 0 "$PROGRAM" - -o redirected.svg < in.reed
 cat in.reed | expect_exit 0 "$PROGRAM" - -o piped.svg
