@@ -37,4 +37,6 @@
   new line if it would make its line too wide, or too tall for the page.
 - A caption stays with its row's first model, so the two have to fit on a page together.
 - A title or a caption that looks too long for its line is set smaller.
+- A sheet that would go into its own source is refused. reed can't stop `reed a.reed > a.reed`, since
+  the shell empties the file first, and can't tell where a pipe's text came from.
 - The name after `--out` has to end in .svg or .html, unless `--format` is given.

@@ -94,11 +94,11 @@ after the source has been read and run, and stop before the SVG is written.
 | 4. Dots | Adding a part to a figure keeps its measures. In a drawing, each measure that spans a whole number of dots gets exactly that many, and no piece of another, with any pen. | That the dots lie tip to tip along the measure. Fractions, the printed count, and `bare`. |
 | 5. Order | A part's strokes are added after the earlier ones, and a figure's strokes are numbered from 1 in that order. | Where the numbers and the arrows go. |
 | 6. Pages | Given a box for each figure, the layout places every one as a model and as a tracing, within the area that it's given, and touching no other. It only refuses a box that wouldn't fit a page by itself (with its caption, if it's a row's first model), and says which. | That a box holds its whole figure, and the area is inside the margins. The order of rows and models. The quick refusal of a figure that's far too large, and the line that a message points to. |
-| 7. Files | No file is changed but by saving the sheet. It isn't saved or printed until all of it has been drawn without a mistake, nor saved until the file has been compared with the source. | That the comparison sees through links and standard input. That a failed save leaves the old sheet or the new one. |
+| 7. Files | No file is changed but by saving the sheet. It isn't saved or printed until all of it has been drawn without a mistake, and the place that it goes to has been compared with the source. | That the comparison sees through links and standard input and output. That a failed save leaves the old sheet or the new one. |
 
 Reading and running the language is only tested. So is the printed sheet: src/viewer.tests reads the
 SVG and the HTML back into marks on a page, and src/printed_*.tests compare those with generated
 sources, for rules 1 to 6. Printing from a browser hasn't been tried.
 
-Checked at run time: the limits in package.stet let the program open only the source and the file
-after `--out`.
+Checked at run time: the limits in package.stet let the program open only the source, the file
+after `--out`, and its standard input and output.

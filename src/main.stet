@@ -27,7 +27,7 @@ type Format = svg | html
 
 type Failure = mistake(Text) | cannot_start(Text) | cannot_write(Text)
 
-// `file` is what the text was read from, unless it was typed or piped to standard input.
+// `file` is what the text was read from, which may be a pipe or a terminal.
 data Source { text: Text, file: io.Stat? }
 
 fn read_source(options: Options) -> Source {
@@ -40,10 +40,11 @@ fn read_source(options: Options) -> Source {
   Source { text, file }
 }
 
-// Standard input can be a file too, as in `reed - -o a.svg < a.svg`.
+// Standard input can be a file too, as in `reed - -o a.svg < a.svg`. It can't be opened as one if
+// it's been read from, or is open for writing.
 fn read_bytes(named: Path?) -> (List<u8>, io.Stat?) {
   if named is some(path) { return (io.reader(path).read_all(), io.stat(path)) }
-  file = io.open_stdin() else return (io.read_stdin(), none)
+  file = io.open_stdin() else return (io.read_stdin(), io.stat("/dev/stdin"))
   (file.read_all(), file.stat())
 }
 
@@ -75,9 +76,14 @@ fn describe(mistake: Mistake, file: Str, source: Str) -> Text {
   lines.join("\n")
 }
 
-fn refuse_to_overwrite(source: Source, out: Path) {
-  old_sheet = io.stat(out) catch error { fail Failure.cannot_write("{error}") }
-  if source.file is some(file) and old_sheet is some(other) and file.is_same_file(other) {
+// Standard output can be the source too, as in `reed a.reed >> a.reed`. A terminal can safely be
+// both.
+fn refuse_to_overwrite(source: Source, out: Path?) {
+  target = io.stat(out else "/dev/stdout") catch error { fail Failure.cannot_write("{error}") }
+  if source.file is some(file)
+      and file.kind is :file
+      and target is some(other)
+      and file.is_same_file(other) {
     fail Failure.cannot_start("the sheet would overwrite its source")
   }
 }
@@ -86,11 +92,9 @@ fn run(options: Options) {
   // Nothing is written until the whole sheet has been drawn without a mistake.
   claim before io.save_or_print(_, _) { render returned _ }
 
-  // Nor until the file that it replaces has been compared with the source that was read.
+  // Nor until the place that it goes to has been compared with the source that was read.
   claim before io.save_or_print(target, _) {
-    if target is some(path) {
-      last read_source returned source and refuse_to_overwrite(source, path) returned _
-    }
+    last read_source returned source and refuse_to_overwrite(source, target) returned _
   }
 
   // A run that reports no failure has written its sheet.
@@ -98,15 +102,14 @@ fn run(options: Options) {
 
   format = format_for(options)
   source = read_source(options)
-  if options.out is some(out) { refuse_to_overwrite(source, out.path()) }
+  out = options.out?.path()
+  refuse_to_overwrite(source, out)
 
   document = render(source.text, options, format) catch mistake {
     fail Failure.mistake(describe(mistake, options.source.text(), source.text))
   }
 
-  io.save_or_print(options.out?.path(), add => add(document)) catch error {
-    fail Failure.cannot_write("{error}")
-  }
+  io.save_or_print(out, add => add(document)) catch error { fail Failure.cannot_write("{error}") }
 }
 
 fn main() -> u8 {
