@@ -43,3 +43,13 @@ test "a wrong setting is pointed out" {
   expect mistake_in("row a b") == "6: expected the end of the line, but found 'b'"
   expect mistake_in("") == "0: there's nothing to draw: add a line such as 'row elif'"
 }
+
+test "a point that's written with a decimal comma and a semicolon isn't taken for another point" {
+  expect mistake_in(`stroke s { (0, 0); (1,5; -2) }; row s`)
+    == "23: expected ')', but found the end of the line"
+}
+
+test "a comment doesn't hide the point on the next line" {
+  source = "stroke s \{ (0, 0) # Top.{each("\r", "\u{2028}")}(1, 1)\n(2, 0) }; row s"
+  expect read(source).rows[0].models[0].figure.strokes[0].size == 3
+}
