@@ -100,3 +100,11 @@ test "a file that can't be read or written has its own exit code" with scenarios
 test "whatever fails, the saved sheet is the old one or the new one" with scenarios {
   with_tool(() => check_all_or_nothing("in.reed -o old.svg"))
 }
+
+test "a mistake has the same place, whichever line break the editor uses" with scenarios {
+  with_tool(() => {
+    bad = lesson.replace("lean: -1", "lean: (0, 0)")
+    ending = each("\r\n", "\r", "\u{2028}")
+    expect run_command("-", input: bad.replace("\n", ending)) == run_command("-", input: bad)
+  })
+}

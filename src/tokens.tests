@@ -39,3 +39,36 @@ test "a label is only taken with its colon" {
   expect input.eat_label() is none
   expect input.expected("a point").message == "expected a point, but found 'foot'"
 }
+
+table Word  | text: Str {
+  latin     | "c\u{327}anak"
+  arabic    | "ب2"
+  number    | "12.5"
+  open      | "("
+  close     | ")"
+  comma     | ","
+  minus     | "-"
+  semicolon | ";"
+}
+
+data Line { words: List<Word>, has_comment: Bool }
+
+fn written(lines: [Line], ending: Str) -> Text {
+  lines
+    .map(line => {
+      line.words.map(word => word.text).join(" ") + if line.has_comment { " # (a;" } else { "" }
+    })
+    .join(ending)
+}
+
+test "every word of a line is read, in its place" (words: List<Word>) {
+  source = written([Line { words, has_comment: true }], "")
+  all = read(source).all
+  expect all.size == words.size + 1
+  for i, word in words { expect source[all[i].at..].starts_with(word.text) }
+}
+
+test "lines are read alike, whichever line break the editor uses" (lines: List<Line>) {
+  ending = each("\r\n", "\r", "\u{b}", "\u{c}", "\u{85}", "\u{2028}", "\u{2029}")
+  expect kinds(written(lines, ending)) == kinds(written(lines, "\n"))
+}
