@@ -22,6 +22,8 @@
 - Numbers are exact to five decimal places, from -10000 to 10000. Products and quotients are rounded.
 - A measure is counted to the nearest hundredth of a dot, so `5 / 3 * 3` is shown as five dots. One
   of no length shows just the label 0.
+- A decimal is written with a point. `(1,5; 2)` is refused, but `boat(1,5)` gives `boat` two values.
+- Any of Unicode's line breaks ends a line, a comment or a quote, and counts in a message's line number.
 - A pen is from 0.1 to 50 mm wide, and an angle is from -360 to 360.
 - The nib turns by the difference as written: from 350 to 10 is 340 degrees back, and not 20 forward.
 - A stroke needs two points or more, and no point may be the same as the one before it.

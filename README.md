@@ -44,7 +44,7 @@ A point is `(x, y)` in dots, with x to the right and y up from the baseline. A d
 the pen makes, counted from tip to tip. Angles are in degrees, counterclockwise from the right, and
 `right`, `up`, `left` and `down` are 0, 90, 180 and 270. Numbers and points can be worked out with
 `+ - * /`, and a point has `.x` and `.y`. Names can be in any alphabet. `#` starts a comment, and `;`
-ends a line.
+ends a line. Otherwise a line goes on after a comma, and inside parentheses.
 
 A **stroke** is one movement of the pen. Each line is a point, which `name:` names, and then any of:
 

@@ -1,7 +1,6 @@
 // The command `reed`, which is the only code that reads or writes anything.
 import cli
 import io
-import scan
 import ./pages
 import ./pen { Pen }
 import ./sheet
@@ -67,10 +66,10 @@ fn render(source: Str, options: Options, format: Format) -> Text {
 }
 
 fn describe(mistake: Mistake, file: Str, source: Str) -> Text {
-  place = scan.position(source, mistake.at)
+  place = tokens.position(source, mistake.at)
   var lines: List<Text> = ["{file}:{place.line}:{place.column}: {mistake.message}"]
   for call in mistake.calls {
-    lines.push("  in '{call.text}', called on line {scan.position(source, call.at).line}")
+    lines.push("  in '{call.text}', called on line {tokens.position(source, call.at).line}")
   }
 
   lines.join("\n")

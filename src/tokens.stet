@@ -24,21 +24,33 @@ const digits = ascii_set("0123456789")
 pub fn read(source: Str) -> Tokens {
   var input = scan.new(source), all = List<Token>(), open_parentheses = 0
   loop {
-    _ = input.eat_chars_while(c => c != '\n' and is_blank(c))
-    if input.eat("#") { _ = input.eat_until('\n') }
+    _ = input.eat_chars_while(c => not is_line_break(c) and is_blank(c))
+    if input.eat("#") { _ = input.eat_chars_while(c => not is_line_break(c)) }
+
+    // A line goes on inside parentheses, and after a comma, unless a semicolon ends it.
+    goes_on = open_parentheses > 0 or all.last()?.kind == Kind.symbol(',')
+    if goes_on and input.eat_chars_while(is_line_break) != "" { continue }
+
     at = input.offset()
     kind = read_token(edit input)
     if kind == :symbol('(') { open_parentheses += 1 }
     if kind == :symbol(')') { open_parentheses -= 1 }
-
-    // A line goes on inside parentheses, and after a comma.
-    if kind is :line_end and (open_parentheses > 0 or all.last()?.kind == Kind.symbol(',')) {
-      continue
-    }
-
     all.push(Token { at, kind })
     if kind is :file_end { return Tokens { all } }
   }
+}
+
+// Unicode's line breaks. CR LF counts as one.
+fn is_line_break(c: Char) -> Bool { c is '\n'..='\r' | '\u{85}' | '\u{2028}' | '\u{2029}' }
+
+// The line and column of a byte offset. scan.position would count only the lines that end with LF.
+pub fn position(source: Str, at: Size) -> scan.Position {
+  var line = 1, column = 1
+  for c in source[..at].replace("\r\n", "\n").chars {
+    (line, column) = if is_line_break(c) { (line + 1, 1) } else { (line, column + 1) }
+  }
+
+  scan.Position { line, column }
 }
 
 // Editors leave byte-order marks, and direction marks around Arabic, that nobody can see to remove.
@@ -54,12 +66,14 @@ fn read_token(edit input: scan.Scanner) -> Kind {
   if first is '0'..='9' { return :number(read_number(edit input)) }
   if is_in_name(first) { return :name(unicode.nfc(input.eat_chars_while(is_in_name))) }
 
+  if input.eat("\r\n") { return :line_end }
+
   _ = input.next()
+  if first == ';' or is_line_break(first) { return :line_end }
   match first {
-    '\n' | ';' => :line_end
     '(' | ')' | '{' | '}' | ',' | ':' | '.' | '=' | '+' | '-' | '*' | '/' => :symbol(first)
     '"' => {
-      text = input.eat_chars_while(c => c is not '"' | '\n')
+      text = input.eat_chars_while(c => c != '"' and not is_line_break(c))
       if not input.eat("\"") { fail Mistake { at, message: "this quote isn't closed" } }
       :quoted(text)
     }
