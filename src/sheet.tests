@@ -53,3 +53,8 @@ test "a comment doesn't hide the point on the next line" {
   source = "stroke s \{ (0, 0) # Top.{each("\r", "\u{2028}")}(1, 1)\n(2, 0) }; row s"
   expect read(source).rows[0].models[0].figure.strokes[0].size == 3
 }
+
+test "a name can have the non-joiner of Ottoman spelling, or a direction mark before its digit" {
+  name = each("كشيده\u{200c}لى", "ب\u{200e}2")
+  expect mistake_in("stroke {name} \{ (0, 0); (1, 1) }; row {name}") == "no mistake"
+}
