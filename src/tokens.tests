@@ -72,3 +72,10 @@ test "lines are read alike, whichever line break the editor uses" (lines: List<L
   ending = each("\r\n", "\r", "\u{b}", "\u{c}", "\u{85}", "\u{2028}", "\u{2029}")
   expect kinds(written(lines, ending)) == kinds(written(lines, "\n"))
 }
+
+test "a mark that nobody can see changes nothing, wherever it is" (lines: List<Line>) {
+  source = written(lines, "\n")
+  mark = each("\u{200c}", "\u{200e}", "\u{61c}", "\u{ad}", "\u{fe0f}", "\u{3164}")
+  marked = mark + source.char_list().map(c => "{c}{mark}").join("")
+  expect kinds(marked) == kinds(source)
+}
