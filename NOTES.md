@@ -24,6 +24,8 @@
   of no length shows just the label 0.
 - A decimal is written with a point. `(1,5; 2)` is refused, but `boat(1,5)` gives `boat` two values.
 - Any of Unicode's line breaks ends a line, a comment or a quote, and counts in a message's line number.
+- Outside quotes, invisible marks such as a direction mark or a non-joiner are ignored, even inside a
+  name or a number. So two names that differ only by them are the same name.
 - A pen is from 0.1 to 50 mm wide, and an angle is from -360 to 360.
 - The nib turns by the difference as written: from 350 to 10 is 340 degrees back, and not 20 forward.
 - A stroke needs two points or more, and no point may be the same as the one before it.

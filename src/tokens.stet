@@ -19,12 +19,10 @@ data Token { at: Size, kind: Kind }
 // The last token is always the end of the file, and the position never passes it.
 pub type Tokens { all: List<Token>, position: Size = 0 } where position < all.size
 
-const digits = ascii_set("0123456789")
-
 pub fn read(source: Str) -> Tokens {
   var input = scan.new(source), all = List<Token>(), open_parentheses = 0
   loop {
-    _ = input.eat_chars_while(c => not is_line_break(c) and is_blank(c))
+    _ = eat_visible(edit input, c => c.is_space() and not is_line_break(c))
     if input.eat("#") { _ = input.eat_chars_while(c => not is_line_break(c)) }
 
     // A line goes on inside parentheses, and after a comma, unless a semicolon ends it.
@@ -53,8 +51,16 @@ pub fn position(source: Str, at: Size) -> scan.Position {
   scan.Position { line, column }
 }
 
-// Editors leave byte-order marks, and direction marks around Arabic, that nobody can see to remove.
-fn is_blank(c: Char) -> Bool { c.is_space() or unicode.is_default_ignorable(c) }
+// Consumes a run of characters, and returns it without its invisible marks. Editors leave
+// byte-order marks, and direction marks in and around Arabic, that nobody can see to remove.
+fn eat_visible(edit input: scan.Scanner, accepts: fn(Char) -> Bool) -> Text {
+  var visible = ""
+  for c in input.eat_chars_while(c => unicode.is_default_ignorable(c) or accepts(c)).chars {
+    if not unicode.is_default_ignorable(c) { visible.push_char(c) }
+  }
+
+  visible
+}
 
 fn is_in_name(c: Char) -> Bool {
   unicode.is_letter(c) or unicode.category(c).label.starts_with("M") or c is '0'..='9' | '_'
@@ -64,7 +70,9 @@ fn read_token(edit input: scan.Scanner) -> Kind {
   at = input.offset()
   first = input.peek() else return :file_end
   if first is '0'..='9' { return :number(read_number(edit input)) }
-  if is_in_name(first) { return :name(unicode.nfc(input.eat_chars_while(is_in_name))) }
+  if is_in_name(first) {
+    return :name(unicode.nfc(eat_visible(edit input, is_in_name)))
+  }
 
   if input.eat("\r\n") { return :line_end }
 
@@ -83,14 +91,17 @@ fn read_token(edit input: scan.Scanner) -> Kind {
 
 fn read_number(edit input: scan.Scanner) -> Number {
   at = input.offset()
-  input.skip_while(digits)
-  if input.eat(".") and not 1 <= input.eat_while(digits).size <= 5 {
-    fail Mistake { at, message: "write 1 to 5 digits after a decimal point" }
+  var written = eat_visible(edit input, c => c is '0'..='9')
+  if input.eat(".") {
+    decimals = eat_visible(edit input, c => c is '0'..='9')
+    if not 1 <= decimals.size <= 5 {
+      fail Mistake { at, message: "write 1 to 5 digits after a decimal point" }
+    }
+
+    written += ".{decimals}"
   }
 
-  if Exact.read(input.text_since(at)) is some(exact) and Number.of(exact) is some(number) {
-    return number
-  }
+  if Exact.read(written) is some(exact) and Number.of(exact) is some(number) { return number }
 
   fail Mistake { at, message: "a number can be at most 10000" }
 }
