@@ -77,6 +77,14 @@ test "a mistake is reported with its place, and the old sheet is kept" with scen
   })
 }
 
+test "a mistake in a default says which row led to it" with scenarios {
+  with_tool(() => {
+    source = "stroke s(a, b = 1 / a) \{ (0, 0); (a, b) }\nrow s(1)\nrow s(0)"
+    expect run_command("-", input: source).stderr
+      == "-:1:19: this divides by zero\n  in 's', called on line 3\n"
+  })
+}
+
 test "the source is never overwritten" with scenarios {
   with_tool(() => {
     write_file("in.svg", lesson)
