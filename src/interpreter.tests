@@ -136,6 +136,39 @@ test "a mistake lists the calls that led to it" {
   expect false
 }
 
+test "a mistake lists a call just when it lies in what that call draws" {
+  // Every X is a number that the definitions need. Each in turn is made a mistake.
+  pieces = `
+    stroke inner(a, b = X) {
+      let c = X
+      (X, 0) heading X nib X touch X
+      (a, X)
+      measure width from (X, 0) to (X, 0) shift X
+    }
+    figure outer(d, e = X) {
+      tip: (X, 0)
+      draw inner(X + 1) at (X, 0)
+    }
+    outer(X)
+    `.split('X')
+    .list()
+
+  cut = each(1..pieces.size)
+  before = pieces[..cut].join("1")
+  _ = run(before + "1 / 0" + pieces[cut..].join("1")) catch mistake {
+    expect mistake.at == before.size + 2
+    expect mistake.calls.map(call => call.text).join(" ") == match before.count("}") {
+      0 => "inner outer"
+      1 => "outer"
+      else => ""
+    }
+
+    return
+  }
+
+  expect false
+}
+
 // Each level draws the one below it `copies` times.
 fn tower(levels: Int, copies: Int) -> Text {
   var source = bar + `figure f0 { draw bar(1) };`
