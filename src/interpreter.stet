@@ -39,14 +39,19 @@ fn Library.run(self, call: Call, caller: Scope, callers: [Text]) -> Figure {
     fail Mistake { at, message: "figures can be nested at most {max_nesting} deep" }
   }
 
-  scope = @bind(definition, call, caller)
-  @run_body(definition, scope, callers + [name]) catch mistake {
+  arguments = arguments_of(call, definition, caller)
+  @run_body(definition, arguments, callers + [name]) catch mistake {
     fail Mistake { ..mistake, calls: mistake.calls + [call.name] }
   }
 }
 
-fn Library.run_body(self, definition: Definition, take scope: Scope, callers: [Text]) -> Figure {
-  var figure = Figure {}, knots = List<Knot>()
+fn Library.run_body(
+  self,
+  definition: Definition,
+  arguments: Map<Text, Value>,
+  callers: [Text],
+) -> Figure {
+  var scope = @bind(definition, arguments), figure = Figure {}, knots = List<Knot>()
   for statement in definition.statements {
     match statement {
       :constant(constant) => scope.define(constant.name, scope.value(constant.value))
@@ -96,8 +101,8 @@ fn lacks(definition: Definition, what: Str) -> Mistake {
   Mistake { at: definition.name.at, message: "'{definition.name.text}' needs {what}" }
 }
 
-// Returns the scope that a definition starts with. A default can use the parameters before it.
-fn Library.bind(self, definition: Definition, call: Call, caller: Scope) -> Scope {
+// Returns the values that a call gives, by name. It has to give each one that has no default.
+fn arguments_of(call: Call, definition: Definition, caller: Scope) -> Map<Text, Value> {
   var given = Map<Text, Value>()
   for position, argument in call.arguments {
     name = parameter_for(definition, argument, position)
@@ -105,18 +110,21 @@ fn Library.bind(self, definition: Definition, call: Call, caller: Scope) -> Scop
     given[name.text] = caller.value(argument.value)
   }
 
+  for Parameter { name, default } in definition.parameters {
+    if default is none and not given.has(name.text) {
+      fail Mistake { at: call.name.at, message: "'{call.name.text}' needs its '{name.text}'" }
+    }
+  }
+
+  given
+}
+
+// Returns the scope that a definition starts with. A default can use the parameters before it.
+fn Library.bind(self, definition: Definition, arguments: Map<Text, Value>) -> Scope {
   var scope = Scope { sheet: @constants }
   for Parameter { name, default } in definition.parameters {
-    if given.swap_remove(name.text) is some(argument) {
-      scope.define(name, argument)
-    } else {
-      written = default else fail Mistake {
-        at: call.name.at,
-        message: "'{call.name.text}' needs its '{name.text}'",
-      }
-
-      scope.define(name, scope.value(written))
-    }
+    value = arguments.get(name.text) else scope.value(default else panic("the call was checked"))
+    scope.define(name, value)
   }
 
   scope

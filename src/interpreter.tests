@@ -79,6 +79,7 @@ test "a wrong call is pointed out" {
   expect mistake_in(bar + "bar(1, 2, 3)") == "3): 'bar' takes 2 values"
   expect mistake_in(bar + "bar(size: 1)") == "size: : 'bar' has no parameter 'size'"
   expect mistake_in(bar + "bar(1, length: 2)") == "length: 'length' is given twice"
+  expect mistake_in(`stroke s(a, a) { (0, 0) }; s(1)`) == "a) \{ (: 'a' is already defined"
   expect mistake_in(bar + bar + "bar(1)") == "bar(le: 'bar' is already defined"
 }
 
