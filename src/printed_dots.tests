@@ -160,3 +160,28 @@ test "a count isn't put inside a wide pen's dot, though it would fit there" {
       .only("model")
   )
 }
+
+// The color that a model has at a point, apart from its guides and its lines.
+fn color_at(model: Element, point: Vector) -> Text {
+  marks = [model.only("ink")] + model.all("measure").flat_map(gauge => gauge.children)
+  top = marks.last_where(
+    mark => mark.get("fill") != "none" and is_filled(edges(mark.rings()), point)
+  )
+  top?.get("fill") else "none"
+}
+
+test "five dots are still five when a shorter measure lies along them" {
+  model = image_of(`
+    stroke s {
+      (0, 5); waist: (0, 2.9); (0, 0)
+      measure height from end to start shift 2
+      measure height from end to waist shift 2
+    }
+    row s
+    `)
+    .only("model")
+
+  for up in [0.5, 1.5, 2.5, 3.5, 4.5] {
+    expect color_at(model, model.origin + vec2(2.0, -up).scale(4.24264)) == "#c0392b"
+  }
+}
