@@ -170,6 +170,15 @@ fn color_at(model: Element, point: Vector) -> Text {
   top?.get("fill") else "none"
 }
 
+test "every whole dot shows all over, whatever else is measured" (lesson: Lesson) {
+  model = lesson.image().only("model")
+  for ring in model.all("dot").flat_map(dot => dot.rings()) {
+    for corner in ring {
+      expect color_at(model, corner.mix(ring[0].mix(ring[2], 0.5), 0.3)) == "#c0392b"
+    }
+  }
+}
+
 test "five dots are still five when a shorter measure lies along them" {
   model = image_of(`
     stroke s {
