@@ -242,7 +242,7 @@ test "each mark shows against what's under it, with the same lines and figures f
     "ink #efe6d5, edge #2b2118 0.4 under the fill",  // The model.
     "path #c0392b, edge #c0392b 0.1 dashed",         // Its measure.
     "dot #c0392b",
-    "part-dot #fff, edge #c0392b 0.2",
+    "part-dot none, edge #c0392b 0.2",
     "text #c0392b, size 3",
     "route none, edge #1f5f8b 0.15 dashed",  // Its guide.
     "path #1f5f8b",

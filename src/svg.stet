@@ -43,11 +43,12 @@ fn outline(ink: [Ring], edge: Str, fill: Str) -> Html {
     """
 }
 
+// A piece of a dot isn't filled, even with white, since another measure's dot may lie under it.
 fn gauge(gauge: Gauge) -> Html {
   var marks = gauge.whole.map(ring => dot(ring))
   if gauge.part is some(part) {
     marks.push("""
-      <path class="part-dot" d="{closed_path([part])}" fill="#fff" stroke-width="0.2"/>
+      <path class="part-dot" d="{closed_path([part])}" fill="none" stroke-width="0.2"/>
 
       """)
   }
