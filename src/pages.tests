@@ -70,6 +70,11 @@ test "a web page has an image for each piece of paper" {
   expect page.count(`class="dot"`) == 10
 }
 
+test "a page for letter paper on its side is at most 8.5 inches, or 215.9 mm, high" {
+  page = as_html(sheet.read(upright + "paper letter landscape; row upright(5)"))
+  expect page.contains("size: letter landscape") and page.contains(`width="279mm" height="215mm"`)
+}
+
 const letters: [u8] = embed "../examples/letters.reed"
 const words: [u8] = embed "../examples/words.reed"
 
