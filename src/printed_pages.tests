@@ -207,6 +207,30 @@ test "both formats have the same pages, at true size, on every paper" {
   }
 }
 
+// The sizes are those of CSS Paged Media, in millimeters.
+test "a page fits on the paper that it asks for, with less than a millimeter to spare" {
+  lesson = Lesson {
+    stock: each(Stock.all),
+    pens: [3],
+    rows: [Exercise { has_caption: false, letters: [:tall] }],
+  }
+
+  web_page = pages.as_html(lesson.sheet())
+  asked = web_page.cut_text("size: ").1 else panic("a page asks for its paper")
+  (name, rest) = asked.cut(' ')
+  (short, long) = match name {
+    "A3" => (297.0, 420.0)
+    "A4" => (210.0, 297.0)
+    "A5" => (148.0, 210.0)
+    "letter" => (8.5 * 25.4, 11.0 * 25.4)
+    else => panic("an unknown paper")
+  }
+
+  paper = if rest?.starts_with("landscape") == true { vec2(long, short) } else { vec2(short, long) }
+  spare = paper - images_in(web_page)[0].only("rect").bounds().high
+  expect 0.0 <= spare.x < 1.0 and 0.0 <= spare.y < 1.0
+}
+
 fn is_true_size(image: Element, width: Int, height: Int) -> Bool {
   image.get("width") == "{width}mm"
     and image.get("height") == "{height}mm"
