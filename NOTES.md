@@ -40,6 +40,7 @@
 - A figure's room includes the baseline, and figures on one line share a baseline. A figure starts a
   new line if it would make its line too wide, or too tall for the page.
 - A caption stays with its row's first model, so the two have to fit on a page together.
+- A page for letter paper is 215 by 279 mm, which is just inside the paper.
 - A title or a caption that looks too long for its line is set smaller.
 - A sheet that would go into its own source is refused. reed can't stop `reed a.reed > a.reed`, since
   the shell empties the file first, and can't tell where a pipe's text came from.

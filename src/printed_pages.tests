@@ -24,11 +24,11 @@ table Stock   | setting: Str       | css: Str           | width: Int | height: I
   a3          | "A3"               | "A3 portrait"      | 297        | 420
   a4          | "A4"               | "A4 portrait"      | 210        | 297
   a5          | "A5"               | "A5 portrait"      | 148        | 210
-  letter      | "letter"           | "letter portrait"  | 216        | 279
+  letter      | "letter"           | "letter portrait"  | 215        | 279
   a3_wide     | "A3 landscape"     | "A3 landscape"     | 420        | 297
   a4_wide     | "A4 landscape"     | "A4 landscape"     | 297        | 210
   a5_wide     | "A5 landscape"     | "A5 landscape"     | 210        | 148
-  letter_wide | "letter landscape" | "letter landscape" | 279        | 216
+  letter_wide | "letter landscape" | "letter landscape" | 279        | 215
 }
 
 // With these pens, each letter fits the smallest paper.

@@ -16,14 +16,14 @@ pub data Model { name: Name, figure: Figure }
 
 pub data Paper { size: PaperSize, is_landscape: Bool = false }
 
-// In millimeters.
+// In millimeters, rounded down so that a page never spills over its paper.
 pub type Side = Int where 148 <= it <= 420
 
 pub table PaperSize | short: Side | long: Side {
   a3                | 297         | 420
   a4                | 210         | 297
   a5                | 148         | 210
-  letter            | 216         | 279
+  letter            | 215         | 279
 }
 
 pub fn Paper.sides(self) -> (Side, Side) {
