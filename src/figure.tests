@@ -32,3 +32,10 @@ test "a joined stroke curves as it did before" (sketches: List<Sketch>, x: Step,
     expect (segment.arriving - moved[i].arriving).length() < 1e-6
   }
 }
+
+test "a stroke that turns back after a tiny step loops the same way when it's joined far off" {
+  knots: Knots = [knot(0, 0), knot(0.00001, -0.00001), knot(-3, 3), knot(-6, 0)]
+  figure = Figure { strokes: [knots], anchors: Map.of_pairs([("start", knots[0].at)]) }
+  moved = curve.through(figure.joined("start", Point { x: 300, y: 0 }).strokes[0])
+  expect (moved[2].leaving - curve.through(knots)[2].leaving).length() < 1e-6
+}
