@@ -22,14 +22,21 @@ test "a join is refused for a missing anchor, or a point out of range" {
   expect bar().joined("start", Point { x: -9_999, y: 0 }) fails dots.ArithmeticError.too_large
 }
 
-test "a joined stroke curves as it did before" (sketches: List<Sketch>, x: Step, y: Step) {
-  knots = sketched(sketches)
+test "a joined stroke of any size curves exactly as it did before" (
+  sketches: List<Sketch>,
+  x: Step,
+  y: Step,
+) {
+  scale: dots.Number = each(1, 0.00001)
+  knots: Knots = sketched(sketches).map(it => {
+    Knot { ..it, at: Point { x: dots.multiply(it.at.x, scale), y: dots.multiply(it.at.y, scale) } }
+  })
+
   figure = Figure { strokes: [knots], anchors: Map.of_pairs([("start", knots[0].at)]) }
   target = Point { x: dots.Number.units(x * 12_345), y: dots.Number.units(y * 98_765_431) }
   moved = curve.through(figure.joined("start", target).strokes[0])
   for i, segment in curve.through(knots) {
-    expect (segment.leaving - moved[i].leaving).length() < 1e-6
-    expect (segment.arriving - moved[i].arriving).length() < 1e-6
+    expect segment.leaving == moved[i].leaving and segment.arriving == moved[i].arriving
   }
 }
 
