@@ -47,7 +47,7 @@ pub fn through(knots: Knots) -> List<Segment> {
 data Bend { leaving: F64, arriving: F64 }
 
 fn bent_segment(from: Point, to: Point, bend: Bend) -> Segment {
-  chord = to.vector() - from.vector()
+  chord = from.way_to(to)
   Segment {
     from,
     leaving: chord.rotate(direction(bend.leaving)).scale(reach(bend.leaving, bend.arriving)),
@@ -74,7 +74,7 @@ fn choose_bends(knots: [Knot]) -> List<Bend> {
     is_end = last == knots.size - 1
     if is_end or knot.is_corner or knot.heading is not none {
       arrival = if knot.is_corner and not is_end { none } else { knot.heading }
-      points = knots[first..=last].map(each => each.at.vector())
+      points = knots[first..=last].map(each => each.at)
       bends.append(bends_of_run(points, knots[first].heading, arrival))
       first = last
     }
@@ -85,13 +85,13 @@ fn choose_bends(knots: [Knot]) -> List<Bend> {
 
 // Finds the bends that make the curvature nearly equal on both sides of each point. An end with no
 // heading curves as much as its neighbor does.
-fn bends_of_run(points: [Vector], departure: Number?, arrival: Number?) -> List<Bend> {
+fn bends_of_run(points: [Point], departure: Number?, arrival: Number?) -> List<Bend> {
   n = points.size - 1
   if n == 1 and departure is none and arrival is none {
     return [Bend { leaving: 0.0, arriving: 0.0 }]
   }
 
-  chords = List.filled_by(n, i => points[i + 1] - points[i])
+  chords = List.filled_by(n, i => points[i].way_to(points[i + 1]))
   turns = List.filled_by(n + 1, i => if 0 < i < n { turn(chords[i - 1], chords[i]) } else { 0.0 })
 
   var equations: List<Equation> = [

@@ -39,6 +39,10 @@ pub fn Point.minus(self, other: Point) -> Point {
 
 pub fn Point.vector(self) -> Vector { vec2(F64(@x), F64(@y)) }
 
+// The way to another point. It's subtracted before it's rounded to floats, so moving both points
+// can't change it.
+pub fn Point.way_to(self, other: Point) -> Vector { vec2(F64(other.x - @x), F64(other.y - @y)) }
+
 // The unit vector at an angle in radians, counterclockwise from the right.
 pub fn direction(angle: F64) -> Vector { vec2(angle.cos(), angle.sin()) }
 

@@ -75,7 +75,7 @@ fn Easing.at(self, t: F64) -> F64 {
 fn ease(knots: Knots, setting: fn(Knot) -> F64) -> List<Easing> {
   n = knots.size - 1
   values = knots.map(setting)
-  lengths = List.filled_by(n, i => (knots[i + 1].at.vector() - knots[i].at.vector()).length())
+  lengths = List.filled_by(n, i => knots[i].at.way_to(knots[i + 1].at).length())
   rates = List.filled_by(n, i => (values[i + 1] - values[i]) / lengths[i])
   slopes = List.filled_by(n + 1, i => {
     (before, after) = (rates[max(i - 1, 0)], rates[min(i, n - 1)])
