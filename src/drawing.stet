@@ -5,7 +5,7 @@ import ./dots { Vector }
 import ./figure { Figure }
 import ./labels { Clearing }
 import ./layout { Entry, Extent }
-import ./measure { Measure, spans }
+import ./measure { Marks, Measure, spans }
 import ./nib { Ring }
 import ./pen { Pen }
 
@@ -34,6 +34,16 @@ const label_gap = 1.0
 // Whether `drawn` is `ring`, point for point, at the pen's size.
 spec fn is_scaled(drawn: [Vector], ring: [Vector], pen: Pen) -> Bool {
   drawn.size == ring.size and every i in 0..ring.size { identical(drawn[i], pen.on_paper(ring[i])) }
+}
+
+// Whether a gauge has just these dots and this piece of one, at the pen's size.
+spec fn has_marks(gauge: Gauge, marks: Marks, pen: Pen) -> Bool {
+  gauge.whole.size == marks.whole.size
+    and every i in 0..marks.whole.size { is_scaled(gauge.whole[i], marks.whole[i], pen) }
+    and match marks.part {
+      some(part) => gauge.part is some(drawn) and is_scaled(drawn, part, pen)
+      none => gauge.part is none
+    }
 }
 
 // Whether a route runs from each of a stroke's points to the next, at the pen's size.
@@ -75,6 +85,9 @@ pub fn draw(figure: Figure, pen: Pen) -> Drawing {
       }
     }
   }
+
+  // The dots are scaled as the ink is.
+  claim every i, measure in figure.measures { has_marks(result.gauges[i], measure.marks(), pen) }
 
   ink = figure.strokes.flat_map(knots => nib.ink(nib.sweep(knots))).map(ring => scaled(ring, pen))
   gauges = figure.measures.map(each => gauge(each, pen))

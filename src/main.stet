@@ -10,6 +10,10 @@ import ./tokens { Mistake }
 claim never uses files except [files.read, io.save_or_print]
 claim before io.save_or_print(_, _) inside run { not io.save_or_print called }
 
+// Nothing else is printed either, but for --help.
+claim never uses Console except [io.save_or_print, cli.read, cli.report]
+claim never uses Stdout except [io.save_or_print, cli.read, cli.report]
+
 // Draws a calligraphy practice sheet from strokes that are measured in dots of the pen.
 data Options {
   source: cli.FileOrDash,  // the sheet's source, or - for standard input

@@ -28,7 +28,25 @@ pub spec fn spans(measure: Measure, n: Int) -> Bool {
   }
 }
 
+// Whether the measure spans at least `low` units, and less than `high`.
+spec fn is_between(measure: Measure, low: Int, high: Int) -> Bool {
+  across = measure.to.x.units - measure.from.x.units
+  up = measure.to.y.units - measure.from.y.units
+  match measure.axis {
+    :height => low <= up.abs() < high
+    :width => low <= across.abs() < high
+    :length => (low < 0 or low * low <= across * across + up * up)
+      and across * across + up * up < high * high
+  }
+}
+
 pub fn Measure.count(self) -> Count {
+  // No count is off by more than half a hundredth, so four and a half dots never pass for five.
+  claim {
+    counted = result.whole * 100_000 + result.hundredths * 1000
+    is_between(self, counted - 500, counted + 500)
+  }
+
   claim every n: Int {
     if spans(self, n) { result.whole == n and result.hundredths == 0 }
   }
@@ -72,6 +90,10 @@ pub fn Measure.marks(self) -> Marks {
   claim every n: Int {
     if spans(self, n) { result.whole.size == n and result.part is none }
   }
+
+  // Any length gets the dots of its count, and a piece just if something is left over.
+  claim result.whole.size == @count().whole
+  claim (result.part is none) == (@count().hundredths == 0)
 
   count = @count()
   track = @track()
