@@ -6,7 +6,15 @@
   dot of length is the pen's width times √2.
 - **Is a stroke measured along the nib's middle, or around its ink?** Here a measure runs between
   two points that the teacher names, and the middle of the nib passes through a stroke's points. So
-  the ink reaches up to half a nib past the last dot.
+  the ink reaches up to half a nib past the last dot: a five-dot upright with the nib at 70 degrees
+  has 5.66 dots of ink.
+- **Should measures that overlap be refused, or moved apart?** Here each is drawn where it's stated,
+  so two on one line share their dots, and the teacher parts them with `shift`.
+- **Should a `let` or a parameter named `start` or `end` move that anchor?** Here only a point's label
+  does. With `let end = (5, 0)`, the block's own measures use that point, but a join uses the point
+  where the pen lifts. The alternative is to refuse those two names there.
+- **Should a title or a caption that starts in Arabic be set from right to left?** Here the line's
+  direction is left to right, so a full stop after Arabic words goes on their right.
 
 ## Rules that must always hold
 1. My stroke passes through every point that I state, in my order, at my direction and nib angle.
@@ -23,7 +31,7 @@
 - A measure is counted to the nearest hundredth of a dot, so `5 / 3 * 3` is shown as five dots. One
   of no length shows just the label 0.
 - A decimal is written with a point. `(1,5; 2)` is refused, but `boat(1,5)` gives `boat` two values.
-- Any of Unicode's line breaks ends a line, a comment or a quote, and counts in a message's line number.
+- Any of Unicode's line breaks ends a line, and counts in a message's line number.
 - Outside quotes, invisible marks such as a direction mark or a non-joiner are ignored, even inside a
   name or a number. So two names that differ only by them are the same name.
 - A pen is from 0.1 to 50 mm wide, and an angle is from -360 to 360.
@@ -32,6 +40,9 @@
 - A figure has from 1 to 999 strokes. Calls nest at most 100 deep, and none may draw itself.
 - Definitions can come in any order, but a `let` or a label has to come before its use in the same
   block. A measure can use any name in its block. A definition that no row reaches is read but not run.
+- Inside its own block, only a measure can use the `start` or `end` that the pen gives it.
+- A value without a label goes to the parameter at its position, even after a value that has one.
+- Where the touch is 0, the outline is still drawn, as a hairline.
 - A name in a stroke or a figure hides the same name at the top level, or a direction such as `left`.
 - Stroke numbers, counts and the thickness of lines are the same size for every pen, to stay legible.
   An outline is drawn just outside the ink, 0.2 mm thick.

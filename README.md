@@ -89,12 +89,12 @@ after the source has been read and run, and stop before the SVG is written.
 | Rule in NOTES.md | Proved | Only tested |
 |-|-|-|
 | 1. Points | A stroke's curve and its dashed route run from each of its points to the next, and the middle of the nib stands on every one. A drawing has every polygon that's worked out for each stroke's ink, and no others. | Smoothness, headings and nib angles. That those polygons cover what the nib swept. |
-| 2. Joins | A join is accepted if its anchor exists, and the move and the moved points are within ±10000. The anchor then lands exactly on its target. The points, measures and other anchors move by the same amount, and headings and nib angles stay as they were. | That a `draw` line joins the anchor and the target that it names. |
-| 3. Pens | The ink and the routes' points go through the same conversion from dots to millimeters. | That this gives the true size, and that measuring dots are scaled by it too. |
-| 4. Dots | Adding a part to a figure keeps its measures. In a drawing, each measure that spans a whole number of dots gets exactly that many, and no piece of another, with any pen. | That the dots lie tip to tip along the measure. Fractions, the printed count, and `bare`. |
+| 2. Joins | A join is accepted if its anchor exists, and the move and the moved points are within ±10000. The anchor then lands exactly on its target. The points, measures and other anchors move by the same amount, and headings and nib angles stay as they were. | That a `draw` line joins the anchor and the target that it names. That the curve between the points keeps its shape. |
+| 3. Pens | The ink, the routes' points and the measuring dots go through the same conversion from dots to millimeters. | That this conversion follows the pen's width, and gives the true size. |
+| 4. Dots | Adding a part to a figure keeps its measures. In a drawing, each measure that spans a whole number of dots gets exactly that many, and no piece of another, with any pen. Any other length is counted to the nearest hundredth, and gets that count's whole dots, and a piece if something is left over. | That the dots lie tip to tip along the measure, and that no other measure hides them. The size of a piece, the printed count, and `bare`. |
 | 5. Order | A part's strokes are added after the earlier ones, and a figure's strokes are numbered from 1 in that order. | Where the numbers and the arrows go. |
-| 6. Pages | Given a box for each figure, the layout places every one as a model and as a tracing, within the area that it's given, and touching no other. It only refuses a box that wouldn't fit a page by itself (with its caption, if it's a row's first model), and says which. | That a box holds its whole figure, and the area is inside the margins. The order of rows and models. The quick refusal of a figure that's far too large, and the line that a message points to. |
-| 7. Files | No file is changed but by saving the sheet. It isn't saved or printed until all of it has been drawn without a mistake, and the place that it goes to has been compared with the source. | That the comparison sees through links and standard input and output. That a failed save leaves the old sheet or the new one. |
+| 6. Pages | Given a box for each figure, the layout places every one as a model and as a tracing, within the area that it's given, and touching no other. It only refuses a box that wouldn't fit a page by itself (with its caption, if it's a row's first model), and says which. | That a box holds its whole figure, and the area is inside the margins. The order of rows and models, and that captions are shown. The quick refusal of a figure that's far too large, and the line that a message points to. |
+| 7. Files | No file is changed but by saving the sheet. It isn't saved or printed until all of it has been drawn without a mistake, and the place that it goes to has been compared with the source. | That the comparison sees through links and standard input and output. That what's written is the sheet, in the file that was named. That a failed save leaves the old sheet or the new one. |
 
 Reading and running the language is only tested. So is the printed sheet: src/viewer.tests reads the
 SVG and the HTML back into marks on a page, and src/printed_*.tests compare those with generated
