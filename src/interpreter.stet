@@ -179,6 +179,15 @@ fn name_point(edit figure: Figure, edit scope: Scope, name: Name, point: Point) 
 // `start` and `end` are where the pen first lands and last lifts, unless the teacher has given
 // those names to something else.
 fn name_ends(edit figure: Figure, edit scope: Scope) {
+  // Whatever draws the block finds each end where the block's own measures do.
+  claim every name in ["start", "end"] {
+    scope.own.has(name)
+      and if scope.own.get(name) is some(:point(point)) { figure.anchors.get(name) == point }
+  }
+
+  // A name that the teacher gave keeps its value.
+  claim every name, value in old scope.own { identical(scope.own.get(name), some(value)) }
+
   last_stroke = figure.strokes[figure.strokes.size - 1]
   ends = [("start", figure.strokes[0][0].at), ("end", last_stroke[last_stroke.size - 1].at)]
   for (name, point) in ends {

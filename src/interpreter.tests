@@ -56,6 +56,69 @@ test "a measure uses the end that the teacher named" {
   expect figure.measures[0].count().label() == "5"
 }
 
+// The ways that a block can give a name to a value, or leave it alone.
+type Naming = unnamed | label | constant | argument | default
+
+// A block `b` whose pen goes from (1, 1) to (5, 5), and which measures from its start to its end.
+// It may name (2, 3) its start, and (4, 7) its end. Returns its definition and a call of it.
+fn block(kind: syntax.Kind, namings: [Naming; 2]) -> (Text, Text) {
+  var parameters = List<Text>(), arguments = List<Text>(), lines = ""
+  for i, (name, point) in [("start", "(2, 3)"), ("end", "(4, 7)")] {
+    match namings[i] {
+      :unnamed => {}
+      :label => lines += "{name}: {point};"
+      :constant => lines += "let {name} = {point};"
+      :default => parameters.push("{name} = {point}")
+      :argument => {
+        parameters.push(name)
+        arguments.push("{name}: {point}")
+      }
+    }
+  }
+
+  body = match kind {
+    :stroke => "(1, 1); {lines} (5, 5)"
+    :figure => "draw bar(1) at (1, 1) bare; {lines} draw bar(1) with end at (5, 5) bare"
+  }
+
+  (
+    "{kind.name} b({parameters.join(", ")}) \{ measure length from start to end; {body} };",
+    "b({arguments.join(", ")})",
+  )
+}
+
+test "a block's measures, its joins and its callers agree on its ends, however they're named" {
+  namings = [each(Naming.all), each(Naming.all)]
+  (definition, call) = block(each(syntax.Kind.all), namings)
+  start = if namings[0] is :unnamed { Point { x: 1, y: 1 } } else { Point { x: 2, y: 3 } }
+  end = if namings[1] is :unnamed { Point { x: 5, y: 5 } } else { Point { x: 4, y: 7 } }
+  origin = Point { x: 0, y: 0 }
+  for (join, from, to) in [
+    ("", start, end),
+    ("at (0, 0)", origin, end.minus(start)),
+    ("with end at (0, 0)", start.minus(end), origin),
+  ] {
+    caller = "figure f \{ a: draw {call} {join}; measure length from a.start to a.end }; f"
+    expect run(bar + definition + caller).measures.map(each => (each.from, each.to))
+      == [(from, to), (from, to)]
+  }
+}
+
+test "a number or a part that's named start or end keeps its name, and doesn't move the anchor" {
+  name = each("start", "end")
+  (naming, use) =
+    each(("let {name} = 3", "(3, {name})"), ("{name}: draw bar(1) at (3, 3) bare", "{name}.start"))
+  body = "draw bar(1, 0) bare; {naming}; draw bar(2, 0) bare"
+  figure = run(bar + "figure f \{ {body}; measure length from (0, 0) to {use} }; f")
+  expect figure.anchors.get("start") == Point { x: 0, y: 0 }
+  expect figure.anchors.get("end") == Point { x: -2, y: 0 }
+  expect figure.measures.map(each => each.to) == [Point { x: 3, y: 3 }]
+
+  // A measure that takes it for the anchor is refused.
+  expect mistake_in(bar + "figure f \{ {body}; measure length from start to end }; f")
+    .contains("expected a point")
+}
+
 test "a name hides a direction" {
   expect run(`stroke s(left) { (0, 0); (left, up) }; s(2)`).strokes[0][1] == knot(2, 90)
 }
