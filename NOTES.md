@@ -10,9 +10,6 @@
   has 5.66 dots of ink.
 - **Should measures that overlap be refused, or moved apart?** Here each is drawn where it's stated,
   so two on one line share their dots, and the teacher parts them with `shift`.
-- **Should a `let` or a parameter named `start` or `end` move that anchor?** Here only a point's label
-  does. With `let end = (5, 0)`, the block's own measures use that point, but a join uses the point
-  where the pen lifts. The alternative is to refuse those two names there.
 - **Should a title or a caption that starts in Arabic be set from right to left?** Here the line's
   direction is left to right, so a full stop after Arabic words goes on their right.
 
@@ -25,6 +22,8 @@
 6. Every figure that I ask for is on the paper, whole, and clear of its neighbors. If that can't be,
    I'm told which line is at fault.
 7. A mistake never costs me my source file, or the sheet that I made before.
+8. A stroke's or a figure's own measures, and whatever draws it, agree on where its `start` and `end`
+   are.
 
 ## Other rules
 - Numbers are exact to five decimal places, from -10000 to 10000. Products and quotients are rounded.
@@ -41,6 +40,8 @@
 - Definitions can come in any order, but a `let` or a label has to come before its use in the same
   block. A measure can use any name in its block. A definition that no row reaches is read but not run.
 - Inside its own block, only a measure can use the `start` or `end` that the pen gives it.
+- If a block names a number or a part `start` or `end`, the name means that in its measures too, so
+  one that uses it as a point is refused. Joins and callers get the pen's point.
 - A value without a label goes to the parameter at its position, even after a value that has one.
 - Where the touch is 0, the outline is still drawn, as a hairline.
 - A name in a stroke or a figure hides the same name at the top level, or a direction such as `left`.

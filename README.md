@@ -65,7 +65,9 @@ A **figure** puts strokes and other figures together, in the order that they're 
 | `exit: body.end` | Names a point, for other figures to join. |
 
 Both can have parameters, `let name = value` lines and measures. Both have the points `start` and
-`end`, where the pen first lands and last lifts, unless you give those names to other points.
+`end`, where the pen first lands and last lifts, unless the stroke or the figure gives those names to
+other points, by a label, a `let` or a parameter. Giving them to anything but a point, or at the top
+level, doesn't move the ends.
 
 `measure height from A to B` stacks dots straight up or down from A. `width` lays them across, and
 `length` along the line to B. `shift 2` moves them two dots aside: right for a height, up for a
@@ -83,8 +85,8 @@ a dot.
 
 ## What's proved, and what's tested
 
-The proofs hold for any input, but say nothing of a call that panics or never ends. They start
-after the source has been read and run, and stop before the SVG is written.
+The proofs hold for any input, but say nothing of a call that panics or never ends. But for
+rule 8, they start after the source has been read and run. They stop before the SVG is written.
 
 | Rule in NOTES.md | Proved | Only tested |
 |-|-|-|
@@ -95,8 +97,9 @@ after the source has been read and run, and stop before the SVG is written.
 | 5. Order | A part's strokes are added after the earlier ones, and a figure's strokes are numbered from 1 in that order. | Where the numbers and the arrows go. |
 | 6. Pages | Given a box for each figure, the layout places every one as a model and as a tracing, within the area that it's given, and touching no other. It only refuses a box that wouldn't fit a page by itself (with its caption, if it's a row's first model), and says which. | That a box holds its whole figure, and the area is inside the margins. The order of rows and models, and that captions are shown. The quick refusal of a figure that's far too large, and the line that a message points to. |
 | 7. Files | No file is changed but by saving the sheet. It isn't saved or printed until all of it has been drawn without a mistake, and the place that it goes to has been compared with the source. | That the comparison sees through links and standard input and output. That what's written is the sheet, in the file that was named. That a failed save leaves the old sheet or the new one. |
+| 8. Ends | When a stroke's or a figure's lines have been run, a point that it knows as `start` or `end` is made its anchor of that name. | That its measures and its callers then use those points. That the ends are otherwise the pen's. |
 
-Reading and running the language is only tested. So is the printed sheet: src/viewer.tests reads the
+Apart from that, reading and running the language is only tested. So is the printed sheet: src/viewer.tests reads the
 SVG and the HTML back into marks on a page, and src/printed_*.tests compare those with generated
 sources, for rules 1 to 6. Printing from a browser hasn't been tried.
 

@@ -176,8 +176,8 @@ fn name_point(edit figure: Figure, edit scope: Scope, name: Name, point: Point) 
   figure.anchors[name.text] = point
 }
 
-// `start` and `end` are where the pen first lands and last lifts, unless the teacher has given
-// those names to something else.
+// The anchors `start` and `end` are where the pen first lands and last lifts, unless the block has
+// given those names to other points.
 fn name_ends(edit figure: Figure, edit scope: Scope) {
   // Whatever draws the block finds each end where the block's own measures do.
   claim every name in ["start", "end"] {
@@ -190,9 +190,9 @@ fn name_ends(edit figure: Figure, edit scope: Scope) {
 
   last_stroke = figure.strokes[figure.strokes.size - 1]
   ends = [("start", figure.strokes[0][0].at), ("end", last_stroke[last_stroke.size - 1].at)]
-  for (name, point) in ends {
-    _ = figure.anchors.get_or_insert(name, point)
-    _ = scope.own.get_or_insert(name, :point(point))
+  for (name, by_pen) in ends {
+    value = scope.own.get_or_insert(name, :point(by_pen))
+    figure.anchors[name] = if value is :point(point) { point } else { by_pen }
   }
 }
 
