@@ -20,7 +20,7 @@ pub data Element {
 pub data Trail { points: List<Vector>, handles: List<[Vector; 2]> = [], is_closed: Bool = false }
 
 const inherited = "fill stroke stroke-width stroke-dasharray stroke-linejoin paint-order "
-  + "font-family font-size text-anchor"
+  + "font-family font-size text-anchor direction"
 
 const uninherited = "xmlns viewbox class transform width height d x y cx cy r"
 
@@ -140,6 +140,8 @@ pub fn Element.get(self, name: Str) -> Str { @attributes.get(name) else panic("n
 
 pub fn Element.number(self, name: Str) -> F64 { number_in(@get(name)) }
 
+pub fn Element.direction(self) -> Str { @attributes.get("direction") else "ltr" }
+
 pub fn Element.center(self) -> Vector { @origin + vec2(@number("cx"), @number("cy")) }
 
 pub fn Element.rings(self) -> List<List<Vector>> {
@@ -201,9 +203,9 @@ fn Element.extremes(self) -> List<Vector> {
     "rect" => [@origin, @origin + vec2(@number("width"), @number("height"))]
     "text" => {
       size = vec2(0.6 * F64(@text.char_count()), 0.72).scale(@number("font-size"))
-      ahead = match @get("text-anchor") {
-        "end" => 0.0
-        "middle" => size.x / 2.0
+      ahead = match (@get("text-anchor"), @direction()) {
+        ("end", "ltr") | ("start", "rtl") => 0.0
+        ("middle", _) => size.x / 2.0
         else => size.x
       }
 
