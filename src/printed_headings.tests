@@ -29,3 +29,54 @@ test "Arabic headings are set from right to left" {
   expect headings.map(heading => heading.direction()) == ["rtl", "rtl", "rtl", "ltr", "ltr"]
   expect headings.all(is_against_the_right_margin)
 }
+
+// One of each kind of character. Only a letter has a direction.
+table Glyph       | text: Str  | direction: Str? {
+  latin           | "a"        | "ltr"
+  turkish         | "ş"        | "ltr"
+  capital         | "İ"        | "ltr"
+  greek_capital   | "Ω"        | "ltr"
+  wide_capital    | "Ｍ"       | "ltr"
+  chinese         | "字"       | "ltr"
+  hebrew          | "\u{5d0}"  | "ltr"
+  arabic          | "\u{628}"  | "rtl"
+  ottoman         | "\u{6ad}"  | "rtl"
+  final_form      | "\u{fe90}" | "rtl"
+  tatweel         | "\u{640}"  | "rtl"
+  digit           | "3"        | none
+  arabic_digit    | "\u{663}"  | none
+  roman_numeral   | "Ⅷ"        | none
+  space           | " "        | none
+  ampersand       | "&"        | none
+  arabic_question | "\u{61f}"  | none
+  fatha           | "\u{64e}"  | none
+  direction_mark  | "\u{200f}" | none
+}
+
+fn spelled(glyphs: [Glyph]) -> Text { glyphs.map(glyph => glyph.text).join("") }
+
+fn headings_of(title: [Glyph], caption: [Glyph]) -> List<Element> {
+  headings_in("title \"{spelled(title)}\"; row \"{spelled(caption)}\" s")
+}
+
+fn expect_as_written(title: [Glyph], caption: [Glyph]) {
+  headings = headings_of(title, caption)
+  for i, glyphs in [title, caption] {
+    first_letter = glyphs.first_where(glyph => glyph.direction is not none)
+    expect headings[i].direction() == (first_letter?.direction else "ltr")
+    expect headings[i].text == spelled(glyphs)
+    expect is_against_the_right_margin(headings[i])
+  }
+}
+
+test "a heading keeps its characters, and runs as its first letter does, at the right margin" (
+  title: List<Glyph>,
+  caption: List<Glyph>,
+) {
+  expect_as_written(title, caption)
+}
+
+test "each kind of character either sets a heading's direction, or leaves it to the next" {
+  glyph = each(Glyph.all)
+  expect_as_written([glyph, :arabic], [glyph, :latin])
+}
