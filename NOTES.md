@@ -10,8 +10,6 @@
   has 5.66 dots of ink.
 - **Should measures that overlap be refused, or moved apart?** Here each is drawn where it's stated,
   so two on one line share their dots, and the teacher parts them with `shift`.
-- **Should a title or a caption that starts in Arabic be set from right to left?** Here the line's
-  direction is left to right, so a full stop after Arabic words goes on their right.
 
 ## Rules that must always hold
 1. My stroke passes through every point that I state, in my order, at my direction and nib angle.
@@ -24,6 +22,8 @@
 7. A mistake never costs me my source file, or the sheet that I made before.
 8. A stroke's or a figure's own measures, and whatever draws it, agree on where its `start` and `end`
    are.
+9. My titles and captions keep every character that I wrote, and read in the direction of their first
+   letter.
 
 ## Other rules
 - Numbers are exact to five decimal places, from -10000 to 10000. Products and quotients are rounded.
@@ -53,6 +53,9 @@
   new line if it would make its line too wide, or too tall for the page.
 - A caption stays with its row's first model, so the two have to fit on a page together.
 - A page for letter paper is 215 by 279 mm, which is just inside the paper.
+- Only Arabic is set from right to left, so a heading that starts in Hebrew isn't. A tatweel (U+0640)
+  counts as an Arabic letter, and a vowel mark or a direction mark isn't a letter.
+- An .svg file can't hold most control characters, so one in a heading is shown there as U+FFFD.
 - A title or a caption that looks too long for its line is set smaller.
 - A sheet that would go into its own source is refused. reed can't stop `reed a.reed > a.reed`, since
   the shell empties the file first, and can't tell where a pipe's text came from.

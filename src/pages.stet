@@ -145,15 +145,30 @@ fn placed(kind: Str, content: Html, x: Int, y: Int) -> Html {
   "<g class=\"{kind}\" transform=\"translate({x},{y})\">\n{content}</g>\n"
 }
 
-// Text that ends at x. The viewer chooses the font, so long text is made smaller by a generous
-// guess at its width.
+// Text whose right edge is at x. The viewer chooses the font, so long text is made smaller by a
+// generous guess at its width.
 fn heading(text: Str, x: Int, y: Int, size: F64, room: Int) -> Html {
   guess = 0.7 * size * F64(unicode.display_width(text))
   fitted = if guess > F64(room) { size * F64(room) / guess } else { size }
+  (direction, right_edge): (Str?, Str) = if starts_in_arabic(text) {
+    ("rtl", "start")
+  } else {
+    (none, "end")
+  }
+
   """
-    <text x="{x}" y="{y}" font-size="{svg.number(fitted)}" text-anchor="end" fill="{ink_color}">{text}</text>
+    <text x="{x}" y="{y}" font-size="{svg.number(fitted)}" direction="{direction}" text-anchor="{right_edge}" fill="{ink_color}">{text}</text>
 
     """
+}
+
+// The stretch that's written before a letter's joined form. Unicode counts it as a letter, but
+// gives it no script, since several share it.
+const tatweel: Char = '\u{640}'
+
+fn starts_in_arabic(text: Str) -> Bool {
+  letter = text.chars.first_where(c => unicode.is_letter(c)) else return false
+  unicode.script(letter) is :arabic or letter == tatweel
 }
 
 // The paper, the title and the footer. The footer's 50 mm bar shows whether a printer has scaled
