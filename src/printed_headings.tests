@@ -80,3 +80,9 @@ test "each kind of character either sets a heading's direction, or leaves it to 
   glyph = each(Glyph.all)
   expect_as_written([glyph, :arabic], [glyph, :latin])
 }
+
+test "a title in capitals is set small enough for them" {
+  [title] = headings_in(`title "MAHMUD CELALEDDİN MUHAKKAK MEŞK MECMUASI MUKADDİMESİ"; row s`)
+    else panic("one heading")
+  expect title.get("font-size") == "3.683"
+}
