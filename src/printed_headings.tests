@@ -30,27 +30,28 @@ test "Arabic headings are set from right to left" {
   expect headings.all(is_against_the_right_margin)
 }
 
-// One of each kind of character. Only a letter has a direction.
-table Glyph       | text: Str  | direction: Str? {
-  latin           | "a"        | "ltr"
-  turkish         | "ş"        | "ltr"
-  capital         | "İ"        | "ltr"
-  greek_capital   | "Ω"        | "ltr"
-  wide_capital    | "Ｍ"       | "ltr"
-  chinese         | "字"       | "ltr"
-  hebrew          | "\u{5d0}"  | "ltr"
-  arabic          | "\u{628}"  | "rtl"
-  ottoman         | "\u{6ad}"  | "rtl"
-  final_form      | "\u{fe90}" | "rtl"
-  tatweel         | "\u{640}"  | "rtl"
-  digit           | "3"        | none
-  arabic_digit    | "\u{663}"  | none
-  roman_numeral   | "Ⅷ"        | none
-  space           | " "        | none
-  ampersand       | "&"        | none
-  arabic_question | "\u{61f}"  | none
-  fatha           | "\u{64e}"  | none
-  direction_mark  | "\u{200f}" | none
+// One of each kind of character. Only a letter has a direction. Widths are in tenths of the font's
+// size.
+table Glyph       | text: Str  | direction: Str? | width: Int {
+  latin           | "a"        | "ltr"           | 7
+  turkish         | "ş"        | "ltr"           | 7
+  capital         | "İ"        | "ltr"           | 10
+  greek_capital   | "Ω"        | "ltr"           | 10
+  wide_capital    | "Ｍ"       | "ltr"           | 10
+  chinese         | "字"       | "ltr"           | 14
+  hebrew          | "\u{5d0}"  | "ltr"           | 7
+  arabic          | "\u{628}"  | "rtl"           | 7
+  ottoman         | "\u{6ad}"  | "rtl"           | 7
+  final_form      | "\u{fe90}" | "rtl"           | 7
+  tatweel         | "\u{640}"  | "rtl"           | 7
+  digit           | "3"        | none            | 7
+  arabic_digit    | "\u{663}"  | none            | 7
+  roman_numeral   | "Ⅷ"        | none            | 7
+  space           | " "        | none            | 7
+  ampersand       | "&"        | none            | 7
+  arabic_question | "\u{61f}"  | none            | 7
+  fatha           | "\u{64e}"  | none            | 0
+  direction_mark  | "\u{200f}" | none            | 0
 }
 
 fn spelled(glyphs: [Glyph]) -> Text { glyphs.map(glyph => glyph.text).join("") }
@@ -85,4 +86,26 @@ test "a title in capitals is set small enough for them" {
   [title] = headings_in(`title "MAHMUD CELALEDDİN MUHAKKAK MEŞK MECMUASI MUKADDİMESİ"; row s`)
     else panic("one heading")
   expect title.get("font-size") == "3.683"
+}
+
+// A title's size is 6 mm and a caption's is 3.6, unless that's too wide for the 186 mm line.
+fn expect_fitted(glyphs: [Glyph]) {
+  width = F64(glyphs.sum(glyph => glyph.width)) / 10.0
+  headings = headings_of(glyphs, glyphs)
+  for i, full_size in [6.0, 3.6] {
+    largest = if full_size * width <= 186.0 { full_size } else { 186.0 / width }
+    expect (headings[i].number("font-size") - largest).abs() < 0.00051
+  }
+}
+
+type Repeats = Int where 1 <= it <= 40
+
+test "any heading is as large as its line allows, by the widths of its characters" (
+  runs: List<(Glyph, Repeats)>,
+) {
+  expect_fitted(runs.flat_map(((glyph, count)) => List.filled(count, glyph)))
+}
+
+test "each kind of character has its own width" {
+  expect_fitted(List.filled(80, each(Glyph.all)) + List.filled(80, Glyph.latin))
 }
