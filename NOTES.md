@@ -56,7 +56,8 @@
 - Only Arabic is set from right to left, so a heading that starts in Hebrew isn't. A tatweel (U+0640)
   counts as an Arabic letter, and a vowel mark or a direction mark isn't a letter.
 - An .svg file can't hold most control characters, so one in a heading is shown there as U+FFFD.
-- A title or a caption that looks too long for its line is set smaller.
+- In a heading's width, an accent or a vowel mark counts as nothing, and a wide character, as in
+  Chinese, counts double. A capital is one of Unicode's uppercase letters, in any alphabet.
 - A sheet that would go into its own source is refused. reed can't stop `reed a.reed > a.reed`, since
   the shell empties the file first, and can't tell where a pipe's text came from.
 - The name after `--out` has to end in .svg or .html, unless `--format` is given.

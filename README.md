@@ -85,7 +85,9 @@ a dot.
 
 A title or a caption lies against the right margin. It's set from right to left if its first letter
 is in the Arabic script, and otherwise from left to right. Digits, spaces and punctuation aren't
-letters.
+letters. One that's too long for its line is set smaller. The font can't be known, so widths are
+estimated: a capital letter counts as wide as the font's size, and most other characters as 0.7 of
+it. A very wide font may still pass the margin.
 
 ## What's proved, and what's tested
 
@@ -102,7 +104,7 @@ rule 8, they start after the source has been read and run. They stop before the 
 | 6. Pages | Given a box for each figure, the layout places every one as a model and as a tracing, within the area that it's given, and touching no other. It only refuses a box that wouldn't fit a page by itself (with its caption, if it's a row's first model), and says which. | That a box holds its whole figure, and the area is inside the margins. The order of rows and models, and that captions are shown. The quick refusal of a figure that's far too large, and the line that a message points to. |
 | 7. Files | No file is changed but by saving the sheet. It isn't saved or printed until all of it has been drawn without a mistake, and the place that it goes to has been compared with the source. | That the comparison sees through links and standard input and output. That what's written is the sheet, in the file that was named. That a failed save leaves the old sheet or the new one. |
 | 8. Ends | When a stroke's or a figure's lines have been run, a point that it knows as `start` or `end` is made its anchor of that name. | That its measures and its callers then use those points. That the ends are otherwise the pen's. |
-| 9. Headings | Nothing. | Their characters, direction and place, in both formats. |
+| 9. Headings | Nothing. | Their characters, direction, place and size, in both formats. |
 
 Apart from that, reading and running the language is only tested. So is the printed sheet: src/viewer.tests reads the
 SVG and the HTML back into marks on a page, and src/printed_*.tests compare those with generated

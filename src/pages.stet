@@ -146,9 +146,9 @@ fn placed(kind: Str, content: Html, x: Int, y: Int) -> Html {
 }
 
 // Text whose right edge is at x. The viewer chooses the font, so long text is made smaller by a
-// generous guess at its width.
+// guess at its width.
 fn heading(text: Str, x: Int, y: Int, size: F64, room: Int) -> Html {
-  guess = 0.7 * size * F64(unicode.display_width(text))
+  guess = estimated_width(text, size)
   fitted = if guess > F64(room) { size * F64(room) / guess } else { size }
   (direction, right_edge): (Str?, Str) = if starts_in_arabic(text) {
     ("rtl", "start")
@@ -160,6 +160,14 @@ fn heading(text: Str, x: Int, y: Int, size: F64, room: Int) -> Html {
     <text x="{x}" y="{y}" font-size="{svg.number(fitted)}" direction="{direction}" text-anchor="{right_edge}" fill="{ink_color}">{text}</text>
 
     """
+}
+
+// A capital letter is as wide as the font's size. The rest get 0.7 of it for each column that
+// they'd take in a terminal, so an accent or a vowel mark gets nothing.
+fn estimated_width(text: Str, size: F64) -> F64 {
+  capitals = text.chars.filter(c => unicode.category(c) is :uppercase_letter)
+  other_columns = unicode.display_width(text) - capitals.sum(c => unicode.char_width(c))
+  size * F64(capitals.size) + 0.7 * size * F64(other_columns)
 }
 
 // The stretch that's written before a letter's joined form. Unicode counts it as a letter, but
