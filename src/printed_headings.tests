@@ -109,3 +109,14 @@ test "any heading is as large as its line allows, by the widths of its character
 test "each kind of character has its own width" {
   expect_fitted(List.filled(80, each(Glyph.all)) + List.filled(80, Glyph.latin))
 }
+
+test "a title that's too long is set smaller" {
+  [title] = headings_in(
+    `title "sülüs meşki, ikinci ders: elif, be, cim, dal, ra ve sin harfleri"; row s`
+  ) else panic("one heading")
+  expect title.get("font-size") == "4.152"
+}
+
+test "a heading is set smaller as soon as it's too long, and not before" {
+  expect_fitted(List.filled(each(44, 45, 73, 74), Glyph.latin))
+}
