@@ -70,6 +70,13 @@ test "a web page has an image for each piece of paper" {
   expect page.count(`class="dot"`) == 10
 }
 
+// A browser only looks in the first 1,024 bytes, and otherwise guesses the encoding.
+test "a web page declares UTF-8 before any of the teacher's letters" {
+  title = "Meşk ب".repeat(each(1, 200))
+  page = as_html(sheet.read(upright + "title \"{title}\"; row upright(5)"))
+  expect page.starts_with("<!doctype html>\n<meta charset=\"utf-8\">\n<title>{title}</title>")
+}
+
 test "a page for letter paper on its side is at most 8.5 inches, or 215.9 mm, high" {
   page = as_html(sheet.read(upright + "paper letter landscape; row upright(5)"))
   expect page.contains("size: letter landscape") and page.contains(`width="279mm" height="215mm"`)
