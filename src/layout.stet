@@ -66,6 +66,35 @@ spec fn is_well_stacked(lines: [Line], area: Area) -> Bool {
   }
 }
 
+// A row's models come in the order that they're written, each once, and then its tracings.
+spec fn can_precede(earlier: Item, later: Item) -> Bool {
+  later.is_tracing or (not earlier.is_tracing and earlier.entry < later.entry)
+}
+
+spec fn has_ordered_items(line: Line) -> Bool {
+  every j, later in line.items {
+    every i in 0..j { can_precede(line.items[i], later) }
+  }
+}
+
+spec fn comes_before(earlier: Line, later: Line) -> Bool {
+  earlier.row <= later.row
+    and if earlier.row == later.row {
+      every a in earlier.items {
+        every b in later.items { can_precede(a, b) }
+      }
+    }
+}
+
+// Whether the rows are in order, and so are each row's figures, on a line and from line to line.
+spec fn is_in_order(lines: [Line]) -> Bool {
+  every j, later in lines {
+    has_ordered_items(later) and every i in 0..j { comes_before(lines[i], later) }
+  }
+}
+
+spec fn all_lines(pages: [Page]) -> [Line] { pages.flat_map(page => page.lines) }
+
 spec fn shows(line: Line, entry: Int, is_tracing: Bool) -> Bool {
   any item in line.items { item.entry == entry and item.is_tracing == is_tracing }
 }
@@ -106,6 +135,10 @@ pub fn arrange(rows: [Row], area: Area) -> List<Page> {
     }
   }
 
+  // Rows and their models are in the order that they're written. By the two claims above, that
+  // order runs down each page, and from right to left on a line.
+  claim if succeeds { is_in_order(all_lines(result)) }
+
   // A sheet is only refused for a figure that's too large by itself, and that one is named.
   claim if fails DoesNotFit { row, entry, .. } {
     row < rows.size and entry < rows[row].entries.size and not fits_alone(rows[row], entry, area)
@@ -125,6 +158,8 @@ pub fn arrange(rows: [Row], area: Area) -> List<Page> {
       }
     }
 
+    invariant is_in_order(lines) and every line in lines { line.row < index }
+
     lines.append(lines_of(row, index, area))
   }
 
@@ -134,6 +169,10 @@ pub fn arrange(rows: [Row], area: Area) -> List<Page> {
 spec fn is_moved(after: Line, before: Line) -> Bool {
   after == Line { ..before, top: after.top, baseline: after.baseline }
     and after.baseline - after.top == before.baseline - before.top
+}
+
+spec fn are_moved(after: [Line], before: [Line]) -> Bool {
+  after.size == before.size and every i, line in before { is_moved(after[i], line) }
 }
 
 // Puts each line below the one before it, and starts a new page when there's no room left.
@@ -155,8 +194,12 @@ fn pages_of(lines: [Line], area: Area) -> List<Page> {
     }
   }
 
+  // They keep their order.
+  claim are_moved(all_lines(result), lines)
+
   var pages = List<Page>(), stack = List<Line>(), top = 0
-  for line in lines {
+  for at, line in lines {
+    invariant are_moved(all_lines(pages) + stack, lines[..at])
     invariant top >= 0 and every placed in stack { placed.top + placed.height < top }
 
     if top + line.height > area.height {
@@ -170,6 +213,10 @@ fn pages_of(lines: [Line], area: Area) -> List<Page> {
 
   if not stack.is_empty() { pages.push(Page { lines: stack }) }
   pages
+}
+
+spec fn has_only_models_before(line: Line, entry: Int) -> Bool {
+  every item in line.items { not item.is_tracing and item.entry < entry }
 }
 
 // Sets a row from right to left, as Arabic is read: its models, one tracing of each, and as many
@@ -186,6 +233,8 @@ fn lines_of(row: Row, index: Size, area: Area) -> List<Line> {
       }
     }
   }
+
+  claim if succeeds { is_in_order(result) }
 
   claim if fails DoesNotFit { row: blamed, entry, .. } {
     blamed == index and entry < row.entries.size and not fits_alone(row, entry, area)
@@ -207,6 +256,12 @@ fn lines_of(row: Row, index: Size, area: Area) -> List<Line> {
 
     invariant every entry in 0..min(i - count, count) {
       shows(line, entry, true) or any each in lines { shows(each, entry, true) }
+    }
+
+    invariant is_in_order(lines) and has_ordered_items(line)
+    invariant every each in lines { comes_before(each, line) }
+    invariant if i < count {
+      has_only_models_before(line, i) and every each in lines { has_only_models_before(each, i) }
     }
 
     item = Item { entry: i % count, is_tracing: i >= count, x: 0 }

@@ -126,6 +126,24 @@ test "each pen's pages have every row: its caption, its models, and their tracin
   expect first == printed.size
 }
 
+test "rows run down the pages, and their models from right to left, as they're written" {
+  source = `
+    paper A5
+    stroke s(tall) { (0, tall); (0, 0) }
+    row "bir" s(20), s(3)
+    row "iki" s(15)
+    row "üç" s(4)
+    `
+  printed = images_in(pages.as_svg(sheet.read(source)))[0].all("page")
+  captions = printed.map(page => contents(page).filter(item => item.tag == "text"))
+  expect captions.map(each => each.map(caption => caption.text)) == [["bir"], ["iki", "üç"]]
+  expect captions[1][0].number("y") < captions[1][1].number("y")
+
+  [left, right] = printed[0].all("model").map(model => model.bounds()).sorted_by(box => box.low.x)
+    else panic("two models")
+  expect right.high.y - right.low.y > left.high.y - left.low.y
+}
+
 test "every model and tracing stands on a printed baseline" (lesson: Lesson) {
   for page in lesson.pages() {
     baselines = contents(page).flat_map(item => item.trails)
