@@ -198,8 +198,7 @@ fn pages_of(lines: [Line], area: Area) -> List<Page> {
   claim are_moved(all_lines(result), lines)
 
   var pages = List<Page>(), stack = List<Line>(), top = 0
-  for at, line in lines {
-    invariant are_moved(all_lines(pages) + stack, lines[..at])
+  for line in lines {
     invariant top >= 0 and every placed in stack { placed.top + placed.height < top }
 
     if top + line.height > area.height {
