@@ -1,16 +1,5 @@
 # Notes
 
-## Open questions
-- **How long is a dot?** The spec doesn't say. Here a dot is the square that the pen makes when it's
-  pulled by its own width. Dots stand on a corner and are counted tip to tip, as in a meşk, so one
-  dot of length is the pen's width times √2.
-- **Is a stroke measured along the nib's middle, or around its ink?** Here a measure runs between
-  two points that the teacher names, and the middle of the nib passes through a stroke's points. So
-  the ink reaches up to half a nib past the last dot: a five-dot upright with the nib at 70 degrees
-  has 5.66 dots of ink.
-- **Should measures that overlap be refused, or moved apart?** Here each is drawn where it's stated,
-  so two on one line share their dots, and the teacher parts them with `shift`.
-
 ## Rules that must always hold
 1. My stroke passes through every point that I state, in my order, at my direction and nib angle.
 2. Strokes that I join meet exactly at their anchors, and joining doesn't change their shapes.
@@ -24,8 +13,14 @@
    are.
 9. My titles and captions keep every character that I wrote, and read in the direction of their first
    letter.
+10. Rows and their models come in the order that I wrote them.
 
 ## Other rules
+- A dot is the pen's width times √2: the square that the pen makes, counted from tip to tip.
+- A measure runs between the points that the teacher names, on the nib's middle. So the ink reaches
+  up to half a nib past the last dot.
+- Measures that overlap are drawn where they're stated, and the teacher parts them with `shift`.
+- There's no limit on the number of measures.
 - Numbers are exact to five decimal places, from -10000 to 10000. Products and quotients are rounded.
 - A measure is counted to the nearest hundredth of a dot, so `5 / 3 * 3` is shown as five dots. One
   of no length shows just the label 0.

@@ -101,14 +101,16 @@ rule 8, they start after the source has been read and run. They stop before the 
 | 3. Pens | The ink, the routes' points and the measuring dots go through the same conversion from dots to millimeters. | That this conversion follows the pen's width, and gives the true size. |
 | 4. Dots | Adding a part to a figure keeps its measures. In a drawing, each measure that spans a whole number of dots gets exactly that many, and no piece of another, with any pen. Any other length is counted to the nearest hundredth, and gets that count's whole dots, and a piece if something is left over. | That the dots lie tip to tip along the measure, and that no other measure hides them. The size of a piece, the printed count, and `bare`. |
 | 5. Order | A part's strokes are added after the earlier ones, and a figure's strokes are numbered from 1 in that order. | Where the numbers and the arrows go. |
-| 6. Pages | Given a box for each figure, the layout places every one as a model and as a tracing, within the area that it's given, and touching no other. It only refuses a box that wouldn't fit a page by itself (with its caption, if it's a row's first model), and says which. | That a box holds its whole figure, and the area is inside the margins. The order of rows and models, and that captions are shown. The quick refusal of a figure that's far too large, and the line that a message points to. |
+| 6. Pages | Given a box for each figure, the layout places every one as a model and as a tracing, within the area that it's given, and touching no other. It only refuses a box that wouldn't fit a page by itself (with its caption, if it's a row's first model), and says which. | That a box holds its whole figure, and the area is inside the margins. That captions are shown. The quick refusal of a figure that's far too large, and the line that a message points to. |
 | 7. Files | No file is changed but by saving the sheet. It isn't saved or printed until all of it has been drawn without a mistake, and the place that it goes to has been compared with the source. | That the comparison sees through links and standard input and output. That what's written is the sheet, in the file that was named. That a failed save leaves the old sheet or the new one. |
-| 8. Ends | When a stroke's or a figure's lines have been run, a point that it knows as `start` or `end` is made its anchor of that name. | That its measures and its callers then use those points. That the ends are otherwise the pen's. |
-| 9. Headings | Nothing. | Their characters, direction, place and size, in both formats. |
+| 8. Ends | When a stroke's or a figure's lines have been run, a point that it has itself named `start` or `end` is made its anchor of that name. | That its measures and its callers then use those points. That the ends are otherwise the pen's. |
+| 9. Titles and captions | Nothing. | Their characters, direction, place and size, in both formats. |
+| 10. Rows | The layout keeps the rows that it's given in order, down each page and from page to page. A row's models come once each and in order, from right to left and then line by line, before its tracings. | That it's given the rows and models as they're written, and that the pages are printed as it arranged them. |
 
-Apart from that, reading and running the language is only tested. So is the printed sheet: src/viewer.tests reads the
-SVG and the HTML back into marks on a page, and src/printed_*.tests compare those with generated
-sources, for rules 1 to 6 and 9. Printing from a browser hasn't been tried.
+Apart from rule 8, reading and running the language is only tested. So is the printed sheet:
+src/viewer.tests reads the SVG and the HTML back into marks on a page, and src/printed_*.tests
+compare those with generated sources, for rules 1 to 6, 9 and 10. Showing or printing a sheet in a
+browser hasn't been tried.
 
 Checked at run time: the limits in package.stet let the program open only the source, the file
 after `--out`, and its standard input and output.
