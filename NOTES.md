@@ -5,7 +5,8 @@
 2. Strokes that I join meet exactly at their anchors, and joining doesn't change their shapes.
 3. Another pen scales every stroke and every dot together. Nothing is shrunk to fit the paper.
 4. A length of five dots is shown with exactly five measuring dots, and so for any whole number.
-5. The strokes are numbered in the order that I wrote them.
+5. Every stroke is numbered once, and no mark comes before a stroke of the body. The body and the
+   marks are each in the order that I wrote them, and a part drawn as a mark keeps its own order.
 6. Every figure that I ask for is on the paper, whole, and clear of its neighbors. If that can't be,
    I'm told which line is at fault.
 7. A mistake never costs me my source file, or the sheet that I made before.
@@ -14,6 +15,9 @@
 9. My titles and captions keep every character that I wrote, and read in the direction of their first
    letter.
 10. Rows and their models come in the order that I wrote them.
+11. The gap between my letters' ink is the one that I asked for, within a fiftieth of a dot, with any
+    pen, and spacing never lifts a letter or changes its shape.
+12. A stretched model is never wider than I asked.
 
 ## Other rules
 - A dot is the pen's width times √2: the square that the pen makes, counted from tip to tip.
@@ -31,9 +35,21 @@
 - A pen is from 0.1 to 50 mm wide, and an angle is from -360 to 360.
 - The nib turns by the difference as written: from 350 to 10 is 340 degrees back, and not 20 forward.
 - A stroke needs two points or more, and no point may be the same as the one before it.
-- A figure has from 1 to 999 strokes. Calls nest at most 100 deep, and none may draw itself.
+- A figure has from 1 to 999 strokes, with its marks. Calls nest at most 100 deep, and none may draw
+  itself.
+- Every figure needs a body, even one that's only ever drawn as a mark.
+- An edge is that of the ink as it's drawn, which is within a thousandth of a dot of the true curve.
+  One that's halfway between two hundredths is rounded outward.
+- A part's edges are found where its own points put it, before its `gap` moves it. A gap isn't
+  rounded, and is refused if the move or a moved point would pass ±10000.
+- A model's width is between its rounded edges, so its ink can be up to a hundredth of a dot wider.
+  The number after `width` isn't rounded: a model 10 dots wide is too wide for `10 / 3 * 3`.
+- A range's end is only tried if a step of 0.1 lands on it. Its ends may be equal.
+- Only the value that's chosen has to fit the paper. Of mistakes at several values, the one at the
+  smallest is reported.
 - Definitions can come in any order, but a `let` or a label has to come before its use in the same
   block. A measure can use any name in its block. A definition that no row reaches is read but not run.
+  Reading it finds a range, or a `gap` with `at` or `with`, but not a missing body.
 - Inside its own block, only a measure can use the `start` or `end` that the pen gives it.
 - If a block names a number or a part `start` or `end`, the name means that in its measures too, so
   one that uses it as a point is refused. Joins and callers get the pen's point.
