@@ -62,12 +62,17 @@ A **figure** puts strokes and other figures together, in the order that they're 
 | `body: draw boat(5)` | Draws it where its points say. Its named points are then `body.belly` and so on. |
 | `draw boat(5) with belly at P` | Moves it so that its `belly` is on the point P. `at P` alone joins its `start`. |
 | `draw boat(5) at P bare` | Leaves out its measures. |
+| `draw nokta at P mark` | Makes its strokes marks. `mark` goes last, before or after any `bare`. |
 | `exit: body.end` | Names a point, for other figures to join. |
 
-Both can have parameters, `let name = value` lines and measures. Both have the points `start` and
-`end`, where the pen first lands and last lifts, unless the stroke or the figure gives those names to
-other points, by a label, a `let` or a parameter. Giving them to anything but a point, or at the top
-level, doesn't move the ends.
+**Marks** are dots and vowel signs, and they stay marks in whatever draws the figure. The other
+strokes are its **body**, and it has to have one. A model's body is numbered first, and then its
+marks, each in the order written. A part that's drawn as a mark keeps the order that it has by itself.
+
+Strokes and figures can have parameters, `let name = value` lines and measures. Both have the points
+`start` and `end`, where the pen first lands and last lifts in the body, unless the stroke or the
+figure gives those names to other points, by a label, a `let` or a parameter. Giving them to anything
+but a point, or at the top level, doesn't move the ends.
 
 `measure height from A to B` stacks dots straight up or down from A. `width` lays them across, and
 `length` along the line to B. `shift 2` moves them two dots aside: right for a height, up for a

@@ -57,20 +57,20 @@ spec fn passes_through(path: [[Vector; 4]], knots: [curve.Knot], pen: Pen) -> Bo
 pub fn draw(figure: Figure, pen: Pen) -> Drawing {
   // The strokes are numbered from 1, in the figure's order, and each one's route passes through
   // all of its points.
-  claim result.guides.size == figure.strokes.size
+  claim result.guides.size == figure.strokes().size
   claim every i, guide in result.guides {
-    guide.number == i + 1 and passes_through(guide.path, figure.strokes[i], pen)
+    guide.number == i + 1 and passes_through(guide.path, figure.strokes()[i], pen)
   }
 
   // Every stroke gets all of its ink, and there's no other ink.
-  claim every knots in figure.strokes {
+  claim every knots in figure.strokes() {
     every ring in nib.ink(nib.sweep(knots)) {
       any drawn in result.ink { is_scaled(drawn, ring, pen) }
     }
   }
 
   claim every drawn in result.ink {
-    any knots in figure.strokes {
+    any knots in figure.strokes() {
       any ring in nib.ink(nib.sweep(knots)) { is_scaled(drawn, ring, pen) }
     }
   }
@@ -89,7 +89,8 @@ pub fn draw(figure: Figure, pen: Pen) -> Drawing {
   // The dots are scaled as the ink is.
   claim every i, measure in figure.measures { has_marks(result.gauges[i], measure.marks(), pen) }
 
-  ink = figure.strokes.flat_map(knots => nib.ink(nib.sweep(knots))).map(ring => scaled(ring, pen))
+  strokes = figure.strokes()
+  ink = strokes.flat_map(knots => nib.ink(nib.sweep(knots))).map(ring => scaled(ring, pen))
   gauges = figure.measures.map(each => gauge(each, pen))
 
   var clearing = Clearing()
@@ -101,7 +102,7 @@ pub fn draw(figure: Figure, pen: Pen) -> Drawing {
   }
 
   var guides = List<Guide>(), counts = List<Label>()
-  for i, knots in figure.strokes { guides.push(guide_for(knots, i + 1, pen, edit clearing)) }
+  for i, knots in strokes { guides.push(guide_for(knots, i + 1, pen, edit clearing)) }
   for measure in figure.measures { counts.push(count_label(measure, pen, edit clearing)) }
   Drawing { ink, gauges, guides, counts }
 }
@@ -187,7 +188,7 @@ fn corners(center: Vector, half: Vector) -> Ring { [center - half, center + half
 // The room that the figure's stated points take, which its drawing needs at the least. This is
 // quick even for a figure that's far too large to draw.
 pub fn least_extent(figure: Figure, pen: Pen) -> Extent {
-  var points = figure.strokes.flat_map(knots => knots.map(knot => knot.at.vector()))
+  var points = figure.strokes().flat_map(knots => knots.map(knot => knot.at.vector()))
   for each in figure.measures {
     points.extend([each.from.vector(), each.to.vector(), each.track().start, each.track().end])
   }

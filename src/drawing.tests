@@ -4,7 +4,7 @@ import ./samples { Sketch, knot, sketched }
 fn measured(knots: curve.Knots) -> Figure {
   ends = (knots[0].at, knots[knots.size - 1].at)
   Figure {
-    strokes: [knots],
+    body: [knots],
     measures: [Measure { axis: :length, from: ends.0, to: ends.1, shift: 1.5 }],
   }
 }
@@ -31,7 +31,7 @@ test "another pen scales the ink and the dots together" (sketches: List<Sketch>,
 }
 
 test "each stroke has its number behind its start, and an arrow at its end" {
-  figure = Figure { strokes: [[knot(0, 5), knot(0, 0)], [knot(0, 0), knot(-5, 0)]] }
+  figure = Figure { body: [[knot(0, 5), knot(0, 0)], [knot(0, 0), knot(-5, 0)]] }
   [first, second] = draw(figure, Pen { width: 2 }).guides else panic("two strokes")
   expect (first.number, second.number) == (1, 2)
   expect first.badge.y < -14.2 - badge_radius and second.badge.x > badge_radius

@@ -5,12 +5,21 @@ import ./dots { Point }
 import ./measure { Measure }
 
 pub data Figure {
-  strokes: List<Knots> = [],
+  body: List<Knots> = [],
+  marks: List<Knots> = [],  // Dots and vowel signs.
   measures: List<Measure> = [],
   anchors: Map<Text, Point> = Map(),
 }
 
 pub type NoSuchAnchor {}
+
+// All the strokes, in the order that they're numbered.
+pub fn Figure.strokes(self) -> List<Knots> {
+  // Every stroke comes once, and no mark comes before a stroke of the body.
+  claim result == @body + @marks
+
+  @body + @marks
+}
 
 // Whether `after` lies from `target` exactly as `before` lay from `anchor`.
 spec fn follows(before: Point, after: Point, anchor: Point, target: Point) -> Bool {
@@ -23,6 +32,11 @@ spec fn stroke_follows(before: [Knot], after: [Knot], anchor: Point, target: Poi
     follows(before[i].at, after[i].at, anchor, target)
       and after[i] == Knot { ..before[i], at: after[i].at }
   }
+}
+
+spec fn strokes_follow(before: [Knots], after: [Knots], anchor: Point, target: Point) -> Bool {
+  after.size == before.size
+    and every i in 0..before.size { stroke_follows(before[i], after[i], anchor, target) }
 }
 
 spec fn measure_follows(before: Measure, after: Measure, anchor: Point, target: Point) -> Bool {
@@ -41,7 +55,10 @@ spec fn can_follow(point: Point, anchor: Point, target: Point) -> Bool {
 // The origin counts too, since the move itself has to be a Point.
 spec fn can_move(figure: Figure, anchor: Point, target: Point) -> Bool {
   can_follow(Point { x: 0, y: 0 }, anchor, target)
-    and every knots in figure.strokes {
+    and every knots in figure.body {
+      every knot in knots { can_follow(knot.at, anchor, target) }
+    }
+    and every knots in figure.marks {
       every knot in knots { can_follow(knot.at, anchor, target) }
     }
     and every each in figure.measures {
@@ -62,11 +79,9 @@ pub fn Figure.joined(self, name: Str, target: Point) -> Figure {
   // stroke that passed through the anchor now passes through the target.
   claim if succeeds {
     @anchors.get(name) is some(anchor)
-      and result.strokes.size == @strokes.size
+      and strokes_follow(@body, result.body, anchor, target)
+      and strokes_follow(@marks, result.marks, anchor, target)
       and result.measures.size == @measures.size
-      and every i in 0..@strokes.size {
-        stroke_follows(@strokes[i], result.strokes[i], anchor, target)
-      }
       and every i in 0..@measures.size {
         measure_follows(@measures[i], result.measures[i], anchor, target)
       }
@@ -84,7 +99,8 @@ pub fn Figure.joined(self, name: Str, target: Point) -> Figure {
   var anchors = copy @anchors
   for _, edit point in anchors { point = point.plus(offset) }
   Figure {
-    strokes: @strokes.map(knots => moved_stroke(knots, offset)),
+    body: @body.map(knots => moved_stroke(knots, offset)),
+    marks: @marks.map(knots => moved_stroke(knots, offset)),
     measures: @measures.map(each => {
       Measure { ..each, from: each.from.plus(offset), to: each.to.plus(offset) }
     }),
@@ -97,14 +113,20 @@ fn moved_stroke(knots: Knots, offset: Point) -> Knots {
 }
 
 // Adds a part's strokes and measures. Its anchors stay its own.
-pub fn Figure.add(edit self, part: Figure) {
-  // The part's strokes come after the earlier ones, and none is lost or repeated.
-  claim @strokes == old @strokes + part.strokes
+pub fn Figure.add(edit self, part: Figure, is_mark: Bool) {
+  // The part's strokes come after the earlier ones of their kind, and none is lost or repeated. Its
+  // marks stay marks, and a part that's drawn as a mark keeps the order that it has by itself.
+  claim if is_mark {
+    @body == old @body and @marks == old @marks + part.body + part.marks
+  } else {
+    @body == old @body + part.body and @marks == old @marks + part.marks
+  }
 
   // So do its measures, and no named point changes.
   claim @measures == old @measures + part.measures
   claim identical(@anchors, old @anchors)
 
-  @strokes.extend(part.strokes)
+  if is_mark { @marks.extend(part.body) } else { @body.extend(part.body) }
+  @marks.extend(part.marks)
   @measures.extend(part.measures)
 }

@@ -63,8 +63,8 @@ fn Library.run_body(
       }
       :draw(line) => {
         part = @part(line, scope, callers)
-        figure.add(part)
-        if figure.strokes.size > max_strokes {
+        figure.add(part, line.is_mark)
+        if figure.body.size + figure.marks.size > max_strokes {
           fail lacks(definition, "at most {max_strokes} strokes")
         }
 
@@ -74,9 +74,11 @@ fn Library.run_body(
   }
 
   match definition.kind {
-    :stroke =>
-      figure.strokes.push(Knots.of(knots) else fail lacks(definition, "at least two points"))
-    :figure => if figure.strokes.is_empty() { fail lacks(definition, "something to draw") }
+    :stroke => figure.body.push(Knots.of(knots) else fail lacks(definition, "at least two points"))
+    :figure => if figure.body.is_empty() {
+      if figure.marks.is_empty() { fail lacks(definition, "something to draw") }
+      fail lacks(definition, "a stroke that isn't a mark")
+    }
   }
 
   name_ends(edit figure, edit scope)
@@ -176,8 +178,8 @@ fn name_point(edit figure: Figure, edit scope: Scope, name: Name, point: Point) 
   figure.anchors[name.text] = point
 }
 
-// The anchors `start` and `end` are where the pen first lands and last lifts, unless the block has
-// given those names to other points.
+// The anchors `start` and `end` are where the pen first lands and last lifts in the body, unless
+// the block has given those names to other points.
 fn name_ends(edit figure: Figure, edit scope: Scope) {
   // Whatever draws the block finds each end where the block's own measures do.
   claim every name in ["start", "end"] {
@@ -188,8 +190,8 @@ fn name_ends(edit figure: Figure, edit scope: Scope) {
   // A name that the teacher gave keeps its value.
   claim every name, value in old scope.own { identical(scope.own.get(name), some(value)) }
 
-  last_stroke = figure.strokes[figure.strokes.size - 1]
-  ends = [("start", figure.strokes[0][0].at), ("end", last_stroke[last_stroke.size - 1].at)]
+  last_stroke = figure.body[figure.body.size - 1]
+  ends = [("start", figure.body[0][0].at), ("end", last_stroke[last_stroke.size - 1].at)]
   for (name, by_pen) in ends {
     value = scope.own.get_or_insert(name, :point(by_pen))
     figure.anchors[name] = if value is :point(point) { point } else { by_pen }

@@ -30,7 +30,7 @@ const bar = `
 
 test "parameters lengthen a stroke, and its measures" {
   figure = run(bar + each("bar(5)", "bar(length: 5)", "bar(rise: 0.5, length: 5)", "bar(5, 0.5)"))
-  expect figure.strokes == [[knot(0, 0), knot(-5, 0.5)]]
+  expect figure.strokes() == [[knot(0, 0), knot(-5, 0.5)]]
   expect figure.measures.map(each => each.count().label()) == ["5"]
   expect figure.anchors.keys() == ["tip", "start", "end"]
   expect figure.anchors.get("tip") == figure.anchors.get("end")
@@ -38,7 +38,7 @@ test "parameters lengthen a stroke, and its measures" {
 
 test "the nib's angle and touch carry on, and a heading or a corner doesn't" {
   figure = run(`stroke s { (0, 0); (1, 0) nib 30 touch 0.5 heading up corner; (2, 0) }; s`)
-  expect figure.strokes[0] == [
+  expect figure.strokes()[0] == [
     knot(0, 0),
     Knot { ..knot(1, 0), nib: 30, touch: 0.5, heading: 90, is_corner: true },
     Knot { ..knot(2, 0), nib: 30, touch: 0.5 },
@@ -48,7 +48,7 @@ test "the nib's angle and touch carry on, and a heading or a corner doesn't" {
 test "the teacher can say where a stroke's end is" {
   figure = run(`stroke s { (0, 0); end: (1, 0); let back = end - (3, 3); back }; s`)
   expect figure.anchors.get("end") == Point { x: 1, y: 0 }
-  expect figure.strokes[0][2] == knot(-2, -3)
+  expect figure.strokes()[0][2] == knot(-2, -3)
 }
 
 test "a measure uses the end that the teacher named" {
@@ -120,7 +120,7 @@ test "a number or a part that's named start or end keeps its name, and doesn't m
 }
 
 test "a name hides a direction" {
-  expect run(`stroke s(left) { (0, 0); (left, up) }; s(2)`).strokes[0][1] == knot(2, 90)
+  expect run(`stroke s(left) { (0, 0); (left, up) }; s(2)`).strokes()[0][1] == knot(2, 90)
 }
 
 test "an angle is from -360 to 360" {
@@ -169,7 +169,7 @@ const word = `
 
 test "parts meet at their anchors, in the order that they're written" {
   figure = run(bar + word + "word")
-  expect figure.strokes == [
+  expect figure.strokes() == [
     [knot(0, 0), knot(-0.33333, 0)],
     [knot(-0.33333, 0), knot(-2.33333, 1)],
     [knot(1.66667, 2), knot(-2.33333, 2)],
@@ -244,9 +244,57 @@ fn tower(levels: Int, copies: Int) -> Text {
 }
 
 test "a figure can't grow without bound" {
-  expect run(tower(1, 999)).strokes.size == 999
+  expect run(tower(1, 999)).strokes().size == 999
   expect mistake_in(tower(1, 1000)).ends_with("'f1' needs at most 999 strokes")
   expect mistake_in(tower(60, 2)).ends_with("'f10' needs at most 999 strokes")
-  expect run(tower(98, 1)).strokes.size == 1
+  expect run(tower(98, 1)).strokes().size == 1
   expect mistake_in(tower(99, 1)).ends_with("figures can be nested at most 100 deep")
+}
+
+// `s(n)` starts at x = n, so that a test can tell the strokes apart.
+const numbered = `
+  stroke s(n) { (n, 0); (n, 1); measure height from start to end }
+  figure dotted(n) { draw s(n) mark; draw s(n + 1); draw s(n + 2) mark };
+  `
+
+fn numbers(strokes: [Knots]) -> Text { strokes.map(knots => dots.show(knots[0].at.x)).join(" ") }
+
+test "marks stay marks in whatever draws them, and come after the body" {
+  figure = run(numbered + `figure f { draw dotted(1); draw s(4) mark; draw dotted(5) }; f`)
+  expect numbers(figure.body) == "2 6" and numbers(figure.marks) == "1 3 4 5 7"
+  expect numbers(figure.strokes()) == "2 6 1 3 4 5 7"
+}
+
+test "a part that's drawn as a mark keeps the order that it has by itself" {
+  figure = run(numbered + `figure f { draw s(1) mark; draw dotted(2) mark; draw s(5) }; f`)
+  expect numbers(figure.body) == "5" and numbers(figure.marks) == "1 3 2 4"
+}
+
+test "`mark` goes before or after `bare`, and only once" {
+  (words, measures) = each(("mark", 2), ("mark bare", 1), ("bare mark", 1))
+  figure = run(numbered + "figure f \{ draw s(0) at (1, 0) {words}; draw s(2) }; f")
+  expect numbers(figure.strokes()) == "2 1" and figure.measures.size == measures
+  expect mistake_in(numbered + "figure f \{ draw s(1) {words} mark }; f")
+    == "mark }: expected the end of the line, but found 'mark'"
+}
+
+test "the pen's ends are the body's, unless the teacher names others" {
+  figure = run(numbered + "dotted(1)")
+  expect figure.anchors.get("start") == Point { x: 2, y: 0 }
+  expect figure.anchors.get("end") == Point { x: 2, y: 1 }
+
+  named = run(numbered + `figure f { draw s(1); dot: draw s(2) mark; end: dot.end }; f`)
+  expect named.anchors.get("end") == Point { x: 2, y: 1 }
+}
+
+test "a figure needs a body, even if it's only drawn as a mark" {
+  signs = `figure signs { draw s(1) mark }; figure f { draw s(2); draw signs mark };`
+  expect mistake_in(numbered + signs + each("signs", "f"))
+    == "signs : 'signs' needs a stroke that isn't a mark"
+}
+
+test "marks count toward a figure's strokes" {
+  source = numbered + "figure f \{ draw s(0); {"draw s(1) mark;".repeat(998)}"
+  expect run(source + "}; f").strokes().size == 999
+  expect mistake_in(source + "draw s(1) mark }; f").ends_with("'f' needs at most 999 strokes")
 }

@@ -22,7 +22,7 @@ test "a sheet has its settings and its rows" {
   expect sheet.pens == [Pen { width: 2 }, Pen { width: 3.5 }]
   expect sheet.paper.sides() == (420, 297)
   expect sheet.rows.map(row => row.caption else "none") == ["Keşide", "none"]
-  ends = sheet.rows[0].models.map(model => model.figure.strokes[0][1])
+  ends = sheet.rows[0].models.map(model => model.figure.strokes()[0][1])
   expect ends.map(knot => "{dots.show(knot.at.x)} at {dots.show(knot.nib)}")
     == ["2 at 65", "4 at 65"]
 }
@@ -32,7 +32,7 @@ test "the settings can be left out" {
   expect sheet.title is none
   expect sheet.pens == [Pen { width: 3 }]
   expect sheet.paper.sides() == (210, 297)
-  expect sheet.rows[0].models[0].figure.strokes[0][0].nib == 70
+  expect sheet.rows[0].models[0].figure.strokes()[0][0].nib == 70
 }
 
 test "a wrong setting is pointed out" {
@@ -51,7 +51,7 @@ test "a point that's written with a decimal comma and a semicolon isn't taken fo
 
 test "a comment doesn't hide the point on the next line" {
   source = "stroke s \{ (0, 0) # Top.{each("\r", "\u{2028}")}(1, 1)\n(2, 0) }; row s"
-  expect read(source).rows[0].models[0].figure.strokes[0].size == 3
+  expect read(source).rows[0].models[0].figure.strokes()[0].size == 3
 }
 
 test "a name can have the non-joiner of Ottoman spelling, or a direction mark before its digit" {

@@ -29,7 +29,7 @@ pub data KnotLine {
   is_corner: Bool = false,
 }
 
-pub data DrawLine { label: Name?, call: Call, join: Join?, is_bare: Bool }
+pub data DrawLine { label: Name?, call: Call, join: Join?, is_bare: Bool, is_mark: Bool }
 
 pub data Join { anchor: Name, target: Expression }
 
@@ -113,14 +113,17 @@ fn parse_knot(edit input: Tokens, take label: Name?) -> KnotLine {
 }
 
 fn parse_figure_line(edit input: Tokens, take label: Name?) -> Statement {
-  if input.eat_word("draw") {
-    call = parse_call(edit input)
-    join = parse_join(edit input)
-    return :draw(DrawLine { label, call, join, is_bare: input.eat_word("bare") })
-  }
-
+  if input.eat_word("draw") { return :draw(parse_draw(edit input, label)) }
   name = label else fail input.expected("draw, measure, let or a label")
   :anchor(name, expression.parse(edit input))
+}
+
+fn parse_draw(edit input: Tokens, take label: Name?) -> DrawLine {
+  call = parse_call(edit input)
+  join = parse_join(edit input)
+  has_mark_first = input.eat_word("mark")
+  is_bare = input.eat_word("bare")
+  DrawLine { label, call, join, is_bare, is_mark: has_mark_first or input.eat_word("mark") }
 }
 
 // `at P` is short for `with start at P`.
