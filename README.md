@@ -61,6 +61,7 @@ A **figure** puts strokes and other figures together, in the order that they're 
 |-|-|
 | `body: draw boat(5)` | Draws it where its points say. Its named points are then `body.belly` and so on. |
 | `draw boat(5) with belly at P` | Moves it so that its `belly` is on the point P. `at P` alone joins its `start`. |
+| `draw be gap 1` | Moves it sideways, so that its right edge is one dot left of this figure's left edge so far. |
 | `draw boat(5) at P bare` | Leaves out its measures. |
 | `draw nokta at P mark` | Makes its strokes marks. `mark` goes last, before or after any `bare`. |
 | `exit: body.end` | Names a point, for other figures to join. |
@@ -68,6 +69,12 @@ A **figure** puts strokes and other figures together, in the order that they're 
 **Marks** are dots and vowel signs, and they stay marks in whatever draws the figure. The other
 strokes are its **body**, and it has to have one. A model's body is numbered first, and then its
 marks, each in the order written. A part that's drawn as a mark keeps the order that it has by itself.
+
+A figure's **edges** are the leftmost and rightmost reach of its body's ink, each to the nearest
+hundredth of a dot, and its **width** is from edge to edge. Marks, measures, numbers and the
+outline's thickness don't count. A negative `gap` tucks a letter in. A part with both `gap` and `mark`
+is placed by its own edges, and then becomes a mark. A `gap` needs some body before it, and can't go
+with `at` or `with`.
 
 Strokes and figures can have parameters, `let name = value` lines and measures. Both have the points
 `start` and `end`, where the pen first lands and last lifts in the body, unless the stroke or the

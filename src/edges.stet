@@ -30,6 +30,14 @@ fn exact(x: F64) -> Exact {
   Exact.from_float(x, :half_even) else panic("curves are finite")
 }
 
+pub fn Reach.moved(self, across: Exact) -> Reach {
+  Reach { left: @left + across, right: @right + across }
+}
+
+pub fn Reach.union(self, other: Reach) -> Reach {
+  Reach { left: min(@left, other.left), right: max(@right, other.right) }
+}
+
 // Whether `edge` is a whole number of hundredths, and no other is nearer to `reach`.
 spec fn is_nearest_hundredth(edge: Exact, reach: Exact) -> Bool {
   edge.units % 1000 == 0 and (edge.units - reach.units).abs() <= 500

@@ -1,7 +1,8 @@
 // A figure is what a call of a stroke or of a figure comes to: strokes in the order that they're
 // written, with their measures and named points. It's all in dots, so it suits any pen.
 import ./curve { Knot, Knots }
-import ./dots { Point }
+import ./dots { Number, Point }
+import ./edges { Reach }
 import ./measure { Measure }
 
 pub data Figure {
@@ -9,9 +10,16 @@ pub data Figure {
   marks: List<Knots> = [],  // Dots and vowel signs.
   measures: List<Measure> = [],
   anchors: Map<Text, Point> = Map(),
+
+  // Sweeping the nib is slow, so the body's reach is only found when a gap needs it, and is then
+  // kept up to date. Otherwise each gap in a line would sweep all the letters before it.
+  known_reach: Reach? = none,
 }
 
 pub type NoSuchAnchor {}
+
+// How far the body's ink reaches.
+pub fn Figure.reach(self) -> Reach { @known_reach else edges.reach_of(@body) }
 
 // All the strokes, in the order that they're numbered.
 pub fn Figure.strokes(self) -> List<Knots> {
@@ -46,6 +54,20 @@ spec fn measure_follows(before: Measure, after: Measure, anchor: Point, target: 
     and after.shift == before.shift
 }
 
+spec fn all_follow(before: Figure, after: Figure, anchor: Point, target: Point) -> Bool {
+  strokes_follow(before.body, after.body, anchor, target)
+    and strokes_follow(before.marks, after.marks, anchor, target)
+    and after.measures.size == before.measures.size
+    and every i in 0..before.measures.size {
+      measure_follows(before.measures[i], after.measures[i], anchor, target)
+    }
+    and every name, point in before.anchors {
+      after.anchors.get(name) is some(moved) and follows(point, moved, anchor, target)
+    }
+}
+
+const origin = Point { x: 0, y: 0 }
+
 // Whether `point` is still within ±10000 dots after a move from `anchor` to `target`.
 spec fn can_follow(point: Point, anchor: Point, target: Point) -> Bool {
   (point.x.units + target.x.units - anchor.x.units).abs() <= 1_000_000_000
@@ -54,7 +76,7 @@ spec fn can_follow(point: Point, anchor: Point, target: Point) -> Bool {
 
 // The origin counts too, since the move itself has to be a Point.
 spec fn can_move(figure: Figure, anchor: Point, target: Point) -> Bool {
-  can_follow(Point { x: 0, y: 0 }, anchor, target)
+  can_follow(origin, anchor, target)
     and every knots in figure.body {
       every knot in knots { can_follow(knot.at, anchor, target) }
     }
@@ -76,26 +98,37 @@ pub fn Figure.joined(self, name: Str, target: Point) -> Figure {
   claim if succeeds { result.anchors.get(name) == target }
 
   // The strokes and measures go with it, in the same order and with nothing else changed. So a
-  // stroke that passed through the anchor now passes through the target.
+  // stroke that passed through the anchor now passes through the target. The other anchors, which
+  // later strokes may be joined to, go with it too.
   claim if succeeds {
-    @anchors.get(name) is some(anchor)
-      and strokes_follow(@body, result.body, anchor, target)
-      and strokes_follow(@marks, result.marks, anchor, target)
-      and result.measures.size == @measures.size
-      and every i in 0..@measures.size {
-        measure_follows(@measures[i], result.measures[i], anchor, target)
-      }
-  }
-
-  // So do the other anchors, which later strokes may be joined to.
-  claim if succeeds and @anchors.get(name) is some(anchor) {
-    every other, point in @anchors {
-      result.anchors.get(other) is some(moved) and follows(point, moved, anchor, target)
-    }
+    @anchors.get(name) is some(anchor) and all_follow(self, result, anchor, target)
   }
 
   anchor = @anchors.get(name) else fail NoSuchAnchor {}
-  offset = target.minus(anchor)
+  @moved(target.minus(anchor))
+}
+
+// Returns the figure, moved so that its right edge is `gap` dots left of its neighbor's left edge.
+pub fn Figure.spaced(self, neighbor: Reach, gap: Number) -> Figure {
+  // The gap between the two inks is the one that was asked for, within a hundredth of a dot.
+  claim if succeeds {
+    (neighbor.left.units - result.reach().right.units - gap.units).abs() <= 1000
+  }
+
+  // Everything moves sideways by the same amount, which is set by the edges. Nothing else changes.
+  claim if succeeds {
+    (from, to) = (@reach().edges().right.units, neighbor.edges().left.units - gap.units)
+    any shift: Point {
+      shift.x.units == to - from and shift.y == 0 and all_follow(self, result, origin, shift)
+    }
+  }
+
+  reach = @reach()
+  across = dots.in_range(neighbor.edges().left - gap - reach.edges().right)
+  Figure { ..@moved(Point { x: across, y: 0 }), known_reach: reach.moved(across) }
+}
+
+fn Figure.moved(self, offset: Point) -> Figure {
   var anchors = copy @anchors
   for _, edit point in anchors { point = point.plus(offset) }
   Figure {
@@ -105,6 +138,7 @@ pub fn Figure.joined(self, name: Str, target: Point) -> Figure {
       Measure { ..each, from: each.from.plus(offset), to: each.to.plus(offset) }
     }),
     anchors,
+    known_reach: @known_reach.map(reach => reach.moved(offset.x)),
   }
 }
 
@@ -126,7 +160,26 @@ pub fn Figure.add(edit self, part: Figure, is_mark: Bool) {
   claim @measures == old @measures + part.measures
   claim identical(@anchors, old @anchors)
 
-  if is_mark { @marks.extend(part.body) } else { @body.extend(part.body) }
+  if is_mark {
+    @marks.extend(part.body)
+  } else {
+    @known_reach = @known_reach_with(part)
+    @body.extend(part.body)
+  }
+
   @marks.extend(part.marks)
   @measures.extend(part.measures)
+}
+
+// The reach of both bodies, if either's is known, so that no stroke is swept twice.
+fn Figure.known_reach_with(self, part: Figure) -> Reach? {
+  if @body.is_empty() { return part.known_reach }
+  if @known_reach is none and part.known_reach is none { return none }
+  @reach().union(part.reach())
+}
+
+// Returns the body's reach, and keeps it for the next gap. It's none if there's no body yet.
+pub fn Figure.reach_so_far(edit self) -> Reach? {
+  if not @body.is_empty() { @known_reach = @reach() }
+  @known_reach
 }

@@ -4,7 +4,7 @@ import ./dots { Number, Point }
 import ./expression { Expression, Scope, Value }
 import ./figure { Figure }
 import ./measure { Measure }
-import ./syntax { Argument, Call, Definition, DrawLine, KnotLine, MeasureLine, Parameter }
+import ./syntax { Argument, Call, Definition, DrawLine, Join, KnotLine, MeasureLine, Parameter }
 import ./tokens { Mistake, Name }
 
 // A few lines can double a figure again and again, so these stop it before memory runs out.
@@ -62,7 +62,7 @@ fn Library.run_body(
         knots.push(knot)
       }
       :draw(line) => {
-        part = @part(line, scope, callers)
+        part = @part(line, edit figure, scope, callers)
         figure.add(part, line.is_mark)
         if figure.body.size + figure.marks.size > max_strokes {
           fail lacks(definition, "at most {max_strokes} strokes")
@@ -86,10 +86,33 @@ fn Library.run_body(
   figure
 }
 
-fn Library.part(self, line: DrawLine, scope: Scope, callers: [Text]) -> Figure {
+// Returns what a line draws, in its place in the figure `so_far`.
+fn Library.part(
+  self,
+  line: DrawLine,
+  edit so_far: Figure,
+  scope: Scope,
+  callers: [Text],
+) -> Figure {
   var part = @run(line.call, scope, callers)
   if line.is_bare { part.measures.clear() }
-  join = line.join else return part
+  match line.placement {
+    none => part
+    some(:join(join)) => joined(part, join, scope)
+    some(:gap(gap)) => {
+      neighbor = so_far.reach_so_far() else fail Mistake {
+        at: gap.at,
+        message: "a gap needs a stroke before it that isn't a mark",
+      }
+
+      part.spaced(neighbor, scope.number(gap)) catch dots.ArithmeticError(error) {
+        fail expression.arithmetic_mistake(error, gap.at)
+      }
+    }
+  }
+}
+
+fn joined(part: Figure, join: Join, scope: Scope) -> Figure {
   target = scope.point(join.target)
   part.joined(join.anchor.text, target) catch failure {
     fail match failure {

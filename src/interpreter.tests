@@ -298,3 +298,54 @@ test "marks count toward a figure's strokes" {
   expect run(source + "}; f").strokes().size == 999
   expect mistake_in(source + "draw s(1) mark }; f").ends_with("'f' needs at most 999 strokes")
 }
+
+// With this nib, the ink of `post` reaches a quarter of a dot to each side of its x.
+const post = `
+  stroke post(x = 0) { top: (x, 3) nib 45; (x, 1); measure height from start to end }
+  figure flagged { draw post; draw post(5) mark; draw post(-7) mark };
+  `
+
+test "a gap moves a part sideways, with its marks, its measures and its named points" {
+  figure = run(post + `figure f { draw post(9); a: draw flagged gap 3 / 2; foot: a.end }; f`)
+  expect numbers(figure.body) == "9 7" and numbers(figure.marks) == "12 0"
+  expect figure.strokes().all(knots => knots.map(knot => knot.at.y) == [3, 1])
+  expect figure.measures.map(each => dots.show(each.from.x)) == ["9", "7", "12", "0"]
+  expect figure.anchors.get("foot") == Point { x: 7, y: 1 }
+}
+
+test "a gap is from the left edge of the whole body so far" {
+  (lines, expected) = each(
+    ("draw post(-4); draw post", "-4 0 -5.5"),
+    ("draw flagged", "0 -1.5"),
+    ("draw post; draw post gap -3", "0 2.5 -1.5"),
+    ("draw post; draw post gap 0; draw post(-4)", "0 -0.5 -4 -5.5"),
+    ("draw post; draw post gap 0 mark", "0 -1.5"),
+    ("draw post; draw post gap 1 / 3", "0 -0.83333 -2.33"),
+  )
+
+  expect numbers(run(post + "figure f \{ {lines}; draw post gap 1 }; f").body) == expected
+}
+
+test "a part with a gap and `mark` is placed by its own edges" {
+  figure = run(post + `figure f { draw post; draw flagged gap 1 mark }; f`)
+  expect numbers(figure.marks) == "-1.5 3.5 -8.5"
+}
+
+test "a gap that can't be set is pointed out" {
+  both = "a part can't have 'gap' together with 'at' or 'with'"
+  no_body = "a gap needs a stroke before it that isn't a mark"
+  too_far = "this goes outside the range -10000 to 10000"
+  (lines, expected) = each(
+    ("draw post; draw post gap 1 at (0, 0)", "at (0,: {both}"),
+    ("draw post; draw post gap 1 with top at (0, 0)", "with t: {both}"),
+    ("draw post; draw post at (0, 0) gap 1", "gap 1 : {both}"),
+    ("draw post; draw post with top at (0, 0) gap 1", "gap 1 : {both}"),
+    ("draw post gap 1", "1 }; f: {no_body}"),
+    ("draw post mark; draw post gap 1", "1 }; f: {no_body}"),
+    ("draw post; draw post gap (1, 0)", "(1, 0): expected a number, but this is a point"),
+    ("draw post; draw post gap 10000", "10000 : {too_far}"),
+    ("draw post; draw flagged gap 9999", "9999 }: {too_far}"),
+  )
+
+  expect mistake_in(post + "figure f \{ {lines} }; f") == expected
+}

@@ -44,3 +44,41 @@ test "a mark takes room on the page" {
   expect print(letters + figure) fails tokens.Mistake { message, .. }
     and message.contains("'f' needs at least")
 }
+
+test "letters are set by the gaps between their ink" {
+  shapes = letters + "pen 5 mm; stroke tail(length) \{ (2, -1); (2 - length, -1) touch 0.2 };"
+  measure = "measure width from a.end to c.end shift -2.5"
+  spaced = "a: draw elif; draw tail(3) gap 1; c: draw elif gap 1 / 2"
+  by_hand = "a: draw elif; draw tail(3) at (-1.5, -1); c: draw elif at (-5.3, 5)"
+  expect print(shapes + "figure f \{ {spaced}; {measure} }; row f")
+    == print(shapes + "figure f \{ {by_hand}; {measure} }; row f")
+}
+
+test "a negative gap tucks a letter in, and marks don't count toward a gap" {
+  spaced = `
+    pen 5 mm
+    figure be { draw bar(2); draw nokta at (1, 2) mark }
+    figure f { draw bar(4) at (0, -1); draw nokta at (-7, 4) mark; draw elif gap -3; draw be gap 1 }
+    row f
+    `
+  by_hand = `
+    pen 5 mm
+    figure f {
+      draw bar(4) at (0, -1); draw elif at (-1.5, 5); draw bar(2) at (-5.5, 0)
+      draw nokta at (-7, 4); draw nokta at (-4.5, 2)
+    }
+    row f
+    `
+  expect print(letters + spaced) == print(letters + by_hand)
+}
+
+test "a gap is between the curves, and not their points" {
+  shapes = `
+    pen 5 mm
+    paper A5
+    stroke hook { (0, 3) heading left + 10; (0, 0) heading right }
+    stroke bow { (0, 2) heading right; (0, -1) heading left };
+    `
+  expect print(shapes + `figure f { draw hook; draw bow gap 0.5 }; row f`)
+    == print(shapes + `figure f { draw hook; draw bow at (-3.61, 2) }; row f`)
+}

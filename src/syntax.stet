@@ -29,7 +29,9 @@ pub data KnotLine {
   is_corner: Bool = false,
 }
 
-pub data DrawLine { label: Name?, call: Call, join: Join?, is_bare: Bool, is_mark: Bool }
+pub data DrawLine { label: Name?, call: Call, placement: Placement?, is_bare: Bool, is_mark: Bool }
+
+pub type Placement = join(Join) | gap(Expression)
 
 pub data Join { anchor: Name, target: Expression }
 
@@ -120,10 +122,26 @@ fn parse_figure_line(edit input: Tokens, take label: Name?) -> Statement {
 
 fn parse_draw(edit input: Tokens, take label: Name?) -> DrawLine {
   call = parse_call(edit input)
-  join = parse_join(edit input)
+  placement = parse_placement(edit input)
   has_mark_first = input.eat_word("mark")
   is_bare = input.eat_word("bare")
-  DrawLine { label, call, join, is_bare, is_mark: has_mark_first or input.eat_word("mark") }
+  DrawLine { label, call, placement, is_bare, is_mark: has_mark_first or input.eat_word("mark") }
+}
+
+fn parse_placement(edit input: Tokens) -> Placement? {
+  both = "a part can't have 'gap' together with 'at' or 'with'"
+  if parse_join(edit input) is some(join) {
+    if input.is_at_word("gap") { fail Mistake { at: input.at(), message: both } }
+    return :join(join)
+  }
+
+  if not input.eat_word("gap") { return none }
+  gap = expression.parse(edit input)
+  if input.is_at_word("at") or input.is_at_word("with") {
+    fail Mistake { at: input.at(), message: both }
+  }
+
+  :gap(gap)
 }
 
 // `at P` is short for `with start at P`.

@@ -113,6 +113,8 @@ pub fn Tokens.is_at_end(self) -> Bool { @all[@position].kind is :file_end }
 
 pub fn Tokens.is_at(self, symbol: Char) -> Bool { @all[@position].kind == :symbol(symbol) }
 
+pub fn Tokens.is_at_word(self, word: Str) -> Bool { @all[@position].kind == :name(word) }
+
 // The `eat` methods consume the next token only if it's what they're asked for.
 pub fn Tokens.eat(edit self, symbol: Char) -> Bool { @eat_kind(:symbol(symbol)) }
 
