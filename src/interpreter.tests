@@ -1,4 +1,5 @@
-import ./samples { knot }
+import ./samples { Step, knot }
+import ./edges
 
 // The source is definitions, and then one call.
 fn run(source: Str) -> Figure {
@@ -348,4 +349,61 @@ test "a gap that can't be set is pointed out" {
   )
 
   expect mistake_in(post + "figure f \{ {lines} }; f") == expected
+}
+
+type Placing = where_it_is | at(Step) | gap(Step)
+
+// It draws a post, or else one of the figures that were defined before its own.
+data Line { earlier: u8, placing: Placing, is_mark: Bool }
+
+// The x of each post, in halves of a dot, which is a post's width. This model looks at every post
+// again for each gap.
+data Posts { body: List<Int>, marks: List<Int> }
+
+fn Posts.draw(edit self, part: Posts, line: Line) {
+  shift = match line.placing {
+    :where_it_is => 0
+    :at(x) => x - part.body[0]
+    :gap(gap) => @body.sorted()[0] - 1 - gap - part.body.sorted().reversed()[0]
+  }
+
+  (body, marks) = (part.body.map(x => x + shift), part.marks.map(x => x + shift))
+  if line.is_mark {
+    @marks += body + marks
+  } else {
+    (@body, @marks) = (@body + body, @marks + marks)
+  }
+}
+
+fn Line.text(self, name: Str) -> Text {
+  placement: Text = match @placing {
+    :where_it_is => ""
+    :at(x) => "at ({x} / 2, 3)"
+    :gap(gap) => "gap {gap} / 2"
+  }
+
+  "draw {name} {placement} {if @is_mark { "mark" } else { "" }};"
+}
+
+test "any nest of gaps, joins and marks agrees with a plain model" (figures: [[Line; 4]; 4]) {
+  var source = copy post, defined: List<(Text, Posts)> = [("post", Posts { body: [0], marks: [] })]
+  for i, lines in figures {
+    var text = "", posts = Posts { body: [], marks: [] }
+
+    // A gap needs some body before it.
+    var first = Line { ..lines[0], is_mark: false }
+    if first.placing is :gap(_) { first.placing = :where_it_is }
+    for line in [first] + lines[1..] {
+      (name, part) = defined[Int(line.earlier) % defined.size]
+      text += line.text(name)
+      posts.draw(part, line)
+    }
+
+    source += "figure f{i} \{ {text} };"
+    figure = run(source + "f{i}")
+    expect figure.body.map(knots => knots[0].at.x.units) == posts.body.map(x => x * 50_000)
+    expect figure.marks.map(knots => knots[0].at.x.units) == posts.marks.map(x => x * 50_000)
+    expect figure.reach() == edges.reach_of(figure.body)
+    defined.push(("f{i}", posts))
+  }
 }

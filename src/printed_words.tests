@@ -1,7 +1,11 @@
 // Words and lines on a printed sheet, compared with the same strokes set by hand.
+import ./curve { Knot, Knots }
+import ./dots { Number, Point }
 import ./pages
+import ./samples { Sketch, Step, sketched, written }
 import ./sheet
 import ./tokens
+import ./viewer { images_in }
 
 fn print(source: Str) -> Text { pages.as_svg(sheet.read(source)) }
 
@@ -81,4 +85,39 @@ test "a gap is between the curves, and not their points" {
     `
   expect print(shapes + `figure f { draw hook; draw bow gap 0.5 }; row f`)
     == print(shapes + `figure f { draw hook; draw bow at (-3.61, 2) }; row f`)
+}
+
+// Sevenths and thirds keep the ink off the whole hundredths.
+fn awkward(sketches: [Sketch]) -> Knots {
+  sketched(sketches).map(knot => {
+    Knot { ..knot, at: Point { x: dots.divide(knot.at.y, 7), y: dots.divide(knot.at.x, 3) } }
+  })
+}
+
+test "the printed gap is within a fiftieth of a dot with any pen, and no letter is lifted or bent" (
+  sketches: [[Sketch; 2]; 2],
+  thirds: Step,
+) {
+  pen: Number = each(0.1, 1.7, 12)
+  (first, second) = (awkward(sketches[0]), awkward(sketches[1]))
+  figure =
+    "figure f \{ draw a; draw b gap {thirds} / 3 }; pen {pen} mm; paper A3 landscape; row f, b"
+  images = images_in(print(written("a", first) + written("b", second) + figure))
+  [word, alone] = images[0].all("model") else panic("two models")
+
+  // The second letter's polygons come last.
+  (rings, own_rings) = (word.only("ink").rings(), alone.only("ink").rings())
+  cut = rings.size - own_rings.size
+  xs = [rings[..cut], rings[cut..]].map(part => part.flat_map(ring => ring.map(point => point.x)))
+  gap = (xs[0].min() else panic("it has ink")) - (xs[1].max() else panic("it has ink"))
+  expect (gap / (F64(pen) * 2.0.sqrt())).is_near(F64(thirds) / 3.0, 0.02)
+
+  (moved, own) = (word.all("route")[1].trails[0], alone.only("route").trails[0])
+  shift = moved.points[0] - own.points[0]
+  expect shift.y.is_near(word.origin.y - alone.origin.y, 0.0011)
+  for curve in 0..own.handles.size {
+    for t in [0.0, 0.3, 0.7, 1.0] {
+      expect (moved.point_at(curve, t) - own.point_at(curve, t) - shift).length() < 0.003
+    }
+  }
 }
