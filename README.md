@@ -89,11 +89,19 @@ a dot.
 | At the top level | Meaning | Default |
 |-|-|-|
 | `row "caption" be, be(9)` | Models from right to left, and tracings of them. The caption can be left out. | |
+| `row bab(stretch: 3 to 12) width 20` | A model that's stretched to 20 dots. | |
 | `title "Meşk"` | The heading of each page. | none |
 | `pen 2 mm, 3.5 mm` | The sheet is set once for each pen. `--pen` replaces these. | 3 mm |
 | `paper A3 landscape` | A3, A4, A5 or letter. | A4 |
 | `nib 65` | The angle that strokes start with. | 70 |
 | `let tall = 7` | A value for the whole sheet. | |
+
+To **stretch** a model, give one of its values as a range, and a `width` after the call. Of 3, 3.1,
+3.2 and so on up to 12, `reed` takes the value that makes the model widest without passing that
+width, and the smallest on a tie. It's the same for every pen. Each model in a row can have its own
+range, which needs no label, and all three numbers can be worked out. A range can't run backward or
+span more than 100. If every value is too wide, or every one too narrow, the message gives the
+nearest width that can be had. A mistake in the figure is reported at whichever value it happens.
 
 A title or a caption lies against the right margin. It's set from right to left if its first letter
 is in the Arabic script, and otherwise from left to right. Digits, spaces and punctuation aren't

@@ -47,7 +47,7 @@ pub fn Point.way_to(self, other: Point) -> Vector { vec2(F64(other.x - @x), F64(
 pub fn direction(angle: F64) -> Vector { vec2(angle.cos(), angle.sin()) }
 
 // Prints a number as the teacher would write it: 2.5 and not 2.50000.
-pub fn show(number: Number) -> Text { "{number}".without_trailing_zeros() }
+pub fn show(number: Exact) -> Text { "{number}".without_trailing_zeros() }
 
 test "sums are exact" {
   expect Point { x: 0.1, y: 1 }.plus(Point { x: 0.2, y: -3 }) == Point { x: 0.3, y: -2 }

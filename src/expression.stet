@@ -22,6 +22,9 @@ table Operator | symbol: Char {
   over         | '/'
 }
 
+// A number that reed has chosen, as if it had been written at this offset.
+pub fn literal(number: Number, at: Size) -> Expression { Expression { at, form: :number(number) } }
+
 pub fn parse(edit input: Tokens) -> Expression {
   at = input.at()
   parse_sum(edit input) catch TooDeep {} {

@@ -1,7 +1,7 @@
 // A figure is what a call of a stroke or of a figure comes to: strokes in the order that they're
 // written, with their measures and named points. It's all in dots, so it suits any pen.
 import ./curve { Knot, Knots }
-import ./dots { Number, Point }
+import ./dots { Exact, Number, Point }
 import ./edges { Reach }
 import ./measure { Measure }
 
@@ -20,6 +20,8 @@ pub type NoSuchAnchor {}
 
 // How far the body's ink reaches.
 pub fn Figure.reach(self) -> Reach { @known_reach else edges.reach_of(@body) }
+
+pub fn Figure.width(self) -> Exact { @reach().edges().width() }
 
 // All the strokes, in the order that they're numbered.
 pub fn Figure.strokes(self) -> List<Knots> {

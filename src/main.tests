@@ -20,6 +20,8 @@ const lesson = `
     foot: first.end
   }
   row "Elif" pair
+  figure line(lean) { draw upright(lean: lean) bare; draw pair gap 0.5 bare mark }
+  row line(0 to 0.5) width 1
   `
 
 fn with_tool(scene: fn()) {
@@ -114,5 +116,41 @@ test "a mistake has the same place, whichever line break the editor uses" with s
     bad = lesson.replace("lean: -1", "lean: (0, 0)")
     ending = each("\r\n", "\r", "\u{2028}")
     expect run_command("-", input: bad.replace("\n", ending)) == run_command("-", input: bad)
+  })
+}
+
+test "a width that can't be had, or a gap with no body, is reported with its line" with scenarios {
+  with_tool(() => {
+    top = "pen 5 mm\npaper A5\nnib 45\nstroke elif \{ (0, 5); (0, 0) }\n"
+    write_file(
+      "lesson.reed",
+      top + `
+        stroke bar(length) { (0, 0); (-length, 0) }
+        figure ba(stretch) { draw bar(stretch); draw elif gap 1 }
+        row ba(3.05 to 7.7) width 20
+        `,
+    )
+    expect run_command("lesson.reed") == CommandResult {
+      exit_code: 1,
+      stderr: "lesson.reed:7:5: 'ba' is narrower than 20 dots over its whole range: "
+        + "the nearest width is 9.65\n",
+    }
+
+    write_file(
+      "lesson.reed",
+      top + `
+        stroke nokta { (-0.25, 0.25); (0.25, -0.25) }
+        figure f {
+          draw nokta mark
+          draw elif gap 1
+        }
+        row f
+        `,
+    )
+    expect run_command("lesson.reed") == CommandResult {
+      exit_code: 1,
+      stderr: "lesson.reed:8:17: a gap needs a stroke before it that isn't a mark\n"
+        + "  in 'f', called on line 10\n",
+    }
   })
 }

@@ -121,3 +121,48 @@ test "the printed gap is within a fiftieth of a dot with any pen, and no letter 
     }
   }
 }
+
+const ba = `
+  pen 5 mm, 4 mm
+  figure ba(stretch) {
+    k: draw bar(stretch)
+    draw rise at k.end
+    draw elif gap 1
+    measure width from k.start to k.end shift -1.5
+  }
+  figure under(n) { draw bar(6); draw bar(9 - n) at (0, -2) };
+  `
+
+test "each model is stretched by one value for every pen, and a tie takes the smallest" {
+  expect print(letters + ba + "row ba(stretch: 3 to 12) width 9.37, under(2 to 8) width 6.55")
+    == print(letters + ba + "row ba(7.3), under(3)")
+}
+
+test "only the value that's chosen has to fit the paper" {
+  expect print(letters + ba + "row ba(1 to 101) width 9") == print(letters + ba + "row ba(7)")
+}
+
+test "gap, mark, to and width still work as names" {
+  shapes = `
+    pen 5 mm
+    stroke mark(width) { (0, 0); (-width, 0); measure width from start to end shift -1.5 };
+    `
+  named = `
+    let gap = 1
+    let to = 2
+    figure sign { draw nokta at (-1, 5) mark; draw mark(to) at (0, 3) }
+    figure f(width) {
+      draw mark(width)
+      draw sign gap gap mark bare
+      draw elif gap gap bare
+    }
+    row f(to to to + 3) width 6
+    `
+  by_hand = `
+    figure f {
+      draw mark(4); draw elif at (-5.5, 5); draw mark(2) at (-5.5, 3) bare; draw nokta at (-6.5, 5)
+    }
+    row f
+    `
+  expect print(letters + shapes + named) == print(letters + shapes + by_hand)
+}

@@ -4,7 +4,8 @@ import ./expression { Expression, Scope }
 import ./figure { Figure }
 import ./interpreter { Library }
 import ./pen { Pen }
-import ./syntax { Call, Constant, set_once }
+import ./stretch
+import ./syntax { Constant, ModelLine, set_once }
 import ./tokens { Mistake, Name, Tokens }
 
 pub data Sheet { title: Text?, pens: List<Pen>, paper: Paper, rows: List<Row> }
@@ -41,7 +42,7 @@ data Source {
   rows: List<RowLine> = [],
 }
 
-data RowLine { caption: Text?, calls: List<Call> }
+data RowLine { caption: Text?, models: List<ModelLine> }
 
 pub fn read(text: Str) -> Sheet {
   var source = parse(text)
@@ -59,7 +60,10 @@ pub fn read(text: Str) -> Sheet {
     paper: source.paper else Paper { size: :a4 },
     rows: source.rows.map(row => Row {
       caption: row.caption,
-      models: row.calls.map(call => Model { name: call.name, figure: source.library.draw(call) }),
+      models: row.models.map(line => Model {
+        name: line.call.name,
+        figure: stretch.draw(source.library, line),
+      }),
     }),
   }
 }
@@ -122,9 +126,9 @@ fn parse_paper(edit input: Tokens) -> Paper {
 }
 
 fn parse_row(edit input: Tokens) -> RowLine {
-  var row = RowLine { caption: input.eat_quoted(), calls: [] }
+  var row = RowLine { caption: input.eat_quoted(), models: [] }
   loop {
-    row.calls.push(syntax.parse_call(edit input))
+    row.models.push(syntax.parse_model(edit input))
     if not input.eat(',') { return row }
   }
 }

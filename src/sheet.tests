@@ -58,3 +58,57 @@ test "a name can have the non-joiner of Ottoman spelling, or a direction mark be
   name = each("كشيده\u{200c}لى", "ب\u{200e}2")
   expect mistake_in("stroke {name} \{ (0, 0); (1, 1) }; row {name}") == "no mistake"
 }
+
+// `line(n)` is n + 0.5 dots wide.
+const line = `nib 45; stroke line(n, y = 0) { (0, y); (-n, y) }; let six = 6;`
+
+// The x at which each model's first stroke ends.
+fn ends_in(source: Str) -> Text {
+  read(source).rows[0].models.map(model => dots.show(model.figure.body[0][1].at.x)).join(" ")
+}
+
+test "each model has its own range and width, and they can be worked out" {
+  row =
+    `row "Three" line(n: 1 to 9) width 4, line(2), line(y: 1, n: six / 4 to six) width six - 1 / 3`
+  expect ends_in(line + row) == "-3.5 -2 -5.1"
+  expect ends_in(line + "row line(2, 4 to 5) width 2.5") == "-2"
+}
+
+test "a width is met exactly at either end of a range, and is never passed" {
+  expect ends_in(line + "row line(3 to 5) width 3.5, line(3 to 5) width 5.5") == "-3 -5"
+  expect ends_in(line + "row line(3 to 12) width 10 / 3 * 3") == "-9.4"
+}
+
+test "a stretch counts neither marks nor measures" {
+  figure = `figure f(n) { draw line(n); draw line(20) mark; measure width from (9, 0) to end };`
+  expect ends_in(line + figure + "row f(1 to 9) width 4") == "-3.5"
+}
+
+test "a stretch that can't be made is pointed out" {
+  over = "dots over its whole range: the nearest width is"
+  (row, place, message) = each(
+    ("line(3 to 5) width 3.49", "line(3", "'line' is wider than 3.49 {over} 3.5"),
+    ("line(3 to 5) width -1", "line(3", "'line' is wider than -1 {over} 3.5"),
+    ("line(3 to 5.09) width 5.51", "line(3", "'line' is narrower than 5.51 {over} 5.5"),
+    ("line(3 to 5)", "3 to", "a range needs a 'width' after its call"),
+    ("line(3) width 5", "width", "'width' needs a range in its call, such as 3 to 12"),
+    ("line(3 to 5, 1 to 2) width 5", "1 to", "a call can have only one range"),
+    ("line(5 to 3) width 5", "5 to", "this range runs backward"),
+    ("line(3 to 103.1) width 5", "3 to", "a range can span at most 100"),
+    ("line(3 to (5, 0)) width 5", "(5, 0)", "expected a number, but this is a point"),
+    ("line(3 to 5) width (5, 0)", "(5, 0)", "expected a number, but this is a point"),
+    ("line(m: 3 to 5) width 5", "m:", "'line' has no parameter 'm'"),
+    ("line(1); figure f \{ draw line(3 to 5) }", "3 to", "a range can only be in a row"),
+    ("line(1); let n = 3 to 5", "to 5", "expected the end of the line, but found 'to'"),
+  )
+
+  source = "{line}\nrow line(1),\n{row}"
+  expect mistake_in(source) == "{source.cut_text(place).0.size}: {message}"
+}
+
+test "a mistake at any value is reported as usual, even far from the best one" {
+  source = line + "figure f(n) \{ draw line(n); draw line(8 - n) };"
+  expect read(source + "row f(5 to 9) width 6") fails Mistake { at, message, calls }
+    and "{at}: {message}" == mistake_in(source + "row f(8)")
+    and calls.map(call => call.text) == ["line", "f"]
+}

@@ -1,13 +1,64 @@
 // Chooses the value in a range that brings a model nearest to its width, without passing it.
 import ./dots { Exact, Number }
+import ./expression { Scope }
+import ./figure { Figure }
+import ./interpreter { Library }
+import ./syntax { Call, ModelLine }
+import ./tokens { Mistake }
 
 const step: Number = 0.1
-pub const max_span = 100
+const max_span = 100
 
-pub type RangeError = backward | too_long
+// Draws a row's model, which is stretched if it has a range.
+pub fn draw(library: Library, line: ModelLine) -> Figure {
+  stretch = line.stretch else return library.draw(line.call)
+  scope = Scope { sheet: library.constants }
+  tries = values(scope.number(stretch.from), scope.number(stretch.to)) catch RangeError(error) {
+    fail Mistake {
+      at: stretch.from.at,
+      message: match error {
+        :backward => "this range runs backward"
+        :too_long => "a range can span at most {max_span}"
+      },
+    }
+  }
+
+  limit = scope.number(stretch.width)
+  best_of(library, line.call, stretch.position, tries, limit) catch Misfit(misfit) {
+    (how, nearest): (Str, Exact) = match misfit {
+      :too_wide(width) => ("wider", width)
+      :too_narrow(width) => ("narrower", width)
+    }
+
+    fail Mistake {
+      at: line.call.name.at,
+      message: "'{line.call.name.text}' is {how} than {dots.show(limit)} dots over its whole range: "
+        + "the nearest width is {dots.show(nearest)}",
+    }
+  }
+}
+
+// The call as it would be written by hand, with this value in place of its range.
+fn with_value(take call: Call, position: Size, value: Number) -> Call {
+  edit argument = call.arguments[position]
+  (argument.value, argument.to) = (expression.literal(value, argument.value.at), none)
+  call
+}
+
+// Every value is run, so a mistake at any value is reported. The best is then run again, which
+// saves keeping a thousand figures.
+fn best_of(library: Library, call: Call, position: Size, tries: [Number], limit: Exact) -> Figure {
+  // A stretched model is never wider than was asked.
+  claim if succeeds { result.width() <= limit }
+
+  widths = tries.map(value => library.draw(with_value(copy call, position, value)).width())
+  library.draw(with_value(call, position, tries[choose(widths, limit)]))
+}
+
+type RangeError = backward | too_long
 
 // The values to try, smallest first.
-pub fn values(from: Number, to: Number) -> List<Number> {
+fn values(from: Number, to: Number) -> List<Number> {
   claim succeeds == (0 <= to.units - from.units <= 10_000_000)
 
   // They go up by tenths, as far as they can without passing `to`.
@@ -23,10 +74,10 @@ pub fn values(from: Number, to: Number) -> List<Number> {
 }
 
 // Each has the nearest width that can be had.
-pub type Misfit = too_wide(Exact) | too_narrow(Exact)
+type Misfit = too_wide(Exact) | too_narrow(Exact)
 
 // Returns the position of the best width. The widths can be in any order.
-pub fn choose(widths: [Exact], limit: Exact) -> Size {
+fn choose(widths: [Exact], limit: Exact) -> Size {
   require widths.size > 0
 
   // It's refused just when every width is on the same side of the limit.

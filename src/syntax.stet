@@ -39,7 +39,14 @@ pub data MeasureLine { axis: Axis, from: Expression, to: Expression, shift: Expr
 
 pub data Call { name: Name, arguments: List<Argument> }
 
-pub data Argument { label: Name?, value: Expression }
+// Only a row's calls can have a range, which runs from `value` up to `to`.
+pub data Argument { label: Name?, value: Expression, to: Expression? }
+
+// What a row asks for.
+pub data ModelLine { call: Call, stretch: Stretch? }
+
+// The range is the call's argument at this position.
+pub data Stretch { position: Size, from: Expression, to: Expression, width: Expression }
 
 // Reads what follows the word `stroke` or `figure`.
 pub fn parse_definition(edit input: Tokens, kind: Kind) -> Definition {
@@ -122,6 +129,10 @@ fn parse_figure_line(edit input: Tokens, take label: Name?) -> Statement {
 
 fn parse_draw(edit input: Tokens, take label: Name?) -> DrawLine {
   call = parse_call(edit input)
+  if call.arguments.first_where(each => each.to is not none) is some(range) {
+    fail Mistake { at: range.value.at, message: "a range can only be in a row" }
+  }
+
   placement = parse_placement(edit input)
   has_mark_first = input.eat_word("mark")
   is_bare = input.eat_word("bare")
@@ -182,6 +193,30 @@ fn parse_measure(edit input: Tokens) -> MeasureLine {
   MeasureLine { axis, from, to, shift }
 }
 
+pub fn parse_model(edit input: Tokens) -> ModelLine {
+  call = parse_call(edit input)
+  width_at = input.at()
+  width: Expression? = if input.eat_word("width") { expression.parse(edit input) } else { none }
+
+  var stretch: Stretch? = none
+  for position, argument in call.arguments {
+    (from, some(to)) = (argument.value, argument.to) else continue
+    if stretch is not none {
+      fail Mistake { at: from.at, message: "a call can have only one range" }
+    }
+
+    limit = width
+      else fail Mistake { at: from.at, message: "a range needs a 'width' after its call" }
+    stretch = Stretch { position, from, to, width: limit }
+  }
+
+  if width is not none and stretch is none {
+    fail Mistake { at: width_at, message: "'width' needs a range in its call, such as 3 to 12" }
+  }
+
+  ModelLine { call, stretch }
+}
+
 pub fn parse_call(edit input: Tokens) -> Call {
   name = input.need_name()
   Call { name, arguments: parse_list(edit input, parse_argument) }
@@ -189,5 +224,10 @@ pub fn parse_call(edit input: Tokens) -> Call {
 
 fn parse_argument(edit input: Tokens) -> Argument {
   label = input.eat_label()
-  Argument { label, value: expression.parse(edit input) }
+  value = expression.parse(edit input)
+  Argument {
+    label,
+    value,
+    to: if input.eat_word("to") { expression.parse(edit input) } else { none },
+  }
 }
