@@ -8,6 +8,7 @@ measuring dots, and then as outlines to trace.
     stet build                                     # builds the program as tmp/main
     tmp/main examples/letters.reed -o letters.svg
     tmp/main examples/words.reed --pen 2.5 --pen 4 -o words.html
+    tmp/main examples/lines.reed -o lines.html
 
 To print, open the .html file in a browser and print at 100%. The bar at the foot of each page
 should measure 50 mm. An .svg file has the same pages, one below another. The exit code is 1 for a

@@ -19,6 +19,7 @@ type Letter = tall | deep | wide | far | bowl | pair
 
 const letters_example: [u8] = embed "../examples/letters.reed"
 const words_example: [u8] = embed "../examples/words.reed"
+const lines_example: [u8] = embed "../examples/lines.reed"
 
 table Stock   | setting: Str       | css: Str           | width: Int | height: Int {
   a3          | "A3"               | "A3 portrait"      | 297        | 420
@@ -189,6 +190,7 @@ test "the examples are whole on the paper, and so are a long title and a long ca
   source = each(
     letters_example.utf8_lossy(),
     words_example.utf8_lossy(),
+    lines_example.utf8_lossy(),
     "{alphabet}\ntitle \"{long}\"; row \"{long}\" tall",
   )
 

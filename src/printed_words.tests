@@ -166,3 +166,15 @@ test "gap, mark, to and width still work as names" {
     `
   expect print(letters + shapes + named) == print(letters + shapes + by_hand)
 }
+
+const lesson: Str = embed "../examples/lines.reed"
+
+// None of its marks reaches past its body, so all the ink can be measured.
+test "the example's two lines are printed 40 dots wide, to within one step of their keşide" {
+  models = images_in(print(lesson))[0].all("model")
+  expect models.size == 2
+  for model in models {
+    xs = model.only("ink").rings().flat_map(ring => ring.map(point => point.x)).sorted_by(x => x)
+    expect 39.89 < (xs[xs.size - 1] - xs[0]) / (3.0 * 2.0.sqrt()) < 40.01
+  }
+}
