@@ -31,3 +31,30 @@ code=0
 timeout 60 "$PROGRAM" far.reed 2> err || code=$?
 [ "$code" = 1 ]
 grep -q "needs at least" err
+
+# A line of 60 curved strokes is stretched within a second, whether its gaps are side by side or
+# nested. Every stroke changes with the value. The limit is on processor time, so that a busy
+# machine can't fail it.
+curl='pen 0.5 mm; paper A3 landscape
+stroke s(n) { (0, 2) nib 20; (-n / 8, 0) heading left nib 100; (-n / 5, 3) nib 10; (-1, -3) }'
+{
+  echo "$curl"
+  echo 'figure f(n) { draw s(n)'; repeat 59 'draw s(n) gap 1'; echo '}; row f(3 to 15) width 380'
+} > flat.reed
+{
+  echo "$curl"
+  echo 'figure f0(n) { draw s(n) }; row f59(3 to 15) width 380'
+  for i in $(seq 59); do echo "figure f$i(n) { draw s(n); draw f$((i - 1))(n) gap 1 }"; done
+} > nested.reed
+for line in flat nested; do
+  (ulimit -t 1; "$PROGRAM" $line.reed -o $line.svg)
+  [ "$(grep -c 'class="guide"' $line.svg)" = 60 ]
+done
+
+# The longest range, on the most strokes.
+{
+  echo 'pen 0.2 mm; paper A3 landscape; stroke s(n) { (0, 5); (-n / 100, 0) }'
+  echo 'figure f(n) { draw s(n)'; repeat 998 'draw s(n) gap 0.1'; echo '}; row f(0 to 100) width 900'
+} > longest.reed
+timeout 60 "$PROGRAM" longest.reed -o longest.svg
+[ "$(grep -c 'class="guide"' longest.svg)" = 999 ]
