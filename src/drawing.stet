@@ -55,22 +55,24 @@ spec fn passes_through(path: [[Vector; 4]], knots: [curve.Knot], pen: Pen) -> Bo
 }
 
 pub fn draw(figure: Figure, pen: Pen) -> Drawing {
-  // The strokes are numbered from 1, in the figure's order, and each one's route passes through
-  // all of its points.
-  claim result.guides.size == figure.strokes().size
+  spec in_order = figure.body + figure.marks
+
+  // Every stroke is numbered once, from 1, and no mark comes before a stroke of the body. Each
+  // one's route passes through all of its points.
+  claim result.guides.size == in_order.size
   claim every i, guide in result.guides {
-    guide.number == i + 1 and passes_through(guide.path, figure.strokes()[i], pen)
+    guide.number == i + 1 and passes_through(guide.path, in_order[i], pen)
   }
 
   // Every stroke gets all of its ink, and there's no other ink.
-  claim every knots in figure.strokes() {
+  claim every knots in in_order {
     every ring in nib.ink(nib.sweep(knots)) {
       any drawn in result.ink { is_scaled(drawn, ring, pen) }
     }
   }
 
   claim every drawn in result.ink {
-    any knots in figure.strokes() {
+    any knots in in_order {
       any ring in nib.ink(nib.sweep(knots)) { is_scaled(drawn, ring, pen) }
     }
   }
@@ -90,7 +92,12 @@ pub fn draw(figure: Figure, pen: Pen) -> Drawing {
   claim every i, measure in figure.measures { has_marks(result.gauges[i], measure.marks(), pen) }
 
   strokes = figure.strokes()
-  ink = strokes.flat_map(knots => nib.ink(nib.sweep(knots))).map(ring => scaled(ring, pen))
+  swept = strokes.flat_map(knots => nib.ink(nib.sweep(knots)))
+  ink = swept.map(ring => scaled(ring, pen))
+  prove every ring in swept {
+    any drawn in ink { is_scaled(drawn, ring, pen) }
+  }
+
   gauges = figure.measures.map(each => gauge(each, pen))
 
   var clearing = Clearing()

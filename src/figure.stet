@@ -24,12 +24,7 @@ pub fn Figure.reach(self) -> Reach { @known_reach else edges.reach_of(@body) }
 pub fn Figure.width(self) -> Exact { @reach().edges().width() }
 
 // All the strokes, in the order that they're numbered.
-pub fn Figure.strokes(self) -> List<Knots> {
-  // Every stroke comes once, and no mark comes before a stroke of the body.
-  claim result == @body + @marks
-
-  @body + @marks
-}
+pub fn Figure.strokes(self) -> List<Knots> { @body + @marks }
 
 // Whether `after` lies from `target` exactly as `before` lay from `anchor`.
 spec fn follows(before: Point, after: Point, anchor: Point, target: Point) -> Bool {
@@ -112,6 +107,13 @@ pub fn Figure.joined(self, name: Str, target: Point) -> Figure {
 
 // Returns the figure, moved so that its right edge is `gap` dots left of its neighbor's left edge.
 pub fn Figure.spaced(self, neighbor: Reach, gap: Number) -> Figure {
+  spec across_units = neighbor.edges().left.units - gap.units - @reach().edges().right.units
+
+  // A gap is only refused for a point out of range.
+  claim every shift: Point {
+    if shift.x.units == across_units and shift.y == 0 and can_move(self, origin, shift) { succeeds }
+  }
+
   // The gap between the two inks is the one that was asked for, within a hundredth of a dot.
   claim if succeeds {
     (neighbor.left.units - result.reach().right.units - gap.units).abs() <= 1000
@@ -119,9 +121,8 @@ pub fn Figure.spaced(self, neighbor: Reach, gap: Number) -> Figure {
 
   // Everything moves sideways by the same amount, which is set by the edges. Nothing else changes.
   claim if succeeds {
-    (from, to) = (@reach().edges().right.units, neighbor.edges().left.units - gap.units)
     any shift: Point {
-      shift.x.units == to - from and shift.y == 0 and all_follow(self, result, origin, shift)
+      shift.x.units == across_units and shift.y == 0 and all_follow(self, result, origin, shift)
     }
   }
 
