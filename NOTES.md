@@ -1,5 +1,10 @@
 # Notes
 
+## Open questions
+- With a small indent, may a number, a mark or a measure stand in the right margin? For now it may,
+  since `indent 0 mm` would otherwise always be refused. A printer that can't reach the edge of its
+  paper may cut it off.
+
 ## Rules that must always hold
 1. My stroke passes through every point that I state, in my order, at my direction and nib angle.
 2. Strokes that I join meet exactly at their anchors, and joining doesn't change their shapes.
@@ -18,6 +23,9 @@
 11. The gap between my letters' ink is the one that I asked for, within a fiftieth of a dot, with any
     pen, and spacing never lifts a letter or changes its shape.
 12. A stretched model is never wider than I asked.
+13. On a sheet with an indent, my lines start at the place that I asked for, within a tenth of a
+    millimeter, with any pen.
+14. An indent never changes a figure's shape, size, numbers or dots.
 
 ## Other rules
 - A dot is the pen's width times √2: the square that the pen makes, counted from tip to tip.
@@ -62,6 +70,11 @@
 - Each model is traced at least once, on a new line or page if need be. More tracings fill the line.
 - A figure's room includes the baseline, and figures on one line share a baseline. A figure starts a
   new line if it would make its line too wide, or too tall for the page.
+- An indent is never changed to make room. If a line's first figure would then pass the left margin,
+  or the right edge of the paper, the sheet is refused at that figure's call. A figure's room is
+  rounded up to whole millimeters from its origin, so that can happen up to 1.5 mm early.
+- An indent goes by the rounded edge, unless that's more than 0.09 mm from the ink, as it can be with
+  a pen over 12.7 mm. Then it goes by the ink itself, to keep rule 13.
 - A caption stays with its row's first model, so the two have to fit on a page together.
 - A page for letter paper is 215 by 279 mm, which is just inside the paper.
 - Only Arabic is set from right to left, so a heading that starts in Hebrew isn't. A tatweel (U+0640)
