@@ -1,4 +1,7 @@
-// Arranges boxes in lines and pages, in whole millimeters. A box is moved but never resized.
+// Arranges boxes in lines and pages, in millimeters. A box is moved but never resized.
+
+// Sizes are whole millimeters, but a place across the page is as fine as it's printed.
+pub type Place = Decimal(3)
 
 // The room that a drawing takes, as distances from its origin, which is on the baseline. `left` is
 // negative if the drawing starts to the right of its origin, and so is `right` the other way.
@@ -8,13 +11,14 @@ pub fn Extent.width(self) -> Int { @left + @right }
 
 pub fn Extent.height(self) -> Int { @above + @below }
 
-// A figure is shown once as a model, with its dots and numbers, and then as copies to trace.
-pub data Entry { model: Extent, tracing: Extent }
+// A figure is shown once as a model, with its dots and numbers, and then as copies to trace. When
+// either is first on a line, its origin goes at `start`, or else its box is against the right side.
+pub data Entry { model: Extent, tracing: Extent, start: Place? = none }
 
 pub data Row { has_caption: Bool, entries: List<Entry> } where entries.size > 0
 
 // `x` is where the figure's origin goes, from the left of the area.
-pub data Item { entry: Size, is_tracing: Bool, x: Int }
+pub data Item { entry: Size, is_tracing: Bool, x: Place }
 
 // `top` and `baseline` are from the top of the area. A caption is at the top.
 pub data Line {
@@ -28,10 +32,14 @@ pub data Line {
 
 pub data Page { lines: List<Line> }
 
-// The part of the paper that figures can use.
-pub data Area { width: Size, height: Size }
+// The part of the paper that figures can use. A figure that's put at its `start` can also reach
+// `overhang` past the right side.
+pub data Area { width: Size, height: Size, overhang: Size = 0 }
 
-pub data DoesNotFit { row: Size, entry: Size, width: Int, height: Int }
+pub data DoesNotFit { row: Size, entry: Size, lack: Lack }
+
+// The room that a figure needs from the area's right side, or how far it passes the overhang.
+pub type Lack = room(width: Int, height: Int) | overhang(Int)
 
 const caption_height = 6
 const figure_gap = 7
@@ -41,19 +49,26 @@ spec fn headroom(has_caption: Bool) -> Int {
   if has_caption { caption_height } else { 0 }
 }
 
+// Claims count places in thousandths of a millimeter.
+spec fn thousandths(millimeters: Int) -> Int { millimeters * 1000 }
+
+spec fn left_side(item: Item, row: Row) -> Int { item.x.units - thousandths(row.extent(item).left) }
+
+spec fn right_side(item: Item, row: Row) -> Int {
+  item.x.units + thousandths(row.extent(item).right)
+}
+
 // Whether each figure is whole within its line, below any caption, and left of the earlier ones.
 spec fn is_well_set(line: Line, row: Row, area: Area) -> Bool {
   every item in line.items {
     item.entry < row.entries.size
-      and 0 <= item.x - row.extent(item).left
-      and item.x + row.extent(item).right <= area.width
+      and 0 <= left_side(item, row)
+      and right_side(item, row) <= thousandths(area.width + area.overhang)
       and line.top + headroom(line.has_caption) <= line.baseline - row.extent(item).above
       and line.baseline + row.extent(item).below <= line.top + line.height
   }
     and every j, later in line.items {
-      every i in 0..j {
-        later.x + row.extent(later).right < line.items[i].x - row.extent(line.items[i]).left
-      }
+      every i in 0..j { right_side(later, row) < left_side(line.items[i], row) }
     }
 }
 
@@ -99,12 +114,20 @@ spec fn shows(line: Line, entry: Int, is_tracing: Bool) -> Bool {
   any item in line.items { item.entry == entry and item.is_tracing == is_tracing }
 }
 
+spec fn fits_across(extent: Extent, start: Place?, area: Area) -> Bool {
+  match start {
+    some(x) => thousandths(extent.left) <= x.units
+      and x.units + thousandths(extent.right) <= thousandths(area.width + area.overhang)
+    none => extent.left + extent.right <= area.width
+  }
+}
+
 // Whether a figure would fit on a page of its own. A row's first model has the caption above it.
 spec fn fits_alone(row: Row, entry: Int, area: Area) -> Bool {
-  row.entries.get(entry) is some(Entry { model, tracing })
-    and model.left + model.right <= area.width
+  row.entries.get(entry) is some(Entry { model, tracing, start })
+    and fits_across(model, start, area)
     and headroom(row.has_caption and entry == 0) + model.above + model.below <= area.height
-    and tracing.left + tracing.right <= area.width
+    and fits_across(tracing, start, area)
     and tracing.above + tracing.below <= area.height
 }
 
@@ -139,7 +162,7 @@ pub fn arrange(rows: [Row], area: Area) -> List<Page> {
   // order runs down each page, and from right to left on a line.
   claim if succeeds { is_in_order(all_lines(result)) }
 
-  // A sheet is only refused for a figure that's too large by itself, and that one is named.
+  // A sheet is only refused for a figure that doesn't fit by itself, and that one is named.
   claim if fails DoesNotFit { row, entry, .. } {
     row < rows.size and entry < rows[row].entries.size and not fits_alone(rows[row], entry, area)
   }
@@ -240,15 +263,17 @@ fn lines_of(row: Row, index: Size, area: Area) -> List<Line> {
   }
 
   count = row.entries.size
-  var lines = List<Line>(), line = empty_line(index, row.has_caption), free: Int = area.width
+  var lines = List<Line>(), line = empty_line(index, row.has_caption), free = Place(area.width)
   for i in 0..2 * count + area.width / figure_gap {
     invariant if i == 0 {
-      line == empty_line(index, row.has_caption) and free == area.width
+      line == empty_line(index, row.has_caption) and free.units == thousandths(area.width)
     }
 
-    invariant line.row == index and line.top == 0 and free <= area.width
+    invariant line.row == index
+      and line.top == 0
+      and free.units <= thousandths(area.width + area.overhang)
     invariant is_well_set(line, row, area)
-    invariant every each in line.items { free < each.x - row.extent(each).left }
+    invariant every each in line.items { free.units < left_side(each, row) }
     invariant every entry in 0..min(i, count) {
       shows(line, entry, false) or any each in lines { shows(each, entry, false) }
     }
@@ -267,25 +292,36 @@ fn lines_of(row: Row, index: Size, area: Area) -> List<Line> {
     extent = row.extent(item)
 
     // A tall figure and a deep one may each fit the page, and yet not on one baseline.
-    if i > 0 and (extent.width() > free or line.height_with(extent) > area.height) {
+    if i > 0 and (Place(extent.width()) > free or line.height_with(extent) > area.height) {
       if i >= 2 * count { break }
       lines.push(line)
-      (line, free) = (empty_line(index, false), area.width)
+      (line, free) = (empty_line(index, false), Place(area.width))
     }
 
-    (width, height) = (extent.width(), line.height_with(extent))
-    if width > free or height > area.height {
-      fail DoesNotFit { row: index, entry: item.entry, width, height }
+    start = if line.items.is_empty() { row.entries[item.entry].start } else { none }
+    x = start else (free - Place(extent.right))
+    height = line.height_with(extent)
+    if area.lack_for(extent, x, height) is some(lack) {
+      fail DoesNotFit { row: index, entry: item.entry, lack }
     }
 
     line.baseline = line.baseline_with(extent)
     line.height = height
-    line.items.push(Item { ..item, x: free - extent.right })
-    free -= width + figure_gap
+    line.items.push(Item { ..item, x })
+    free = x - Place(extent.left + figure_gap)
   }
 
   lines.push(line)
   lines
+}
+
+// What's lacking, if a figure's origin is at x on a line of this height.
+fn Area.lack_for(self, extent: Extent, x: Place, height: Int) -> Lack? {
+  width = @width - x.to_int(:floor) + extent.left
+  if width > @width or height > @height { return :room(width, height) }
+
+  excess = x.to_int(:ceiling) + extent.right - @width - @overhang
+  if excess > 0 { :overhang(excess) } else { none }
 }
 
 fn empty_line(row: Size, has_caption: Bool) -> Line {

@@ -2,7 +2,7 @@
 import markup
 import unicode
 import ./drawing { Drawing }
-import ./layout { Area, DoesNotFit, Line }
+import ./layout { Area, DoesNotFit, Lack, Line, Place }
 import ./pen { Pen }
 import ./sheet { Model, Paper, PaperSize, Row, Sheet }
 import ./svg { faint_color, ink_color }
@@ -85,8 +85,8 @@ fn pages_for(sheet: Sheet, pen: Pen) -> List<Html> {
     entries: drawings[i].map(each => each.extents()),
   })
 
-  pages = layout.arrange(rows, area) catch DoesNotFit { row, entry, width, height } {
-    fail too_large(sheet.rows[row].models[entry], pen, width, height, area)
+  pages = layout.arrange(rows, area) catch DoesNotFit { row, entry, lack } {
+    fail does_not_fit(sheet.rows[row].models[entry], pen, lack, area)
   }
 
   List.filled_by(pages.size, i => {
@@ -103,17 +103,22 @@ fn pages_for(sheet: Sheet, pen: Pen) -> List<Html> {
 fn draw(model: Model, pen: Pen, area: Area) -> Drawing {
   least = drawing.least_extent(model.figure, pen)
   if least.width() > area.width or least.height() > area.height {
-    fail too_large(model, pen, least.width(), least.height(), area)
+    fail does_not_fit(model, pen, :room(least.width(), least.height()), area)
   }
 
   drawing.draw(model.figure, pen)
 }
 
-fn too_large(model: Model, pen: Pen, width: Int, height: Int, area: Area) -> Mistake {
+fn does_not_fit(model: Model, pen: Pen, lack: Lack, area: Area) -> Mistake {
+  need: Text = match lack {
+    :room(width, height) =>
+      "at least {width} by {height} mm, but the paper has room for {area.width} by {area.height}"
+    :overhang(excess) => "{excess} mm more on its right than the paper has"
+  }
+
   Mistake {
     at: model.name.at,
-    message: "with a {dots.show(pen.width)} mm pen, '{model.name.text}' needs at least "
-      + "{width} by {height} mm, but the paper has room for {area.width} by {area.height}",
+    message: "with a {dots.show(pen.width)} mm pen, '{model.name.text}' needs {need}",
   }
 }
 
@@ -141,8 +146,9 @@ fn set_line(line: Line, row: Row, drawings: [Drawing], area: Area) -> Html {
     """
 }
 
-fn placed(kind: Str, content: Html, x: Int, y: Int) -> Html {
-  "<g class=\"{kind}\" transform=\"translate({x},{y})\">\n{content}</g>\n"
+fn placed(kind: Str, content: Html, x: Place, y: Int) -> Html {
+  across = "{x}".without_trailing_zeros()
+  "<g class=\"{kind}\" transform=\"translate({across},{y})\">\n{content}</g>\n"
 }
 
 // Text whose right edge is at x. The viewer chooses the font, so long text is made smaller by a
