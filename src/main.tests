@@ -22,6 +22,7 @@ const lesson = `
   row "Elif" pair
   figure line(lean) { draw upright(lean: lean) bare; draw pair gap 0.5 bare mark }
   row line(0 to 0.5) width 1
+  indent 7.5 mm
   `
 
 fn with_tool(scene: fn()) {
@@ -152,5 +153,20 @@ test "a width that can't be had, or a gap with no body, is reported with its lin
       stderr: "lesson.reed:8:17: a gap needs a stroke before it that isn't a mark\n"
         + "  in 'f', called on line 10\n",
     }
+  })
+}
+
+test "a wrong indent is reported with its line" with scenarios {
+  with_tool(() => {
+    rest = "stroke elif \{ (0, 5); (0, 0) }\nrow elif\n"
+    (source, message) = each(
+      ("{rest}indent 10\n", "3:10: expected 'mm', but found the end of the line"),
+      ("indent 10 mm\n{rest}indent 10 mm\n", "4:1: 'indent' is given twice"),
+      ("pen 3 mm\nindent 100.5 mm\n{rest}", "2:8: an indent is from 0 to 100 mm"),
+    )
+
+    write_file("lesson.reed", source)
+    expect run_command("lesson.reed")
+      == CommandResult { exit_code: 1, stderr: "lesson.reed:{message}\n" }
   })
 }

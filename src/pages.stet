@@ -2,9 +2,10 @@
 import markup
 import unicode
 import ./drawing { Drawing }
-import ./layout { Area, DoesNotFit, Lack, Line, Place }
+import ./figure { Figure }
+import ./layout { Area, DoesNotFit, Entry, Lack, Line, Place }
 import ./pen { Pen }
-import ./sheet { Model, Paper, PaperSize, Row, Sheet }
+import ./sheet { Indent, Model, PaperSize, Row, Sheet }
 import ./svg { faint_color, ink_color }
 import ./tokens { Mistake }
 import ./dots
@@ -72,21 +73,31 @@ fn all_pages(sheet: Sheet) -> List<Html> {
   pages
 }
 
-fn area_of(paper: Paper) -> Area {
-  (width, height) = paper.sides()
-  Area { width: width - 2 * side_margin, height: height - top_margin - bottom_margin }
+// An indent places a figure by its edge, so its marks and numbers may stand in the right margin.
+fn area_of(sheet: Sheet) -> Area {
+  (width, height) = sheet.paper.sides()
+  Area {
+    width: width - 2 * side_margin,
+    height: height - top_margin - bottom_margin,
+    overhang: if sheet.indent is none { 0 } else { side_margin },
+  }
 }
 
 fn pages_for(sheet: Sheet, pen: Pen) -> List<Html> {
-  area = area_of(sheet.paper)
-  drawings = sheet.rows.map(row => row.models.map(model => draw(model, pen, area)))
+  area = area_of(sheet)
+  drawings = sheet.rows.map(row => row.models.map(model => draw(model, pen, sheet)))
   rows = List.filled_by(sheet.rows.size, i => layout.Row {
     has_caption: sheet.rows[i].caption is not none,
-    entries: drawings[i].map(each => each.extents()),
+    entries: List.filled_by(drawings[i].size, j => Entry {
+      ..drawings[i][j].extents(),
+      start: sheet.indent.map(
+        indent => start_of(sheet.rows[i].models[j].figure, pen, indent, area)
+      ),
+    }),
   })
 
   pages = layout.arrange(rows, area) catch DoesNotFit { row, entry, lack } {
-    fail does_not_fit(sheet.rows[row].models[entry], pen, lack, area)
+    fail does_not_fit(sheet.rows[row].models[entry], pen, lack, sheet)
   }
 
   List.filled_by(pages.size, i => {
@@ -100,26 +111,32 @@ fn pages_for(sheet: Sheet, pen: Pen) -> List<Html> {
   })
 }
 
-fn draw(model: Model, pen: Pen, area: Area) -> Drawing {
-  least = drawing.least_extent(model.figure, pen)
-  if least.width() > area.width or least.height() > area.height {
-    fail does_not_fit(model, pen, :room(least.width(), least.height()), area)
+// Where a figure's origin goes, for its right edge to be `indent` from the right margin.
+fn start_of(figure: Figure, pen: Pen, indent: Indent, area: Area) -> Place {
+  edge = F64(figure.reach().edges().right) * pen.dot_size()
+  Place.from_float(F64(area.width) - F64(indent) - edge, :half_even) else panic("an edge is finite")
+}
+
+fn draw(model: Model, pen: Pen, sheet: Sheet) -> Drawing {
+  (least, area) = (drawing.least_extent(model.figure, pen), area_of(sheet))
+  if least.width() > area.width + area.overhang or least.height() > area.height {
+    fail does_not_fit(model, pen, :room(least.width(), least.height()), sheet)
   }
 
   drawing.draw(model.figure, pen)
 }
 
-fn does_not_fit(model: Model, pen: Pen, lack: Lack, area: Area) -> Mistake {
+fn does_not_fit(model: Model, pen: Pen, lack: Lack, sheet: Sheet) -> Mistake {
+  area = area_of(sheet)
+  var setting = "a {dots.show(pen.width)} mm pen"
+  if sheet.indent is some(indent) { setting += " and an indent of {dots.show(indent)} mm" }
   need: Text = match lack {
     :room(width, height) =>
       "at least {width} by {height} mm, but the paper has room for {area.width} by {area.height}"
     :overhang(excess) => "{excess} mm more on its right than the paper has"
   }
 
-  Mistake {
-    at: model.name.at,
-    message: "with a {dots.show(pen.width)} mm pen, '{model.name.text}' needs {need}",
-  }
+  Mistake { at: model.name.at, message: "with {setting}, '{model.name.text}' needs {need}" }
 }
 
 // The baseline shows through the tracings, but goes under the models so that it crosses out no

@@ -1,5 +1,5 @@
 // Runs a whole source file, and returns the sheet that it describes, still in dots.
-import ./dots { Number }
+import ./dots { Exact, Number }
 import ./expression { Expression, Scope }
 import ./figure { Figure }
 import ./interpreter { Library }
@@ -8,7 +8,10 @@ import ./stretch
 import ./syntax { Constant, ModelLine, set_once }
 import ./tokens { Mistake, Name, Tokens }
 
-pub data Sheet { title: Text?, pens: List<Pen>, paper: Paper, rows: List<Row> }
+pub data Sheet { title: Text?, pens: List<Pen>, paper: Paper, indent: Indent?, rows: List<Row> }
+
+// How far each line's first figure has its right edge from the right margin, in millimeters.
+pub type Indent = Exact where 0 <= it <= 100
 
 pub data Row { caption: Text?, models: List<Model> }
 
@@ -36,6 +39,7 @@ data Source {
   title: Text? = none,
   pens: List<Pen>? = none,
   paper: Paper? = none,
+  indent: Indent? = none,
   nib: Expression? = none,
   constants: List<Constant> = [],
   library: Library = Library {},
@@ -58,6 +62,7 @@ pub fn read(text: Str) -> Sheet {
     title: source.title,
     pens: source.pens else [Pen { width: 3 }],
     paper: source.paper else Paper { size: :a4 },
+    indent: source.indent,
     rows: source.rows.map(row => Row {
       caption: row.caption,
       models: row.models.map(line => Model {
@@ -77,7 +82,7 @@ fn Source.define_constants(edit self) {
 }
 
 fn parse(text: Str) -> Source {
-  choices = "title, pen, paper, nib, let, stroke, figure or row"
+  choices = "title, pen, paper, indent, nib, let, stroke, figure or row"
   var input = tokens.read(text), source = Source {}
   loop {
     while input.eat_line_end() {}
@@ -88,6 +93,7 @@ fn parse(text: Str) -> Source {
       "title" => set_once(edit source.title, word, parse_title(edit input))
       "pen" => set_once(edit source.pens, word, parse_pens(edit input))
       "paper" => set_once(edit source.paper, word, parse_paper(edit input))
+      "indent" => set_once(edit source.indent, word, parse_indent(edit input))
       "nib" => set_once(edit source.nib, word, expression.parse(edit input))
       "let" => source.constants.push(syntax.parse_constant(edit input))
       "stroke" => source.library.define(syntax.parse_definition(edit input, :stroke))
@@ -123,6 +129,14 @@ fn parse_paper(edit input: Tokens) -> Paper {
   word = input.eat_name() else fail input.expected(choices)
   size = PaperSize.from_name(word.text.lower_ascii()) else fail syntax.unknown_word(word, choices)
   Paper { size, is_landscape: input.eat_word("landscape") }
+}
+
+fn parse_indent(edit input: Tokens) -> Indent {
+  at = input.at()
+  number = input.eat_number() else fail input.expected("a distance, such as 15 mm")
+  indent = Indent.of(number) else fail Mistake { at, message: "an indent is from 0 to 100 mm" }
+  input.need_word("mm")
+  indent
 }
 
 fn parse_row(edit input: Tokens) -> RowLine {

@@ -11,6 +11,7 @@ test "a sheet has its settings and its rows" {
       title "Meşk"
       pen 2 mm, 3.5 mm
       paper A3 landscape
+      indent 12.5 mm
       nib slant + 5
       row "Keşide" bar, bar(twice)
       row bar(1)
@@ -21,6 +22,7 @@ test "a sheet has its settings and its rows" {
   expect sheet.title == "Meşk"
   expect sheet.pens == [Pen { width: 2 }, Pen { width: 3.5 }]
   expect sheet.paper.sides() == (420, 297)
+  expect sheet.indent == 12.5
   expect sheet.rows.map(row => row.caption else "none") == ["Keşide", "none"]
   ends = sheet.rows[0].models.map(model => model.figure.strokes()[0][1])
   expect ends.map(knot => "{dots.show(knot.at.x)} at {dots.show(knot.nib)}")
@@ -29,7 +31,7 @@ test "a sheet has its settings and its rows" {
 
 test "the settings can be left out" {
   sheet = read(bar + "row bar")
-  expect sheet.title is none
+  expect sheet.title is none and sheet.indent is none
   expect sheet.pens == [Pen { width: 3 }]
   expect sheet.paper.sides() == (210, 297)
   expect sheet.rows[0].models[0].figure.strokes()[0][0].nib == 70
@@ -42,6 +44,28 @@ test "a wrong setting is pointed out" {
   expect mistake_in("paper B5") == "6: expected A3, A4, A5 or letter, but found 'B5'"
   expect mistake_in("row a b") == "6: expected the end of the line, but found 'b'"
   expect mistake_in("") == "0: there's nothing to draw: add a line such as 'row elif'"
+}
+
+test "an indent is a plain number from 0 to 100 with its mm, given once at the top level" {
+  expect mistake_in("{bar} row bar; indent {each("0 mm", "100 mm", "0.00001mm")}") == "no mistake"
+  expect mistake_in("indent 100.00001 mm") == "7: an indent is from 0 to 100 mm"
+  expect mistake_in("indent -1 mm") == "7: expected a distance, such as 15 mm, but found '-'"
+  expect mistake_in("indent a mm") == "7: expected a distance, such as 15 mm, but found 'a'"
+  expect mistake_in("indent 1 + 2 mm") == "9: expected 'mm', but found '+'"
+  expect mistake_in("indent 1,5 mm") == "8: expected 'mm', but found ','"
+  expect mistake_in("indent 1 cm") == "9: expected 'mm', but found 'cm'"
+  expect mistake_in("indent 1 mm, 2 mm") == "11: expected the end of the line, but found ','"
+  expect mistake_in("indent 0 mm; indent 0 mm") == "13: 'indent' is given twice"
+  expect mistake_in("stroke s \{ indent 1 mm }").starts_with("18: expected")
+  expect mistake_in("figure f \{ indent 1 mm }").starts_with("11: expected")
+}
+
+test "indent still works as a name" {
+  source = each(
+    `stroke indent(indent) { (0, 0); (indent, 0) }; row indent(indent: 2)`,
+    `stroke s { indent: (0, 0); indent + (2, 0) }; figure indent { indent: draw s }; row indent`,
+  )
+  expect ends_in(source + each("", "; indent 5 mm")) == "2"
 }
 
 test "a point that's written with a decimal comma and a semicolon isn't taken for another point" {

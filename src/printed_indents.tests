@@ -1,0 +1,104 @@
+// Where the lines of a printed sheet start, when it has an indent.
+import ./pages
+import ./sheet
+import ./tokens { Mistake }
+import ./viewer { Element, images_in }
+
+fn print(source: Str) -> List<Element> {
+  images_in(pages.as_svg(sheet.read(source)))[0].all("page")
+}
+
+// A page's lines from the top, each with its models and tracings from the right.
+fn lines_on(page: Element) -> List<List<Element>> {
+  figures = page.all("model") + page.all("tracing")
+  in_order = figures.sorted_by(figure => (figure.origin.y, -figure.bounds().low.x))
+  in_order.chunks_by(figure => figure.origin.y).map(line => copy line)
+}
+
+// Each line's figures, with their origins as they're printed.
+fn places(source: Str) -> List<Text> {
+  print(source).flat_map(lines_on).map(line => {
+    line.map(figure => figure.class + figure.get("transform").trim_prefix("translate")).join(" ")
+  })
+}
+
+const small = "paper A5; nib 45; pen 5 mm;"
+const bar = `stroke bar(length) { (-0.25, 1); (-length, 1) };`
+
+test "a line starts at the indent, and takes as many figures as still fit" {
+  expect places(small + bar + "indent 15 mm; row bar(2)")
+    == ["model(109,10) tracing(84,10) tracing(59,10) tracing(34,10)"]
+  expect places(small + bar + "indent 30 mm; row bar(7), bar(6)")
+    == ["model(94,10)", "model(94,27)", "tracing(94,44)", "tracing(94,61)"]
+}
+
+test "stretched lines and their tracings stand one under another" {
+  source = `
+    indent 12 mm
+    stroke bar(length) { (0, 1); (-length, 1) }
+    stroke post { (2, 3); (2, 0) }
+    figure word(length) { draw post; draw bar(length) gap 1 }
+    row "Bir" bar(3 to 12) width 11
+    row word(3 to 12) width 11
+    `
+  expect places(small + source)
+    == ["model(110.232,16)", "tracing(110.232,33)", "model(96.09,69)", "tracing(96.09,102)"]
+}
+
+test "marks, measures and numbers don't count toward an indent" {
+  source = `
+    indent 25 mm
+    stroke bar { (-0.25, 1); (-8, 1) }
+    stroke nokta { (0.5, 3); (1, 2.5) }
+    figure be {
+      draw bar
+      draw nokta mark
+      measure height from (0, 0) to (0, 1) shift 1
+    }
+    row be
+    `
+  expect places(small + source) == ["model(99,28)", "tracing(99,59)"]
+}
+
+test "an indent can come last, isn't rounded, and is the same for each pen" {
+  source = `
+    pen 2 mm, 5 mm
+    paper A5
+    nib 45
+    let indent = 3
+    stroke bar { (indent, 1); (indent - 4, 1) }
+    row bar
+    indent 12.5 mm
+    `
+  expect places(source) == [
+    "model(102.308,6) tracing(80.308,6) tracing(58.308,6) tracing(36.308,6) tracing(14.308,6)",
+    "model(88.519,10) tracing(47.519,10)",
+  ]
+}
+
+// The message, after the source from the place that it points to.
+fn mistake_in(source: Str) -> Text {
+  _ = print(source) catch Mistake { at, message, .. } { return "{source[at..]}: {message}" }
+  "no mistake"
+}
+
+test "a figure that an indent would push past the left margin is refused" {
+  expect places(small + bar + "indent 72 mm; row bar(7)") == ["model(52,10)", "tracing(52,27)"]
+  expect mistake_in(small + bar + "indent 72.1 mm; row bar(1), bar(7)")
+    == "bar(7): with a 5 mm pen and an indent of 72.1 mm, 'bar' needs at least 125 by 11 mm, "
+      + "but the paper has room for 124 by 166"
+}
+
+test "a number can stand in the right margin, even if its figure takes the whole line" {
+  expect places(small + bar + "indent 0 mm; row bar(17.2)") == ["model(124,10)", "tracing(124,27)"]
+}
+
+test "a mark or a measure can stand in the right margin, but is refused if it's off the paper" {
+  (extra, excess) =
+    each(("draw bar(1) at (2, 3) mark", 10), ("measure height from (0, 0) to (0, 1) shift 2", 10))
+
+  figure = small + bar + "figure f \{ draw bar(1); {extra} };"
+  expect mistake_in(figure + "indent {excess} mm; row f") == "no mistake"
+  expect mistake_in(figure + "indent 0 mm; row f")
+    == "f: with a 5 mm pen and an indent of 0 mm, 'f' needs {excess} mm more on its right than the paper has"
+}
