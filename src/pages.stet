@@ -111,9 +111,16 @@ fn pages_for(sheet: Sheet, pen: Pen) -> List<Html> {
   })
 }
 
+// A line's ink has to start within a tenth of a millimeter of its indent, even once it's printed.
+const max_edge_error = 0.09
+
 // Where a figure's origin goes, for its right edge to be `indent` from the right margin.
 fn start_of(figure: Figure, pen: Pen, indent: Indent, area: Area) -> Place {
-  edge = F64(figure.reach().edges().right) * pen.dot_size()
+  reach = figure.reach()
+  (ink, rounded) = (F64(reach.right) * pen.dot_size(), F64(reach.edges().right) * pen.dot_size())
+
+  // With the widest pen, an edge's rounding can come to 0.35 mm.
+  edge = if (rounded - ink).abs() <= max_edge_error { rounded } else { ink }
   Place.from_float(F64(area.width) - F64(indent) - edge, :half_even) else panic("an edge is finite")
 }
 

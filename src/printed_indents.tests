@@ -1,5 +1,7 @@
 // Where the lines of a printed sheet start, when it has an indent.
+import ./dots { Number }
 import ./pages
+import ./samples { Sketch, awkward, written }
 import ./sheet
 import ./tokens { Mistake }
 import ./viewer { Element, images_in }
@@ -101,4 +103,43 @@ test "a mark or a measure can stand in the right margin, but is refused if it's 
   expect mistake_in(figure + "indent {excess} mm; row f") == "no mistake"
   expect mistake_in(figure + "indent 0 mm; row f")
     == "f: with a 5 mm pen and an indent of 0 mm, 'f' needs {excess} mm more on its right than the paper has"
+}
+
+// How far the ink of each line's first figure is from the right end of the baselines.
+fn indents_on(page: Element) -> List<F64> {
+  margin = page.only("rect").number("width") - 12.0
+  lines_on(page).map(line => {
+    xs = line[0].only("ink").rings().flat_map(ring => ring.map(point => point.x))
+    margin - (xs.max_by(x => x) else panic("it has ink"))
+  })
+}
+
+// The ink reaches 0.254 dots right of the origin, so the edge is at 0.25.
+const off_the_hundredth = `paper A3; nib 45; indent 50 mm; stroke s { (0.004, 0); (-1, 0) }; row s;`
+
+test "an indent goes by the rounded edge, unless a wide pen puts that too far from the ink" {
+  (pen, indent) = each((5, 49.972), (15, 49.915), (16, 50.0), (50, 50.0))
+  indents = print(off_the_hundredth + "pen {pen} mm").flat_map(indents_on)
+  expect indents.size > 0 and indents.all(each => each.is_near(indent, 0.0011))
+}
+
+type Hundredths = Int where 0 <= it <= 10_000
+
+test "every line's ink starts within a tenth of a millimeter of the indent, with any pen" (
+  sketches: [[Sketch; 2]; 2],
+  hundredths: Hundredths,
+) {
+  indent = Number.units(hundredths * 1000)
+  pen: Number = each(0.7, 3, 12.7, 20)
+  source = written("a", awkward(sketches[0])) + written("b", awkward(sketches[1]))
+  printed = print(
+    source + "paper A3 landscape; pen {pen} mm; indent {indent} mm; row a, b; row b"
+  ) catch Mistake { message, .. } {
+    // Only a number can be off the paper, and none is that far from its stroke.
+    expect message.contains("more on its right") and indent < 30
+    return
+  }
+
+  indents = printed.flat_map(indents_on)
+  expect indents.size >= 2 and indents.all(each => each.is_near(F64(indent), 0.1))
 }

@@ -1,8 +1,7 @@
 // Words and lines on a printed sheet, compared with the same strokes set by hand.
-import ./curve { Knot, Knots }
-import ./dots { Number, Point }
+import ./dots { Number }
 import ./pages
-import ./samples { Sketch, Step, sketched, written }
+import ./samples { Sketch, Step, awkward, written }
 import ./sheet
 import ./tokens
 import ./viewer { images_in }
@@ -85,13 +84,6 @@ test "a gap is between the curves, and not their points" {
     `
   expect print(shapes + `figure f { draw hook; draw bow gap 0.5 }; row f`)
     == print(shapes + `figure f { draw hook; draw bow at (-3.61, 2) }; row f`)
-}
-
-// Sevenths and thirds keep the ink off the whole hundredths.
-fn awkward(sketches: [Sketch]) -> Knots {
-  sketched(sketches).map(knot => {
-    Knot { ..knot, at: Point { x: dots.divide(knot.at.y, 7), y: dots.divide(knot.at.x, 3) } }
-  })
 }
 
 test "the printed gap is within a fiftieth of a dot with any pen, and no letter is lifted or bent" (

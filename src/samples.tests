@@ -29,6 +29,13 @@ pub fn sketched(sketches: [Sketch]) -> Knots {
   knots
 }
 
+// Sevenths and thirds keep the ink off the whole hundredths.
+pub fn awkward(sketches: [Sketch]) -> Knots {
+  sketched(sketches).map(knot => {
+    Knot { ..knot, at: Point { x: dots.divide(knot.at.y, 7), y: dots.divide(knot.at.x, 3) } }
+  })
+}
+
 // A stroke's definition, with its points named p0, p1 and so on.
 pub fn written(name: Str, knots: Knots) -> Text {
   var source = "stroke {name} \{\n"
