@@ -2,6 +2,7 @@
 import vectors { vec2 }
 import ./pages
 import ./sheet
+import ./tokens { Mistake }
 import ./viewer { Bounds, Element, are_at, images_in }
 
 // Each letter has a shape of its own. They reach above and below the baseline, lie far from their
@@ -197,6 +198,62 @@ test "the examples are whole on the paper, and so are a long title and a long ca
   for page in images_in(pages.as_svg(sheet.read(source)))[0].all("page") {
     expect_whole_and_apart(page)
   }
+}
+
+type Tenths = Int where 0 <= it <= 1000
+
+// All that's written inside an element, which doesn't depend on where it's put.
+fn markup_in(element: Element) -> Text {
+  element.children
+    .map(child => {
+      attributes = child.attributes.map((name, value) => "{name}={value}").join(" ")
+      "<{child.tag} {attributes}>{child.text}{markup_in(child)}</>"
+    })
+    .join("")
+}
+
+fn figures_on(printed: [Element]) -> Set<Text> {
+  Set.of(printed.flat_map(page => contents(page).filter(is_figure).map(markup_in)))
+}
+
+test "an indent changes no figure, heading or baseline, and leaves everything whole and apart" (
+  lesson: Lesson,
+  tenths: Tenths,
+) {
+  indented = sheet.Sheet { ..lesson.sheet(), indent: sheet.Indent.units(tenths * 10_000) }
+  image = pages.as_svg(indented) catch Mistake { message, .. } {
+    // No letter has more than 20 mm right of its edge, or 100 mm left of it.
+    if message.contains("more on its right") {
+      expect tenths < 80
+    } else {
+      expect message.contains("needs at least") and 24 + 100 + tenths / 10 >= lesson.stock.width
+    }
+
+    return
+  }
+
+  (printed, plain) = (images_in(image)[0].all("page"), lesson.pages())
+  expect figures_on(printed) == figures_on(plain)
+  expect images_in(pages.as_html(indented)).map(markup_in) == printed.map(markup_in)
+
+  (width, height) = (F64(lesson.stock.width), F64(lesson.stock.height))
+  room = Bounds { low: vec2(12.0, 24.0), high: vec2(width, height - 20.0) }
+  for page in printed {
+    expect page.children[1] == plain[0].children[1]
+    expect footer(page)[..2] == footer(plain[0])[..2]
+    for item in contents(page) {
+      if item.tag == "text" { expect item.bounds().high.x == width - 12.0 }
+      if item.tag == "path" {
+        expect item.trails[0].points.map(end => end.x) == [12.0, width - 12.0]
+      }
+
+      if is_figure(item) { expect room.holds(item.bounds()) }
+    }
+
+    expect_apart(contents(page).filter(item => item.tag != "path").map(item => item.bounds()))
+  }
+
+  if lesson.pens is [pen] { expect_rows(reading_of(printed, pen), lesson.rows) }
 }
 
 test "both formats have the same pages, at true size, on every paper" {
