@@ -72,6 +72,20 @@ spec fn is_well_set(line: Line, row: Row, area: Area) -> Bool {
     }
 }
 
+// Whether the first figure is at its start, if it has one, and each of the others is 7 mm from the
+// one before it.
+spec fn is_aligned(line: Line, row: Row) -> Bool {
+  every i, item in line.items {
+    item.entry < row.entries.size
+      and if i == 0 {
+        if row.entries[item.entry].start is some(start) { item.x == start }
+      } else {
+        line.items[i - 1].entry < row.entries.size
+          and left_side(line.items[i - 1], row) - right_side(item, row) == thousandths(7)
+      }
+  }
+}
+
 // Whether each line is whole on its page, and below the earlier ones.
 spec fn is_well_stacked(lines: [Line], area: Area) -> Bool {
   every j, line in lines {
@@ -162,6 +176,13 @@ pub fn arrange(rows: [Row], area: Area) -> List<Page> {
   // order runs down each page, and from right to left on a line.
   claim if succeeds { is_in_order(all_lines(result)) }
 
+  // Every line starts where its first figure has to, whether that's a model or a tracing.
+  claim if succeeds {
+    every page in result {
+      every line in page.lines { line.row < rows.size and is_aligned(line, rows[line.row]) }
+    }
+  }
+
   // A sheet is only refused for a figure that doesn't fit by itself, and that one is named.
   claim if fails DoesNotFit { row, entry, .. } {
     row < rows.size and entry < rows[row].entries.size and not fits_alone(rows[row], entry, area)
@@ -170,7 +191,9 @@ pub fn arrange(rows: [Row], area: Area) -> List<Page> {
   var lines = List<Line>()
   for index, row in rows {
     invariant every line in lines {
-      line.row < rows.size and is_well_set(line, rows[line.row], area)
+      line.row < rows.size
+        and is_well_set(line, rows[line.row], area)
+        and is_aligned(line, rows[line.row])
     }
 
     invariant every done in 0..index {
@@ -245,7 +268,9 @@ spec fn has_only_models_before(line: Line, entry: Int) -> Bool {
 // more tracings as fill the last line. Each line's top is left at 0.
 fn lines_of(row: Row, index: Size, area: Area) -> List<Line> {
   claim if succeeds {
-    every each in result { each.row == index and is_well_set(each, row, area) }
+    every each in result {
+      each.row == index and is_well_set(each, row, area) and is_aligned(each, row)
+    }
   }
 
   claim if succeeds {
@@ -272,7 +297,11 @@ fn lines_of(row: Row, index: Size, area: Area) -> List<Line> {
     invariant line.row == index
       and line.top == 0
       and free.units <= thousandths(area.width + area.overhang)
-    invariant is_well_set(line, row, area)
+    invariant is_well_set(line, row, area) and is_aligned(line, row)
+    invariant if line.items.last() is some(last) {
+      free.units == left_side(last, row) - thousandths(figure_gap)
+    }
+
     invariant every each in line.items { free.units < left_side(each, row) }
     invariant every entry in 0..min(i, count) {
       shows(line, entry, false) or any each in lines { shows(each, entry, false) }
