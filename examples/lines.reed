@@ -1,6 +1,7 @@
 # Two lines of words, set by the gaps between their ink, and stretched to one width.
 title "Satır meşki"
 pen 3 mm
+indent 8 mm
 
 let line_width = 40
 let letter_gap = 0.8

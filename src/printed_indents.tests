@@ -143,3 +143,11 @@ test "every line's ink starts within a tenth of a millimeter of the indent, with
   indents = printed.flat_map(indents_on)
   expect indents.size >= 2 and indents.all(each => each.is_near(F64(indent), 0.1))
 }
+
+const lesson: Str = embed "../examples/lines.reed"
+
+// None of its marks reaches past its body, so all the ink can be measured.
+test "the example's two lines and their tracings all start 8 mm from the margin" {
+  indents = print(lesson).flat_map(indents_on)
+  expect indents.size == 4 and indents.all(each => each.is_near(8.0, 0.1))
+}
