@@ -22,6 +22,13 @@ timeout 60 "$PROGRAM" crowd.reed -o crowd.svg
 timeout 60 "$PROGRAM" book.reed -o book.html
 [ "$(grep -c 'class="dot"' book.html)" = 10000 ]
 
+# Both again with an indent, which needs each model's edge.
+echo 'indent 100 mm' | tee -a crowd.reed >> book.reed
+timeout 60 "$PROGRAM" crowd.reed -o crowd.svg
+[ "$(grep -c 'class="guide"' crowd.svg)" = 999 ]
+timeout 60 "$PROGRAM" book.reed -o book.html
+[ "$(grep -c 'class="dot"' book.html)" = 10000 ]
+
 # Dots that are far off the paper are refused before they're drawn.
 {
   echo 'pen 50 mm; stroke s { (0, 0); (0, 1); measure height from start to end shift 10000 }'
