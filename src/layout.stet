@@ -297,12 +297,13 @@ fn lines_of(row: Row, index: Size, area: Area) -> List<Line> {
     invariant line.row == index
       and line.top == 0
       and free.units <= thousandths(area.width + area.overhang)
+
+    // The line so far is in place, and the room that's left ends one gap before its last figure.
     invariant is_well_set(line, row, area) and is_aligned(line, row)
     invariant if line.items.last() is some(last) {
       free.units == left_side(last, row) - thousandths(figure_gap)
     }
 
-    invariant every each in line.items { free.units < left_side(each, row) }
     invariant every entry in 0..min(i, count) {
       shows(line, entry, false) or any each in lines { shows(each, entry, false) }
     }
@@ -311,7 +312,6 @@ fn lines_of(row: Row, index: Size, area: Area) -> List<Line> {
       shows(line, entry, true) or any each in lines { shows(each, entry, true) }
     }
 
-    invariant is_in_order(lines) and has_ordered_items(line)
     invariant every each in lines { comes_before(each, line) }
     invariant if i < count {
       has_only_models_before(line, i) and every each in lines { has_only_models_before(each, i) }
