@@ -131,12 +131,19 @@ test "every line's ink starts within a tenth of a millimeter of the indent, with
 ) {
   indent = Number.units(hundredths * 1000)
   pen: Number = each(0.7, 3, 12.7, 20)
-  source = written("a", awkward(sketches[0])) + written("b", awkward(sketches[1]))
-  printed = print(
-    source + "paper A3 landscape; pen {pen} mm; indent {indent} mm; row a, b; row b"
-  ) catch Mistake { message, .. } {
-    // Only a number can be off the paper, and none is that far from its stroke.
-    expect message.contains("more on its right") and indent < 30
+  plain = written("a", awkward(sketches[0]))
+    + written("b", awkward(sketches[1]))
+    + "paper A3 landscape; pen {pen} mm; row a, b; row b"
+  printed = print("{plain}; indent {indent} mm") catch Mistake { message, .. } {
+    if message.contains("more on its right") {
+      // Only a number can be off the paper, and none is that far from its stroke.
+      expect indent < 30
+    } else {
+      // A curve can be too tall for the paper, and then it needs the same height with no indent.
+      height = message.cut_text(" by ").1 else panic("it needs room")
+      expect mistake_in(plain).ends_with(" by {height}")
+    }
+
     return
   }
 
