@@ -121,31 +121,34 @@ it. A very wide font may still pass the margin.
 
 ## What's proved, and what's tested
 
-The proofs hold for any input, but say nothing of a call that panics or never ends. But for
-rules 8 and 12, they leave out how the source is read and run. They stop before the SVG is written.
+Each proof covers one step of the work, such as a join or the layout. It holds for any input to that
+step, unless the step panics or never ends. For every rule, two things are only tested: that those
+steps are run with what your source says, and that their results are written correctly as SVG.
+
+Below, a figure's *box* is the room that it takes on the page, and its *reach* is how far left and
+right its body's ink goes, before that's rounded to its edges.
 
 | Rule in NOTES.md | Proved | Only tested |
 |-|-|-|
-| 1. Points | A stroke's curve and its dashed route run from each of its points to the next, and the middle of the nib stands on every one. A drawing has every polygon that's worked out for each stroke's ink, and no others. | Smoothness, headings and nib angles. That those polygons cover what the nib swept. |
+| 1. Points | A stroke's curve and its dashed route run from each of its points to the next, and the middle of the nib stands on every one. The ink is worked out as polygons, and a drawing has all of each stroke's, and no others. | Smoothness, headings and nib angles. That those polygons cover what the nib swept. |
 | 2. Joins | A join is accepted if its anchor exists, and the move and the moved points are within ±10000. The anchor then lands exactly on its target. The points, measures and other anchors move by the same amount, and headings and nib angles stay as they were. | That a `draw` line joins the anchor and the target that it names. That the curve between the points keeps its shape. |
 | 3. Pens | The ink, the routes' points and the measuring dots go through the same conversion from dots to millimeters. | That this conversion follows the pen's width, and gives the true size. |
 | 4. Dots | Adding a part to a figure keeps its measures. In a drawing, each measure that spans a whole number of dots gets exactly that many, and no piece of another, with any pen. Any other length is counted to the nearest hundredth, and gets that count's whole dots, and a piece if something is left over. | That the dots lie tip to tip along the measure, and that no other measure hides them. The size of a piece, the printed count, and `bare`. |
 | 5. Order | A part's body is added after the body so far, and its marks after the marks. A part that's added as a mark goes whole after the marks, body first. A drawing numbers each stroke once, from 1: the body in that order, and then the marks. | That the word `mark` adds a part as a mark. Where the numbers and the arrows go. |
-| 6. Pages | Given a box for each figure, the layout places every one as a model and as a tracing, within the area that it's given, and touching no other. It only refuses a box that wouldn't fit a page by itself (with its caption, if it's a row's first model, and at its indent, if there is one), and says which. | That a box holds its whole figure, and the area is inside the margins, or with an indent reaches no further right than the paper. That captions are shown. The quick refusal of a figure that's far too large, and the line that a message points to. |
-| 7. Files | No file is changed but by saving the sheet. It isn't saved or printed until all of it has been drawn without a mistake, and the place that it goes to has been compared with the source. | That the comparison sees through links and standard input and output. That what's written is the sheet, in the file that was named. That a failed save leaves the old sheet or the new one. |
-| 8. Ends | When a stroke's or a figure's lines have been run, a point that it has itself named `start` or `end` is made its anchor of that name. | That its measures and its callers then use those points. That the ends are otherwise the pen's, in the body. |
+| 6. Pages | The layout places every figure's box as a model and as a tracing, within the area that it's given, and touching no other. It only refuses a box that wouldn't fit a page by itself, and says which. Fitting counts any indent, and the caption of a row's first model. | That a box holds its whole figure. That the area is inside the margins, apart from the right one if there's an indent, and is on the paper. That captions are shown. The quick refusal of a figure that's far too large, and the line that a message points to. |
+| 7. Files | No file is changed but by saving the sheet. It isn't saved or printed until all of it has been drawn without a mistake, and the check against overwriting the source has passed. | That this check really protects the source, whether it's reached by name, by a link, or as standard input or output. (It can't protect one that's piped in.) That what's written is the sheet, in the file that was named. That a failed save leaves the old sheet or the new one. |
+| 8. Ends | When a stroke's or a figure's ends are set, a point that it has itself named `start` or `end` becomes that end. | That every stroke and figure has its ends set, and its measures and its callers then use them. That the ends are otherwise the pen's, in the body. |
 | 9. Titles and captions | Nothing. | Their characters, direction, place and size, in both formats. |
 | 10. Rows | The layout keeps the rows that it's given in order, down each page and from page to page. A row's models come once each and in order, from right to left and then line by line, before its tracings. | That it's given the rows and models as they're written, and that the pages are printed as it arranged them. |
-| 11. Gaps | Given how far the two inks reach, a part is set at the gap that's asked for, within a hundredth of a dot. Its points, marks, measures and anchors all move sideways by one amount, and headings and nib angles stay as they were. It's accepted if the move and the moved points are within ±10000. An edge is the hundredth that's nearest to the reach. | Finding the reach, and that the one that's kept stays true as parts are moved and added. That a `draw` line uses the gap that it states, from the body so far. That the curves keep their shapes, and the printed gap is within a fiftieth with any pen. |
-| 12. Stretching | A range gives every tenth from its start to its end, and is only refused if it runs backward or spans more than 100. Of any widths, the first of the widest that fit is chosen, and they're only refused if all are too wide or all too narrow. The model that's returned is no wider than the limit, going by its reach. | Finding the reach, as above. That the range and the limit are the row's, and each value goes to its parameter. The nearest width in a message, and the speed. |
+| 11. Gaps | Given how far the two inks reach, a part is set at the gap that's asked for, within a hundredth of a dot. Its points, marks, measures and anchors all move sideways by one amount, and headings and nib angles stay as they were. It's accepted if the move and the moved points are within ±10000. An edge is the hundredth that's nearest to the reach. | Finding the reach, and keeping it up to date as parts are moved and added. That a `draw` line uses the gap that it states, from the body so far. That the curves keep their shapes, and the printed gap is within a fiftieth with any pen. |
+| 12. Stretching | A range gives every tenth from its start to its end, and is only refused if it runs backward or spans more than 100. Given the width at each value, the widest that fits is chosen, and the first on a tie. That choice only fails if all are too wide or all too narrow. The model's width, as `reed` measures it, never passes the limit. | Measuring the width. (It's between rounded edges, so the ink can be a hundredth of a dot wider.) That the model is drawn with the chosen value, and so fills the width as well as it can. That the range and the limit are the row's. The nearest width in a message, and the speed. |
 | 13. Indents | Given the place where each figure has to be when it starts a line, the layout puts every line's first figure exactly there, as a model or a tracing. Each box after it is 7 mm from the one before. | Working out that place from the indent, the edge and the pen, and so the tenth of a millimeter. That a line takes as many figures as fit. |
 | 14. Indented figures | Nothing. | That each figure is printed as it is without an indent, in both formats. |
 
-Apart from rules 8 and 12, reading and running the language is only tested. So is the printed sheet:
-src/viewer.tests reads the SVG and the HTML back into marks on a page, and src/printed_*.tests
-compare those with generated sources, for rules 1 to 6, 9 to 11, 13 and 14. Marks, gaps and
-stretches are also compared with the same sheets set by hand. Showing or printing a sheet in a browser
-hasn't been tried.
+To test the printed sheet, src/viewer.tests reads the SVG and the HTML back into shapes on a page,
+and src/printed_*.tests compare those with generated sources, for rules 1 to 6, 9 to 11, 13 and 14.
+Marks, gaps and stretches are also compared with the same sheets set by hand. Showing or printing a
+sheet in a browser hasn't been tried.
 
 Checked at run time: the limits in package.stet let the program open only the source, the file
 after `--out`, and its standard input and output.
