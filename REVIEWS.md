@@ -46,3 +46,46 @@ None of these breaks a stated rule, but each could hurt. The worst is first.
 7. **A heading may not look as it was written.** A title of six ﷽ isn't set smaller, though that sign
    is very wide in most fonts. A run of spaces is kept in the file, but nothing asks a browser to
    show more than one. Both were seen only in the file.
+
+## 2027-01-09, a second look, at 5380ee9
+
+**No bug found.** The code is the same as above, so this review looked elsewhere.
+
+### Tried, on the built program
+- 1,000 random strokes with a nib that turns and tapers, and with corners. Every sampled point of the
+  sweep was in the ink, or within a thousandth of a dot of it.
+- 3,000 random nested figures of straight strokes, with joins, gaps, marks, `bare` and named ends,
+  half of them stretched. A separate model, written for this review, agreed on the points, the order,
+  the dots, the counts, the chosen value and the nearest width in a refusal.
+- 10,000 damaged copies of the three lessons. Each gave well-formed SVG, or a mistake with its line.
+- Every character that a caption can hold, in both formats, and the direction of 7,911 first letters.
+- Odd `--pen` values, options and file names, a source with a byte-order mark and CR LF, and 40 runs
+  that save to one file at once.
+- The deepest nesting, 100,000 definitions, 1,000 pens and 4,000 crowded measures. Each took under 4 s.
+- Looking at letters.reed and lines.reed, drawn by a rough renderer that shows no text.
+
+Still not tried: a real browser or printer, and so fonts and page breaks.
+
+### For the owner to decide
+These are new, and each is either allowed by README.md and NOTES.md or not covered by them.
+
+1. **A count can stand beside another measure's dots, with nothing to tie it to its own.**
+   `stroke s { (0, 7); m: (0, 2); (0, 0); measure height from start to m shift 1; measure height from start to end shift 2 }; row s`
+   has a column of five dots, and one of seven to its right. Both counts are on the right of the
+   seven, and the 5 is the nearer. The dots themselves are right. Of 4,800 pairs of parallel
+   measures, one or more dots apart, about a tenth had a count nearer to the other measure, though
+   none had both. It also happens in words.reed with `--pen 0.5`. Should a count that's been moved
+   get a thin line to its dots, as a stroke's number has to its stroke?
+2. **`reed a.reed > a.reed` says that "the sheet would overwrite its source", when the source is
+   already empty.** NOTES.md names this gap, and reed can't prevent the loss. But "would" tells the
+   teacher that her file is safe.
+3. **A mistake in a range doesn't say at which value it happens.**
+   `stroke s(n) { (0, 0); (-4, 0); (-n, 0) corner; (-n, 2) }; row s(3 to 12) width 8` is refused with
+   "this point is the same as the one before it". That's true at only one of the 91 values, 4.
+4. **A name can hide a direction, with no warning.**
+   `stroke s(left = 2) { (0, 1) heading left; (-4 - left, 1) heading left }; row s` heads at 2
+   degrees, and not 180, so the stroke sets off the wrong way. NOTES.md allows it.
+5. **A mark can lie on the next letter's ink, with no warning,** since a gap ignores marks:
+   `stroke s { (0, 0); (-4, 0) }; figure a { draw s; draw s at (-3, 0) mark }; figure f { draw a; draw s gap 1 }; row f`.
+6. **`title "שלום!"` is set from left to right.** NOTES.md says so under "Other rules", but its rule 9
+   promises the direction of the first letter, with no exception.
