@@ -170,3 +170,18 @@ test "a wrong indent is reported with its line" with scenarios {
       == CommandResult { exit_code: 1, stderr: "lesson.reed:{message}\n" }
   })
 }
+
+const kept_for_sources = CommandResult {
+  exit_code: 2,
+  stderr: "reed: a sheet is never saved to a name that ends in .reed, "
+    + "since it could overwrite its source or another lesson\n",
+}
+
+test "a lesson isn't replaced by its own sheet through a pipe, or by another's" with scenarios {
+  with_tool(() => {
+    write_file("b.reed", lesson)
+    command = "{each("-", "b.reed")} --format svg -o in.reed"
+    expect run_command(command, input: lesson) == kept_for_sources
+    expect read_file("in.reed") == lesson
+  })
+}
