@@ -10,6 +10,11 @@ import ./tokens { Mistake }
 claim never uses files except [files.read, io.save_or_print]
 claim before io.save_or_print(_, _) inside run { not io.save_or_print called }
 
+// It's never to a lesson's name, whether or not there's a lesson there.
+claim before io.save_or_print(target, _) {
+  if target is some(path) { not path.display().lower_ascii().ends_with(".reed") }
+}
+
 // Nothing else is printed either, but for --help.
 claim never uses Console except [io.save_or_print, cli.read, cli.report]
 claim never uses Stdout except [io.save_or_print, cli.read, cli.report]
