@@ -26,6 +26,7 @@
 13. On a sheet with an indent, my lines start at the place that I asked for, within a tenth of a
     millimeter, with any pen.
 14. An indent never changes a figure's shape, size, numbers or dots.
+15. Saving a sheet never replaces a file by a name that ends in `.reed`.
 
 ## Other rules
 - A dot is the pen's width times √2: the square that the pen makes, counted from tip to tip.
@@ -82,6 +83,4 @@
 - An .svg file can't hold most control characters, so one in a heading is shown there as U+FFFD.
 - In a heading's width, an accent or a vowel mark counts as nothing, and a wide character, as in
   Chinese, counts double. A capital is one of Unicode's uppercase letters, in any alphabet.
-- A sheet that would go into its own source is refused. reed can't stop `reed a.reed > a.reed`, since
-  the shell empties the file first, and can't tell where a pipe's text came from.
 - The name after `--out` has to end in .svg or .html, unless `--format` is given.

@@ -14,6 +14,11 @@ To print, open the .html file in a browser and print at 100%. The bar at the foo
 should measure 50 mm. An .svg file has the same pages, one below another. The exit code is 1 for a
 mistake in the source, 2 for a wrong option or an unreadable file, and 3 if the sheet can't be saved.
 
+`reed` won't save a sheet over its own source, or to a name that ends in `.reed`, in any capitals, or
+through a link to such a name. It says why, changes no file, and exits with 2. Two ways to lose a
+lesson remain: a source with another ending that's piped in and named after `-o`, and the shell's
+`> a.reed`, which empties the file before `reed` starts.
+
 ## The language
 
     title "Be"
@@ -144,6 +149,7 @@ right its body's ink goes, before that's rounded to its edges.
 | 12. Stretching | A range gives every tenth from its start to its end, and is only refused if it runs backward or spans more than 100. Given the width at each value, the widest that fits is chosen, and the first on a tie. That choice only fails if all are too wide or all too narrow. The model's width, as `reed` measures it, never passes the limit. | Measuring the width. (It's between rounded edges, so the ink can be a hundredth of a dot wider.) That the model is drawn with the chosen value, and so fills the width as well as it can. That the range and the limit are the row's. The nearest width in a message, and the speed. |
 | 13. Indents | Given the place where each figure has to be when it starts a line, the layout puts every line's first figure exactly there, as a model or a tracing. Each box after it is 7 mm from the one before. | Working out that place from the indent, the edge and the pen, and so the tenth of a millimeter. That a line takes as many figures as fit. |
 | 14. Indented figures | Nothing. | That each figure is printed as it is without an indent, in both formats. |
+| 15. Lessons | The name that a sheet is saved to never ends in `.reed`, in any capitals. | That a link to such a name is refused too. The message and the exit code. |
 
 To test the printed sheet, src/viewer.tests reads the SVG and the HTML back into shapes on a page,
 and src/printed_*.tests compare those with generated sources, for rules 1 to 6, 9 to 11, 13 and 14.

@@ -1,5 +1,6 @@
 // The command `reed`, which is the only code that reads or writes anything.
 import cli
+import file_details
 import io
 import ./pages
 import ./pen { Pen }
@@ -84,6 +85,28 @@ fn describe(mistake: Mistake, file: Str, source: Str) -> Text {
   lines.join("\n")
 }
 
+// Any such file may be a lesson, and a pipe doesn't say which one it came from. A save follows a
+// link, so the name that it leads to counts too.
+fn refuse_lesson_name(out: Path?) {
+  named = out else return
+  if is_lesson_name(named) or is_lesson_name(file_behind(named)) {
+    fail Failure.cannot_start(
+      "a sheet is never saved to a name that ends in .reed, "
+        + "since it could overwrite its source or another lesson"
+    )
+  }
+}
+
+fn is_lesson_name(path: Path) -> Bool { path.display().lower_ascii().ends_with(".reed") }
+
+fn file_behind(path: Path) -> Path {
+  file_details.resolve_link(path) catch error {
+    // A save wouldn't replace a file behind these either. It writes to a stream, or it fails.
+    if error.reason is :denied | :invalid | :not_folder { return path }
+    fail Failure.cannot_write("{error}")
+  }
+}
+
 // Standard output can be the source too, as in `reed a.reed >> a.reed`. A terminal can safely be
 // both.
 fn refuse_to_overwrite(source: Source, out: Path?) {
@@ -105,12 +128,18 @@ fn run(options: Options) {
     last read_source returned source and refuse_to_overwrite(source, target) returned _
   }
 
+  // This is what the rule on lessons' names, at the top of the file, rests on.
+  claim before io.save_or_print(target, _) {
+    if target is some(path) { not is_lesson_name(path) }
+  }
+
   // A run that reports no failure has written its sheet.
   claim if succeeds { io.save_or_print returned _ }
 
+  out = options.out?.path()
+  refuse_lesson_name(out)
   format = format_for(options)
   source = read_source(options)
-  out = options.out?.path()
   refuse_to_overwrite(source, out)
 
   document = render(source.text, options, format) catch mistake {

@@ -45,6 +45,11 @@ cat in.reed | expect_exit 0 "$PROGRAM" - -o piped.svg
 cmp redirected.svg sheet.svg
 cmp piped.svg sheet.svg
 
+# A link to a stream has no file behind it.
+if [ -e /proc/self/fd/1 ]; then
+  "$PROGRAM" in.reed --format svg -o /proc/self/fd/1 | cmp - sheet.svg
+fi
+
 expect_exit 1 "$PROGRAM" in.reed --pen 50
 expect_text err "in.reed:1:68: with a 50 mm pen, 's' needs at least"
 
