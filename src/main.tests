@@ -185,3 +185,15 @@ test "a lesson isn't replaced by its own sheet through a pipe, or by another's" 
     expect read_file("in.reed") == lesson
   })
 }
+
+test "a decimal comma in a call is pointed out, and isn't taken for two values" with scenarios {
+  with_tool(() => {
+    boat = `stroke boat(length, depth = 1) { (0, 1); (-length / 2, 1 - depth); (-length, 1) }`
+    write_file("lesson.reed", "{boat}\nrow boat(1,5)\n")
+    expect run_command("lesson.reed") == CommandResult {
+      exit_code: 1,
+      stderr: "lesson.reed:2:11: a comma between digits is unclear: "
+        + "write a decimal as 1.5, or two values as 1, 5\n",
+    }
+  })
+}
