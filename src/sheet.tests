@@ -136,3 +136,46 @@ test "a mistake at any value is reported as usual, even far from the best one" {
     and "{at}: {message}" == mistake_in(source + "row f(8)")
     and calls.map(call => call.text) == ["line", "f"]
 }
+
+// Values, and the ways to set a comma between two of them. Some end or start with a digit, and
+// some have commas of their own.
+const values: List<Text> = [
+  "1", "25", "0.5", "-3", "a", "a2", "a * 2", "2 * a", "(1)", "(0,5)", "(1,5) * 2", "2 * (0,5)",
+]
+
+const commas: List<Text> = [",", ", ", " ,", ",\n", "\n,", " # 1,5\n,", "\u{200e},", ",\u{200f}"]
+
+test "a comma between a call's values is a mistake just if it has a digit on each side" {
+  (before, after) = each(
+    ("row s(", ")"),
+    ("row s(1, 2),s(0, q: ", ")"),
+    ("figure f \{ draw s(", ") }; row f"),
+    ("row s(1, 2); figure unused \{ draw s(", ") }"),
+  )
+
+  start = `let a = 1; let a2 = 2; stroke s(p,q=1,r=2,t=3) { (0,0); (1,5) };` + before
+  for first in values {
+    for second in values {
+      for comma in commas {
+        source = "{start}{first}{comma}{second}{after}"
+        looks_decimal = first[first.size - 1].is_digit()
+          and second[0].is_digit()
+          and comma.bytes.all(byte => not byte.is_space())
+        if looks_decimal {
+          at = start.size + first.size + comma.cut(',').0.size
+          expect read(source) fails Mistake { at: place, message, .. }
+            and place == at
+            and message.contains("1.5")
+            and message.contains("1, 5")
+        } else {
+          expect mistake_in(source) == "no mistake"
+        }
+      }
+    }
+  }
+}
+
+test "a range's ends can't have a decimal comma either" {
+  (row, place) = each(("line(1,5 to 3) width 3", 6), ("line(1 to 3,5) width 3", 11))
+  expect mistake_in("row {row}").starts_with("{4 + place}: a comma between digits")
+}
