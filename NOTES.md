@@ -37,7 +37,8 @@
 - Numbers are exact to five decimal places, from -10000 to 10000. Products and quotients are rounded.
 - A measure is counted to the nearest hundredth of a dot, so `5 / 3 * 3` is shown as five dots. One
   of no length shows just the label 0.
-- A decimal is written with a point. `(1,5; 2)` is refused, but `boat(1,5)` gives `boat` two values.
+- The digit beside a decimal comma can be part of a name or of a decimal, so `boat(x1,5)` and
+  `boat(0.5,2)` are refused too.
 - Any of Unicode's line breaks ends a line, and counts in a message's line number.
 - Outside quotes, invisible marks such as a direction mark or a non-joiner are ignored, even inside a
   name or a number. So two names that differ only by them are the same name.
@@ -58,7 +59,7 @@
   smallest is reported.
 - Definitions can come in any order, but a `let` or a label has to come before its use in the same
   block. A measure can use any name in its block. A definition that no row reaches is read but not run.
-  Reading it finds a range, or a `gap` with `at` or `with`, but not a missing body.
+  Reading it finds a range, a decimal comma, or a `gap` with `at` or `with`, but not a missing body.
 - Inside its own block, only a measure can use the `start` or `end` that the pen gives it.
 - If a block names a number or a part `start` or `end`, the name means that in its measures too, so
   one that uses it as a point is refused. Joins and callers get the pen's point.

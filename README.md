@@ -52,6 +52,9 @@ the pen makes, counted from tip to tip. Angles are in degrees, counterclockwise 
 `+ - * /`, and a point has `.x` and `.y`. Names can be in any alphabet. `#` starts a comment, and `;`
 ends a line. Otherwise a line goes on after a comma, and inside parentheses.
 
+A decimal is written with a point. Between a call's values, a comma with a digit directly on each
+side is a mistake, so write `boat(1.5)` or `boat(1, 5)`. A point can be `(0,5)`, even inside a call.
+
 A **stroke** is one movement of the pen. Each line is a point, which `name:` names, and then any of:
 
 | Word | Meaning |

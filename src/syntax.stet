@@ -225,9 +225,13 @@ pub fn parse_call(edit input: Tokens) -> Call {
 fn parse_argument(edit input: Tokens) -> Argument {
   label = input.eat_label()
   value = expression.parse(edit input)
-  Argument {
-    label,
-    value,
-    to: if input.eat_word("to") { expression.parse(edit input) } else { none },
+  to: Expression? = if input.eat_word("to") { expression.parse(edit input) } else { none }
+  if input.is_at_decimal_comma() {
+    fail Mistake {
+      at: input.at(),
+      message: "a comma between digits is unclear: write a decimal as 1.5, or two values as 1, 5",
+    }
   }
+
+  Argument { label, value, to }
 }

@@ -14,7 +14,7 @@ pub data Name { at: Size, text: Text }
 
 type Kind = name(Text) | number(Number) | quoted(Text) | symbol(Char) | line_end | file_end
 
-data Token { at: Size, kind: Kind }
+data Token { at: Size, kind: Kind, is_decimal_comma: Bool }
 
 // The last token is always the end of the file, and the position never passes it.
 pub type Tokens { all: List<Token>, position: Size = 0 } where position < all.size
@@ -33,7 +33,10 @@ pub fn read(source: Str) -> Tokens {
     kind = read_token(edit input)
     if kind == :symbol('(') { open_parentheses += 1 }
     if kind == :symbol(')') { open_parentheses -= 1 }
-    all.push(Token { at, kind })
+    is_decimal_comma = kind == :symbol(',')
+      and all.last() is some(previous)
+      and is_between_digits(source[previous.at..at], source[input.offset()..])
+    all.push(Token { at, kind, is_decimal_comma })
     if kind is :file_end { return Tokens { all } }
   }
 }
@@ -60,6 +63,12 @@ fn eat_visible(edit input: scan.Scanner, accepts: fn(Char) -> Bool) -> Text {
   }
 
   visible
+}
+
+fn is_between_digits(before: Str, after: Str) -> Bool {
+  left = before.char_list().last_where(c => not unicode.is_default_ignorable(c))
+  right = after.chars.first_where(c => not unicode.is_default_ignorable(c))
+  left is some('0'..='9') and right is some('0'..='9')
 }
 
 fn is_in_name(c: Char) -> Bool {
@@ -114,6 +123,9 @@ pub fn Tokens.is_at_end(self) -> Bool { @all[@position].kind is :file_end }
 pub fn Tokens.is_at(self, symbol: Char) -> Bool { @all[@position].kind == :symbol(symbol) }
 
 pub fn Tokens.is_at_word(self, word: Str) -> Bool { @all[@position].kind == :name(word) }
+
+// Whether the next token is a comma with a digit directly on each side, as in 1,5.
+pub fn Tokens.is_at_decimal_comma(self) -> Bool { @all[@position].is_decimal_comma }
 
 // The `eat` methods consume the next token only if it's what they're asked for.
 pub fn Tokens.eat(edit self, symbol: Char) -> Bool { @eat_kind(:symbol(symbol)) }
