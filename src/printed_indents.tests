@@ -91,6 +91,25 @@ test "a figure that an indent would push past the left margin is refused" {
       + "but the paper has room for 124 by 166"
 }
 
+test "a figure that's far too wide is told a width that counts the indent" {
+  source = `indent 100 mm; stroke s { (0, 1); (-47, 1) }; row s`
+  needs = "s: with a 3 mm pen and an indent of 100 mm, 's' needs at least"
+  expect mistake_in(source) == "{needs} 301 by 6 mm, but the paper has room for 186 by 253"
+  expect mistake_in("paper A4 landscape; {source}").starts_with("{needs} 302 by")
+  expect mistake_in("paper A3 landscape; {source}") == "no mistake"
+}
+
+test "a figure that's wider than the line is accepted if its mark fits in the right margin" {
+  source = `
+    indent 0 mm; nib 90
+    stroke s { (0, 1); (-43, 1) }
+    stroke m { (1, 3); (0.5, 3) }
+    figure f { draw s; draw m mark }
+    row f
+    `
+  expect places(source) == ["model(186,16)", "tracing(186,38)"]
+}
+
 test "a number can stand in the right margin, even if its figure takes the whole line" {
   expect places(small + bar + "indent 0 mm; row bar(17.2)") == ["model(124,10)", "tracing(124,27)"]
 }
