@@ -177,3 +177,36 @@ test "the example's two lines and their tracings all start 8 mm from the margin"
   indents = print(lesson).flat_map(indents_on)
   expect indents.size == 4 and indents.all(each => each.is_near(8.0, 0.1))
 }
+
+type Dots = Int where 1 <= it <= 150
+
+// A bar, with a mark that may be far above it or far to its right. No number is left of it.
+data Banner { length: Dots, mark_right: Dots?, mark_up: Dots, is_huge: Bool, indent: Hundredths }
+
+test "a refusal's width counts the indent and the body, and no more, on every paper" (
+  banner: Banner,
+) {
+  pen = each(1, 3, 10)
+  length = 5 + banner.length * if banner.is_huge { 60 } else { 1 }
+  right = banner.mark_right else 0
+  source = """
+    pen {pen} mm; indent {Number.units(banner.indent * 1000)} mm; nib 90
+    stroke bar \{ (0, 0); (-{length}, 0) }
+    stroke nokta \{ ({right}, {banner.mark_up}); ({right} - 0.5, {banner.mark_up}) }
+    figure f \{ draw bar; draw nokta mark }
+    row f
+    """
+
+  // An upright nib's ink ends at its points, and a figure's room is up to 2.5 mm more than that.
+  takes = F64(banner.indent) / 100.0 + F64(length * pen) * 1.41421356
+  for (paper, room) in [("A5", 124.0), ("A4", 186.0), ("A4 landscape", 273.0), ("A3", 273.0)] {
+    message = mistake_in("paper {paper}; {source}")
+    if message.cut_text("needs at least ").1 is some(need) {
+      width = need.cut(' ').0.to_float() else panic("it gives a width")
+      expect takes <= width <= takes + 2.5
+    } else {
+      expect takes < room
+      expect message == "no mistake" or (right > 0 and message.contains("more on its right"))
+    }
+  }
+}
