@@ -75,6 +75,9 @@
 - An indent is never changed to make room. If a line's first figure would then pass the left margin,
   or the right edge of the paper, the sheet is refused at that figure's call. A figure's room is
   rounded up to whole millimeters from its origin, so that can happen up to 1.5 mm early.
+- The width in a refusal counts the indent, and nothing right of the figure's edge. A figure whose
+  points alone are too large isn't drawn, so its refusal goes by them, and it may take more room than
+  that says, on either side.
 - An indent goes by the rounded edge, unless that's more than 0.09 mm from the ink, as it can be with
   a pen over 12.7 mm. Then it goes by the ink itself, to keep rule 13.
 - A caption stays with its row's first model, so the two have to fit on a page together.

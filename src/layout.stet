@@ -344,6 +344,22 @@ fn lines_of(row: Row, index: Size, area: Area) -> List<Line> {
   lines
 }
 
+// What's lacking, if a figure has a page to itself.
+pub fn Area.lack_alone(self, extent: Extent, start: Place?) -> Lack? {
+  claim (result is none)
+    == (fits_across(extent, start, self) and extent.above + extent.below <= @height)
+
+  // The width that's needed runs from the area's right side to the figure's left, rounded up.
+  claim if result is some(:room(width, _)) {
+    match start {
+      some(x) => 0 <= thousandths(width - extent.left - @width) + x.units < 1000
+      none => width == extent.left + extent.right
+    }
+  }
+
+  @lack_for(extent, start else Place(@width - extent.right), extent.height())
+}
+
 // What's lacking, if a figure's origin is at x on a line of this height.
 fn Area.lack_for(self, extent: Extent, x: Place, height: Int) -> Lack? {
   width = @width - x.to_int(:floor) + extent.left

@@ -2,8 +2,9 @@
 import markup
 import unicode
 import ./drawing { Drawing }
+import ./edges { Reach }
 import ./figure { Figure }
-import ./layout { Area, DoesNotFit, Entry, Lack, Line, Place }
+import ./layout { Area, DoesNotFit, Entry, Extent, Lack, Line, Place }
 import ./pen { Pen }
 import ./sheet { Indent, Model, PaperSize, Row, Sheet }
 import ./svg { faint_color, ink_color }
@@ -91,7 +92,7 @@ fn pages_for(sheet: Sheet, pen: Pen) -> List<Html> {
     entries: List.filled_by(drawings[i].size, j => Entry {
       ..drawings[i][j].extents(),
       start: sheet.indent.map(
-        indent => start_of(sheet.rows[i].models[j].figure, pen, indent, area)
+        indent => start_of(sheet.rows[i].models[j].figure.reach(), pen, indent, area)
       ),
     }),
   })
@@ -115,8 +116,7 @@ fn pages_for(sheet: Sheet, pen: Pen) -> List<Html> {
 const max_edge_error = 0.09
 
 // Where a figure's origin goes, for its right edge to be `indent` from the right margin.
-fn start_of(figure: Figure, pen: Pen, indent: Indent, area: Area) -> Place {
-  reach = figure.reach()
+fn start_of(reach: Reach, pen: Pen, indent: Indent, area: Area) -> Place {
   (ink, rounded) = (F64(reach.right) * pen.dot_size(), F64(reach.edges().right) * pen.dot_size())
 
   // With the widest pen, an edge's rounding can come to 0.35 mm.
@@ -127,10 +127,23 @@ fn start_of(figure: Figure, pen: Pen, indent: Indent, area: Area) -> Place {
 fn draw(model: Model, pen: Pen, sheet: Sheet) -> Drawing {
   (least, area) = (drawing.least_extent(model.figure, pen), area_of(sheet))
   if least.width() > area.width + area.overhang or least.height() > area.height {
-    fail does_not_fit(model, pen, :room(least.width(), least.height()), sheet)
+    fail does_not_fit(model, pen, least_lack(model.figure, least, pen, sheet), sheet)
   }
 
   drawing.draw(model.figure, pen)
+}
+
+// What's lacking, at the least, for a figure that's too large to draw. Its ink can be slow to
+// sweep, so its points stand in for it, unless they fit and what's right of its edge is at fault.
+fn least_lack(figure: Figure, least: Extent, pen: Pen, sheet: Sheet) -> Lack {
+  by_points = lack_with(edges.reach_of_points(figure.body), least, pen, sheet)
+  if by_points is :room(_, _) { by_points } else { lack_with(figure.reach(), least, pen, sheet) }
+}
+
+fn lack_with(reach: Reach, extent: Extent, pen: Pen, sheet: Sheet) -> Lack {
+  area = area_of(sheet)
+  start = sheet.indent.map(indent => start_of(reach, pen, indent, area))
+  area.lack_alone(extent, start) else panic("it's too large for any start")
 }
 
 fn does_not_fit(model: Model, pen: Pen, lack: Lack, sheet: Sheet) -> Mistake {

@@ -94,9 +94,15 @@ test "a figure that an indent would push past the left margin is refused" {
 test "a figure that's far too wide is told a width that counts the indent" {
   source = `indent 100 mm; stroke s { (0, 1); (-47, 1) }; row s`
   needs = "s: with a 3 mm pen and an indent of 100 mm, 's' needs at least"
-  expect mistake_in(source) == "{needs} 301 by 6 mm, but the paper has room for 186 by 253"
+  expect mistake_in(source) == "{needs} 300 by 6 mm, but the paper has room for 186 by 253"
   expect mistake_in("paper A4 landscape; {source}").starts_with("{needs} 302 by")
   expect mistake_in("paper A3 landscape; {source}") == "no mistake"
+}
+
+test "a mark that's far off the right of the paper isn't blamed on the paper's width" {
+  figure = small + bar + "figure f \{ draw bar(1); draw bar(1) at (40, 3) mark };"
+  expect mistake_in(figure + "indent 10 mm; row f")
+    == "f: with a 5 mm pen and an indent of 10 mm, 'f' needs 262 mm more on its right than the paper has"
 }
 
 test "a figure that's wider than the line is accepted if its mark fits in the right margin" {

@@ -39,6 +39,17 @@ timeout 60 "$PROGRAM" far.reed 2> err || code=$?
 [ "$code" = 1 ]
 grep -q "needs at least" err
 
+# So is ink that would take half a minute to sweep, even though an indent goes by its edge.
+{
+  echo 'indent 100 mm; stroke s {'
+  repeat 20 '(9000, 9000) heading 200 nib 360; (-9000, -3000) heading 90 nib -360'
+  echo '}; figure f {'; repeat 999 'draw s'; echo '}; row f'
+} > vast.reed
+code=0
+(ulimit -t 2; "$PROGRAM" vast.reed 2> err) || code=$?
+[ "$code" = 1 ]
+grep -q "needs at least 76469 by" err
+
 # A line of 60 curved strokes is stretched within a second, whether its gaps are side by side or
 # nested. Every stroke changes with the value. The limit is on processor time, so that a busy
 # machine can't fail it.
