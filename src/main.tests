@@ -197,3 +197,19 @@ test "a decimal comma in a call is pointed out, and isn't taken for two values" 
     }
   })
 }
+
+test "a mistake in a stretched figure says at which value, and in which row" with scenarios {
+  with_tool(() => {
+    stroke = `stroke s(n) { (0, 0); (-4.3, 0); (-n, 0) corner; (-n, 2) }`
+    write_file("lesson.reed", "{stroke}\nrow s(3 to 12) width 8\n")
+    expect run_command("lesson.reed") == CommandResult {
+      exit_code: 1,
+      stderr: """
+        lesson.reed:1:34: this point is the same as the one before it
+          in 's', called on line 2
+          while trying the value 4.3, for the row on line 2
+
+        """,
+    }
+  })
+}
