@@ -213,3 +213,51 @@ test "a mistake in a stretched figure says at which value, and in which row" wit
     }
   })
 }
+
+// Each of these goes wrong just when n is `bad`, or from there on.
+table Trap  | source: Str {
+  same      | `stroke s(n) { (0, 1); (-bad, 0); (-n, 0) corner; (-n, 2) }`
+  default   | `stroke s(n, m = 1 / (n - bad)) { (0, 1); (-n, 0) }`
+  touch     | `stroke s(n) { (0, 1); (-n, 0) touch 1.001 + (n - bad) / 20 }`
+  nested    | `figure s(n) { draw t(n - bad) }; stroke t(m) { (0, 0); (m, 0) }`
+  measuring | `stroke s(n) { (0, 1); (-n, 0); measure width from start to end shift 1 / (n - bad) }`
+}
+
+type Tenths = Int where 0 <= it <= 30
+
+test "whatever goes wrong at a value, the message is the one by hand, with that value and its row" (
+  trap: Trap,
+  tenths: Tenths,
+  has_odd_start: Bool,
+  is_row_split: Bool,
+) with scenarios {
+  from = if has_odd_start { -1.25 } else { -1.0 }
+  bad = (from + F64(tenths) / 10.0).to_fixed(2).without_trailing_zeros()
+  top = "let bad = {bad}; {trap.source}\nstroke ok(n) \{ (0, 0); (n, 1) }; row ok(1)\n"
+    + "row ok(1 to 3) width 2,{if is_row_split { "\n" } else { " " }}"
+  with_tool(() => {
+    by_hand = run_command("-", input: "{top}s({bad})")
+    expect by_hand.exit_code == 1
+    expect run_command("-", input: "{top}s({from} to 2) width 1") == CommandResult {
+      exit_code: 1,
+      stderr: "{by_hand.stderr}  while trying the value {bad}, for the row on line 3\n",
+    }
+  })
+}
+
+test "a mistake in a range itself, in its call or about its width names no value" with scenarios {
+  with_tool(() => {
+    model = each(
+      "s(5 to 3) width 4",
+      "s(3 to 1 / 0) width 4",
+      "s(3 to 5) width 1 / 0",
+      "s(3 to 5) width 9",
+      "s(60 to 70) width 65",
+      "s(m: 3 to 5) width 4",
+      "t(3 to 5) width 4",
+    )
+
+    refused = run_command("-", input: "stroke s(n) \{ (0, 1); (-n, 0) }; row {model}")
+    expect refused.exit_code == 1 and refused.stderr.lines().size == 1
+  })
+}
