@@ -56,7 +56,7 @@
   The number after `width` isn't rounded: a model 10 dots wide is too wide for `10 / 3 * 3`.
 - A range's end is only tried if a step of 0.1 lands on it. Its ends may be equal.
 - Only the value that's chosen has to fit the paper. Of mistakes at several values, the one at the
-  smallest is reported.
+  smallest is reported. One in the row's own call, such as a wrong label, names no value.
 - Definitions can come in any order, but a `let` or a label has to come before its use in the same
   block. A measure can use any name in its block. A definition that no row reaches is read but not run.
   Reading it finds a range, a decimal comma, or a `gap` with `at` or `with`, but not a missing body.

@@ -111,7 +111,8 @@ To **stretch** a model, give one of its values as a range, and a `width` after t
 width, and the smallest on a tie. It's the same for every pen. Each model in a row can have its own
 range, which needs no label, and all three numbers can be worked out. A range can't run backward or
 span more than 100. If every value is too wide, or every one too narrow, the message gives the
-nearest width that can be had. A mistake in the figure is reported at whichever value it happens.
+nearest width that can be had. A mistake in the figure is reported at whichever value it happens,
+with that value and the line on which its row starts.
 
 With an **indent**, the first figure on every line, model or tracing, has its right edge that far
 from the right end of the baseline, with any pen. So lines of one width stand one under another. The

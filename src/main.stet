@@ -2,10 +2,11 @@
 import cli
 import file_details
 import io
+import ./dots
 import ./pages
 import ./pen { Pen }
 import ./sheet
-import ./tokens { Mistake }
+import ./tokens { Mistake, Trial }
 
 // There's one save in a whole run, and nothing else changes a file.
 claim never uses files except [files.read, io.save_or_print]
@@ -80,6 +81,11 @@ fn describe(mistake: Mistake, file: Str, source: Str) -> Text {
   var lines: List<Text> = ["{file}:{place.line}:{place.column}: {mistake.message}"]
   for call in mistake.calls {
     lines.push("  in '{call.text}', called on line {tokens.position(source, call.at).line}")
+  }
+
+  if mistake.trial is some(Trial { value, row_at }) {
+    row = tokens.position(source, row_at)
+    lines.push("  while trying the value {dots.show(value)}, for the row on line {row.line}")
   }
 
   lines.join("\n")

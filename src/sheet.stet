@@ -46,7 +46,7 @@ data Source {
   rows: List<RowLine> = [],
 }
 
-data RowLine { caption: Text?, models: List<ModelLine> }
+data RowLine { at: Size, caption: Text?, models: List<ModelLine> }
 
 pub fn read(text: Str) -> Sheet {
   var source = parse(text)
@@ -67,7 +67,7 @@ pub fn read(text: Str) -> Sheet {
       caption: row.caption,
       models: row.models.map(line => Model {
         name: line.call.name,
-        figure: stretch.draw(source.library, line),
+        figure: stretch.draw(source.library, line, row.at),
       }),
     }),
   }
@@ -98,7 +98,7 @@ fn parse(text: Str) -> Source {
       "let" => source.constants.push(syntax.parse_constant(edit input))
       "stroke" => source.library.define(syntax.parse_definition(edit input, :stroke))
       "figure" => source.library.define(syntax.parse_definition(edit input, :figure))
-      "row" => source.rows.push(parse_row(edit input))
+      "row" => source.rows.push(parse_row(edit input, word.at))
       else => fail syntax.unknown_word(word, choices)
     }
 
@@ -139,8 +139,8 @@ fn parse_indent(edit input: Tokens) -> Indent {
   indent
 }
 
-fn parse_row(edit input: Tokens) -> RowLine {
-  var row = RowLine { caption: input.eat_quoted(), models: [] }
+fn parse_row(edit input: Tokens, at: Size) -> RowLine {
+  var row = RowLine { at, caption: input.eat_quoted(), models: [] }
   loop {
     row.models.push(syntax.parse_model(edit input))
     if not input.eat(',') { return row }

@@ -132,7 +132,8 @@ test "a stretch that can't be made is pointed out" {
 
 test "a mistake at any value is reported as usual, even far from the best one" {
   source = line + "figure f(n) \{ draw line(n); draw line(8 - n) };"
-  expect read(source + "row f(5 to 9) width 6") fails Mistake { at, message, calls }
+  expect read(source + "row f(5 to 9) width 6") fails Mistake { at, message, calls, trial }
+    and trial?.value == 8
     and "{at}: {message}" == mistake_in(source + "row f(8)")
     and calls.map(call => call.text) == ["line", "f"]
 }

@@ -8,7 +8,11 @@ pub data Mistake {
   at: Size,
   message: Text,
   calls: List<Name> = [],  // The calls that led there, innermost first.
+  trial: Trial? = none,
 }
+
+// The value of a range that was being tried, and the offset of its row.
+pub data Trial { value: Number, row_at: Size }
 
 pub data Name { at: Size, text: Text }
 
