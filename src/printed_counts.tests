@@ -1,9 +1,11 @@
 // Whose dots a count seems to belong to, on a printed sheet.
 import vectors { vec2 }
 import ./dots { Vector }
+import ./measure { Axis }
 import ./pages
+import ./pen
 import ./sheet
-import ./viewer { Element, images_in }
+import ./viewer { Element, distance_to_line, images_in }
 
 fn print(source: Str) -> List<Element> {
   images_in(pages.as_svg(sheet.read(source)))[0].all("page")
@@ -51,4 +53,60 @@ test "the counts of two columns side by side are each nearest their own, with no
   expect seen.map(each => (each.text, each.rings.size)) == [("5", 5), ("7", 7)]
   expect lead(seen, 0, seen[0].middle) > 1.0 and lead(seen, 1, seen[1].middle) > 1.0
   expect model.all("tie").is_empty()
+}
+
+// A coarse grid makes measures that cross, overlap, lie side by side or have no length.
+type Halves = Int where -5 <= it <= 5
+
+data Ruler { axis: Axis, from: (Halves, Halves), to: (Halves, Halves), shift: Halves }
+
+// In tenths of a millimeter.
+type Tenths = Int where 3 <= it <= 120
+
+data Lesson { rulers: List<Ruler>, pen: Tenths } where 2 <= rulers.size <= 6
+
+fn Lesson.source(self) -> Text {
+  lines = @rulers.map(it => {
+    "measure {it.axis.name} from {it.from} / 2 to {it.to} / 2 shift {it.shift} / 2"
+  })
+
+  "pen {@pen / 10}.{@pen % 10} mm; paper A3; stroke s \{ (0, 0); (0, 1); {lines.join("; ")} };"
+}
+
+// Whether a line runs from the edge of a count to the middle of one of its dots.
+fn Seen.is_tied_by(self, tie: Element) -> Bool {
+  [from, to] = tie.trails[0].points else return false
+  gap = (from - @middle).abs()
+  gap.x < F64(@text.size) + 0.001
+    and gap.y < 1.5
+    and distance_to_line(from, @middle, to) < 0.002
+    and @distance_from(to) < 0.002
+}
+
+// Each count of dots is nearest its own or else tied to them, and there's no other tie.
+fn expect_no_strays(page: Element) {
+  seen = page.all("model").flat_map(seen_in)
+  var tied = 0
+  for i, each in seen {
+    if each.rings.is_empty() { continue }
+    if page.all("tie").any(tie => each.is_tied_by(tie)) {
+      tied += 1
+      expect lead(seen, i, each.middle) < 0.01
+    } else {
+      expect lead(seen, i, each.middle) > 0.0
+    }
+  }
+
+  expect page.all("tie").size == tied
+}
+
+test "every count of dots is nearest to its own dots, or tied to them" (lesson: Lesson) {
+  expect_no_strays(print(lesson.source() + "row s")[0])
+}
+
+const words: Str = embed "../examples/words.reed"
+
+test "no count strays in the lesson of words, even with a fine pen" {
+  fine = sheet.Sheet { ..sheet.read(words), pens: [pen.Pen { width: each(0.3, 0.5, 1, 2.5) }] }
+  for page in images_in(pages.as_svg(fine))[0].all("page") { expect_no_strays(page) }
 }
