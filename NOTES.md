@@ -27,6 +27,7 @@
     millimeter, with any pen.
 14. An indent never changes a figure's shape, size, numbers or dots.
 15. Saving a sheet never replaces a file by a name that ends in `.reed`.
+16. Every count of dots is nearest to its own dots, or tied to them.
 
 ## Other rules
 - A dot is the pen's width times √2: the square that the pen makes, counted from tip to tip.
@@ -69,6 +70,11 @@
 - Stroke numbers, counts and the thickness of lines are the same size for every pen, to stay legible.
   An outline is drawn just outside the ink, 0.2 mm thick.
 - A stroke's number or a count is never put on a whole measuring dot, or on another number.
+- A piece's middle is halfway along the piece. A count that's as near to another measure's dots as to
+  its own, within 0.003 mm, is a stray. So measures that lie on one another have their counts tied.
+- Only strays are moved. Places are tried half a millimeter apart, and the count's middle has to be
+  within the 10 mm. It takes the free place where other dots are the most times as far as its own.
+- A tied count stays where it was first put, and its line ends in the middle of its nearest dot.
 - Each model is traced at least once, on a new line or page if need be. More tracings fill the line.
 - A figure's room includes the baseline, and figures on one line share a baseline. A figure starts a
   new line if it would make its line too wide, or too tall for the page.

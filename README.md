@@ -95,6 +95,11 @@ but a point, or at the top level, doesn't move the ends.
 width, and to the left of the way from A to B for a length. A fraction is shown as a hollow piece of
 a dot.
 
+A measure's **count** stands beside its dots. If that leaves it no nearer to them than to another
+measure's, going from its middle to the nearest dot's or piece's middle, it's moved to their other
+side or past an end. If no such place is free within 10 mm of their outline, a thin dark line ties it
+to them. A count of 0 is never moved or tied.
+
 | At the top level | Meaning | Default |
 |-|-|-|
 | `row "caption" be, be(9)` | Models from right to left, and tracings of them. The caption can be left out. | |

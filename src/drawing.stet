@@ -1,5 +1,6 @@
 // A figure as one pen draws it: in millimeters from the figure's origin, with y running down.
 import vectors { vec2 }
+import ./chain { Chain }
 import ./curve { Knots }
 import ./dots { Vector }
 import ./figure { Figure }
@@ -19,7 +20,7 @@ pub data Guide { path: List<[Vector; 4]>, arrowhead: Ring, number: Int, badge: V
 pub data Label { text: Text, center: Vector }
 
 // A measure's dots, and the thin lines from their two ends to the points that are measured.
-pub data Gauge { whole: List<Ring>, part: Ring?, witnesses: [Stretch; 2] }
+pub data Gauge { whole: List<Ring>, part: Ring?, chain: Chain, witnesses: [Stretch; 2] }
 
 pub data Stretch { from: Vector, to: Vector }
 
@@ -29,7 +30,7 @@ const margin = 0.5
 // Numbers have to be legible, so they're the same size for every pen.
 pub const badge_radius = 1.8
 pub const label_size = 3.0
-const label_gap = 1.0
+pub const label_gap = 1.0
 
 // Whether `drawn` is `ring`, point for point, at the pen's size.
 spec fn is_scaled(drawn: [Vector], ring: [Vector], pen: Pen) -> Bool {
@@ -100,6 +101,13 @@ pub fn draw(figure: Figure, pen: Pen) -> Drawing {
 
   gauges = figure.measures.map(each => gauge(each, pen))
 
+  var clearing = clearing_around(ink, gauges), guides = List<Guide>(), counts = List<Label>()
+  for i, knots in strokes { guides.push(guide_for(knots, i + 1, pen, edit clearing)) }
+  for measure in figure.measures { counts.push(count_label(measure, pen, edit clearing)) }
+  Drawing { ink, gauges, guides, counts }
+}
+
+fn clearing_around(ink: [Ring], gauges: [Gauge]) -> Clearing {
   var clearing = Clearing()
   for ring in ink + gauges.flat_map(each => each.rings()) { clearing.avoid(ring) }
 
@@ -108,10 +116,15 @@ pub fn draw(figure: Figure, pen: Pen) -> Drawing {
     for dot in each.whole { clearing.avoid_inside(dot, dot[0].mix(dot[2], 0.5)) }
   }
 
-  var guides = List<Guide>(), counts = List<Label>()
-  for i, knots in strokes { guides.push(guide_for(knots, i + 1, pen, edit clearing)) }
-  for measure in figure.measures { counts.push(count_label(measure, pen, edit clearing)) }
-  Drawing { ink, gauges, guides, counts }
+  clearing
+}
+
+// The room that's left, now that the numbers and the counts have their places.
+pub fn Drawing.clearing(self) -> Clearing {
+  var clearing = clearing_around(@ink, @gauges)
+  for guide in @guides { clearing.occupy(guide.badge, badge_half()) }
+  for count in @counts { clearing.occupy(count.center, label_half(count.text)) }
+  clearing
 }
 
 // The badge goes behind the stroke's start, if there's room.
@@ -153,7 +166,7 @@ fn count_label(measure: Measure, pen: Pen, edit clearing: Clearing) -> Label {
   }
 }
 
-fn label_half(text: Str) -> Vector { vec2(0.33 * F64(text.size), 0.45).scale(label_size) }
+pub fn label_half(text: Str) -> Vector { vec2(0.33 * F64(text.size), 0.45).scale(label_size) }
 
 fn scaled(points: [Vector], pen: Pen) -> List<Vector> { points.map(point => pen.on_paper(point)) }
 
@@ -163,10 +176,15 @@ fn gauge(measure: Measure, pen: Pen) -> Gauge {
     if spans(measure, n) { result.whole.size == n and result.part is none }
   }
 
-  (marks, track) = (measure.marks(), measure.track())
+  (marks, track, count) = (measure.marks(), measure.track(), measure.count())
   Gauge {
     whole: marks.whole.map(ring => scaled(ring, pen)),
     part: marks.part.map(ring => scaled(ring, pen)),
+    chain: Chain {
+      start: pen.on_paper(track.start),
+      step: pen.on_paper(track.along),
+      length: F64(count.whole) + F64(count.hundredths) / 100.0,
+    },
     witnesses: [
       Stretch { from: pen.on_paper(track.start), to: pen.on_paper(measure.from.vector()) },
       Stretch { from: pen.on_paper(track.end), to: pen.on_paper(measure.to.vector()) },
@@ -174,11 +192,12 @@ fn gauge(measure: Measure, pen: Pen) -> Gauge {
   }
 }
 
-fn Gauge.rings(self) -> List<Ring> {
-  var rings = @whole + @witnesses.map(line => [line.from, line.to])
-  if @part is some(part) { rings.push(part) }
-  rings
+// The whole dots, and then any piece.
+pub fn Gauge.dots(self) -> List<Ring> {
+  if @part is some(part) { @whole + [part] } else { @whole }
 }
+
+fn Gauge.rings(self) -> List<Ring> { @dots() + @witnesses.map(line => [line.from, line.to]) }
 
 pub fn Drawing.extents(self) -> Entry {
   notes = @gauges.flat_map(each => each.rings())

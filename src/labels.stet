@@ -56,7 +56,10 @@ pub fn Clearing.place(
     for i in 0..tries {
       turns = F64(if i % 2 == 0 { i / 2 } else { -(i + 1) / 2 }) / F64(tries)
       center = near + direction(preferred + turns * tau).scale(radius)
-      if @take_box(center - half, center + half) { return center }
+      if @is_free(center, half) {
+        @occupy(center, half)
+        return center
+      }
     }
 
     radius += 1.0
@@ -64,18 +67,33 @@ pub fn Clearing.place(
   }
 }
 
-// Takes nothing, and returns false, if any of the box is taken already.
-fn Clearing.take_box(edit self, low: Vector, high: Vector) -> Bool {
-  ((left, top), (right, bottom)) = (cell_of(low), cell_of(high))
+// Whether nothing is drawn in the box that reaches `half` each way from `center`.
+pub fn Clearing.is_free(self, center: Vector, half: Vector) -> Bool {
+  ((left, top), (right, bottom)) = (cell_of(center - half), cell_of(center + half))
   for x in left..=right {
     for y in top..=bottom {
       if @taken.has((x, y)) { return false }
     }
   }
 
+  true
+}
+
+pub fn Clearing.occupy(edit self, center: Vector, half: Vector) {
+  @taken.extend(cells_in(center, half))
+}
+
+// A label's box holds nothing else, since it was free when the label was put there.
+pub fn Clearing.release(edit self, center: Vector, half: Vector) {
+  for cell in cells_in(center, half) { _ = @taken.swap_remove(cell) }
+}
+
+fn cells_in(center: Vector, half: Vector) -> List<Cell> {
+  ((left, top), (right, bottom)) = (cell_of(center - half), cell_of(center + half))
+  var cells = List<Cell>()
   for x in left..=right {
-    for y in top..=bottom { @taken.add((x, y)) }
+    for y in top..=bottom { cells.push((x, y)) }
   }
 
-  true
+  cells
 }

@@ -7,6 +7,7 @@ import ./figure { Figure }
 import ./layout { Area, DoesNotFit, Entry, Extent, Lack, Line, Place }
 import ./pen { Pen }
 import ./sheet { Indent, Model, PaperSize, Row, Sheet }
+import ./strays
 import ./svg { faint_color, ink_color }
 import ./tokens { Mistake }
 import ./dots
@@ -130,7 +131,9 @@ fn draw(model: Model, pen: Pen, sheet: Sheet) -> Drawing {
     fail does_not_fit(model, pen, least_lack(model.figure, least, pen, sheet), sheet)
   }
 
-  drawing.draw(model.figure, pen)
+  var drawn = drawing.draw(model.figure, pen)
+  strays.move(edit drawn)
+  drawn
 }
 
 // What's lacking, at the least, for a figure that's too large to draw. Its ink can be slow to
@@ -168,7 +171,7 @@ fn set_line(line: Line, row: Row, drawings: [Drawing], area: Area) -> Html {
     if item.is_tracing {
       tracings.push(placed("tracing", svg.tracing(drawn), item.x, line.baseline))
     } else {
-      models.push(placed("model", svg.model(drawn), item.x, line.baseline))
+      models.push(placed("model", svg.model(drawn, strays.ties(drawn)), item.x, line.baseline))
     }
   }
 

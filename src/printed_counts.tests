@@ -1,11 +1,12 @@
 // Whose dots a count seems to belong to, on a printed sheet.
 import vectors { vec2 }
-import ./dots { Vector }
+import ./dots { Vector, direction }
+import ./drawing
 import ./measure { Axis }
 import ./pages
 import ./pen
 import ./sheet
-import ./viewer { Element, distance_to_line, images_in }
+import ./viewer { Element, distance_to_line, edges, images_in, is_filled }
 
 fn print(source: Str) -> List<Element> {
   images_in(pages.as_svg(sheet.read(source)))[0].all("page")
@@ -109,4 +110,88 @@ const words: Str = embed "../examples/words.reed"
 test "no count strays in the lesson of words, even with a fine pen" {
   fine = sheet.Sheet { ..sheet.read(words), pens: [pen.Pen { width: each(0.3, 0.5, 1, 2.5) }] }
   for page in images_in(pages.as_svg(fine))[0].all("page") { expect_no_strays(page) }
+}
+
+fn Seen.distance_to_outline(self, point: Vector) -> F64 {
+  edges(@rings).map(((a, b)) => distance_to_line(point, a, b)).min() else F64.infinity()
+}
+
+test "only a stray is moved, and then to within 10 mm of its dots" (lesson: Lesson) {
+  source = lesson.source() + "row s"
+  (read, model) = (sheet.read(source), print(source)[0].only("model"))
+  seen = seen_in(model)
+  for i, count in drawing.draw(read.rows[0].models[0].figure, read.pens[0]).counts {
+    usual = model.origin + count.center
+    if (seen[i].middle - usual).length() > 0.001 {
+      expect count.text != "0" and lead(seen, i, usual) < 0.01
+      expect lead(seen, i, seen[i].middle) > 0.0
+      expect seen[i].distance_to_outline(seen[i].middle) < 10.002
+    }
+  }
+
+  boxes = model.all("text").map(text => text.bounds())
+  for i, box in boxes { expect boxes[..i].all(other => box.is_clear_of(other)) }
+}
+
+// Whether a count could stand at a point, with over a millimeter to spare all around.
+fn has_room(model: Element, own: Size, point: Vector) -> Bool {
+  seen = seen_in(model)
+  spare = radius(seen[own]) + 1.2
+  lines = edges(model.only("ink").rings() + seen.flat_map(each => each.rings))
+    + model.all("measure").flat_map(it => edges(it.children[0].trails.map(trail => trail.points)))
+  lines.all(((a, b)) => distance_to_line(point, a, b) > spare)
+    and not model.all("dot").any(dot => is_filled(edges(dot.rings()), point))
+    and model.all("circle").all(badge => (badge.center() - point).length() > spare + 2.6)
+    and every i, other in seen {
+      i == own or (other.middle - point).length() > spare + radius(other)
+    }
+}
+
+fn radius(count: Seen) -> F64 { vec2(F64(count.text.size), 1.35).length() }
+
+test "a count is only tied if there's no free place by its own dots" (lesson: Lesson) {
+  model = print(lesson.source() + "row s")[0].only("model")
+  seen = seen_in(model)
+  for i, each in seen {
+    if not model.all("tie").any(tie => each.is_tied_by(tie)) { continue }
+    for corner in each.rings.flat_map(ring => ring) {
+      for turn in 0..36 {
+        point = corner + direction(F64(turn) * 0.55).scale(F64(3 + turn % 3 * 3))
+        expect lead(seen, i, point) < 0.8 or not has_room(model, i, point)
+      }
+    }
+  }
+}
+
+test "a count with no place of its own is tied by a thin, dark line over the other dots" {
+  // The five dots are also five of the seven, and the third measure has none.
+  model = print(`
+    stroke s {
+      (0, 7); m: (0, 2); (0, 0)
+      measure height from start to m shift 1
+      measure height from start to end shift 1
+      measure width from start to end shift 1
+    }
+    row s
+    `)[0]
+    .only("model")
+  (seen, tie) = (seen_in(model), model.only("tie"))
+  expect seen.map(each => each.is_tied_by(tie)) == [true, false, false]
+  expect (tie.get("stroke"), tie.get("stroke-width")) == ("#2b2118", "0.15")
+  expect model.children[..5].map(child => child.class)
+    == ["ink", "measure", "measure", "measure", "tie"]
+}
+
+test "a piece of a dot is a dot to stand by, and to keep away from" {
+  (first, second) = each((0.5, 3.0), (3.0, 0.5), (0.01, 0.99))
+  page = print("""
+    stroke s \{
+      (0, 3); (0, 0)
+      measure height from (1, 1.5 - {first} / 2) to (1, 1.5 + {first} / 2)
+      measure height from (2.2, 1.5 - {second} / 2) to (2.2, 1.5 + {second} / 2)
+    }
+    row s
+    """)[0]
+  expect_no_strays(page)
+  expect page.all("tie").is_empty()
 }

@@ -23,10 +23,11 @@ fn open_path(stretches: [Stretch]) -> Text {
   stretches.map(each => "M{pair(each.from)} {pair(each.to)}").join("")
 }
 
-pub fn model(drawing: Drawing) -> Html {
+pub fn model(drawing: Drawing, ties: [Stretch]) -> Html {
   Html.join(
     [outline(drawing.ink, ink_color, "#efe6d5")]
       + drawing.gauges.map(each => gauge(each))
+      + ties.map(each => tie(each))
       + drawing.counts.map(each => count(each))
       + drawing.guides.map(each => guide(each))
   )
@@ -62,6 +63,11 @@ fn gauge(gauge: Gauge) -> Html {
 }
 
 fn dot(ring: Ring) -> Html { "<path class=\"dot\" d=\"{closed_path([ring])}\"/>\n" }
+
+// It's dark, and painted over the dots, since it may have to cross other measures'.
+fn tie(line: Stretch) -> Html {
+  "<path class=\"tie\" d=\"{open_path([line])}\" stroke=\"{ink_color}\" stroke-width=\"0.15\"/>\n"
+}
 
 fn count(label: Label) -> Html {
   centered(label.text, label.center, label_size, measure_color)
