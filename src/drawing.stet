@@ -209,6 +209,9 @@ pub fn Drawing.extents(self) -> Entry {
   }
 }
 
+// The room that a count takes.
+pub fn extent_around(center: Vector, half: Vector) -> Extent { extent_of(corners(center, half)) }
+
 fn corners(center: Vector, half: Vector) -> Ring { [center - half, center + half] }
 
 // The room that the figure's stated points take, which its drawing needs at the least. This is

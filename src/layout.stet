@@ -11,6 +11,15 @@ pub fn Extent.width(self) -> Int { @left + @right }
 
 pub fn Extent.height(self) -> Int { @above + @below }
 
+pub fn Extent.union(self, other: Extent) -> Extent {
+  Extent {
+    left: max(@left, other.left),
+    right: max(@right, other.right),
+    above: max(@above, other.above),
+    below: max(@below, other.below),
+  }
+}
+
 // A figure is shown once as a model, with its dots and numbers, and then as copies to trace. When
 // either is first on a line, its origin goes at `start`, or else its box is against the right side.
 pub data Entry { model: Extent, tracing: Extent, start: Place? = none }
@@ -343,6 +352,8 @@ fn lines_of(row: Row, index: Size, area: Area) -> List<Line> {
   lines.push(line)
   lines
 }
+
+pub fn Area.below_caption(self) -> Area { Area { ..self, height: @height - caption_height } }
 
 // What's lacking, if a figure has a page to itself.
 pub fn Area.lack_alone(self, extent: Extent, start: Place?) -> Lack? {

@@ -87,15 +87,13 @@ fn area_of(sheet: Sheet) -> Area {
 
 fn pages_for(sheet: Sheet, pen: Pen) -> List<Html> {
   area = area_of(sheet)
-  drawings = sheet.rows.map(row => row.models.map(model => draw(model, pen, sheet)))
+  drawings = sheet.rows.map(row => List.filled_by(row.models.size, i => {
+    draw(row.models[i], pen, sheet, is_below_caption: i == 0 and row.caption is not none)
+  }))
+
   rows = List.filled_by(sheet.rows.size, i => layout.Row {
     has_caption: sheet.rows[i].caption is not none,
-    entries: List.filled_by(drawings[i].size, j => Entry {
-      ..drawings[i][j].extents(),
-      start: sheet.indent.map(
-        indent => start_of(sheet.rows[i].models[j].figure.reach(), pen, indent, area)
-      ),
-    }),
+    entries: drawings[i].map(drawn => Entry { ..drawn.drawing.extents(), start: drawn.start }),
   })
 
   pages = layout.arrange(rows, area) catch DoesNotFit { row, entry, lack } {
@@ -125,14 +123,19 @@ fn start_of(reach: Reach, pen: Pen, indent: Indent, area: Area) -> Place {
   Place.from_float(F64(area.width) - F64(indent) - edge, :half_even) else panic("an edge is finite")
 }
 
-fn draw(model: Model, pen: Pen, sheet: Sheet) -> Drawing {
+// `start` is where the origin goes if the figure is first on an indented line.
+data Drawn { drawing: Drawing, start: Place? }
+
+fn draw(model: Model, pen: Pen, sheet: Sheet, is_below_caption: Bool) -> Drawn {
   (least, area) = (drawing.least_extent(model.figure, pen), area_of(sheet))
   if least.width() > area.width + area.overhang or least.height() > area.height {
     fail does_not_fit(model, pen, least_lack(model.figure, least, pen, sheet), sheet)
   }
 
-  var drawn = drawing.draw(model.figure, pen)
-  strays.move(edit drawn)
+  start = sheet.indent.map(indent => start_of(model.figure.reach(), pen, indent, area))
+  room = if is_below_caption { area.below_caption() } else { area }
+  var drawn = Drawn { drawing: drawing.draw(model.figure, pen), start }
+  strays.move(edit drawn.drawing, extent => room.lack_alone(extent, start) is none)
   drawn
 }
 
@@ -164,10 +167,10 @@ fn does_not_fit(model: Model, pen: Pen, lack: Lack, sheet: Sheet) -> Mistake {
 
 // The baseline shows through the tracings, but goes under the models so that it crosses out no
 // number.
-fn set_line(line: Line, row: Row, drawings: [Drawing], area: Area) -> Html {
+fn set_line(line: Line, row: Row, drawings: [Drawn], area: Area) -> Html {
   var tracings = List<Html>(), models = List<Html>()
   for item in line.items {
-    drawn = drawings[item.entry]
+    drawn = drawings[item.entry].drawing
     if item.is_tracing {
       tracings.push(placed("tracing", svg.tracing(drawn), item.x, line.baseline))
     } else {

@@ -195,3 +195,29 @@ test "a piece of a dot is a dot to stand by, and to keep away from" {
   expect_no_strays(page)
   expect page.all("tie").is_empty()
 }
+
+// Their counts are clearest past an end.
+const crowded = `
+  stroke tall(h) {
+    (0, 0); (-1, 0)
+    measure height from (1, 1) to (1, 1 - h)
+    measure height from (2, 1) to (2, 1 - h)
+    measure height from (3, 1) to (3, 1 - h)
+  }
+  stroke wide(w) {
+    (0, 0); (-w, 0)
+    measure width from (0, 1) to end
+    measure width from (0, 2) to end
+    measure width from (0, 3) to end
+  };
+  `
+
+test "a count isn't moved off the page, so a model that just fits is still accepted" {
+  row = each(
+    "row tall(58.7)",
+    `row "Caption" tall(57.3)`,
+    "row wide(41.4)",
+    "indent 99 mm; row wide(19.6)",
+  )
+  expect_no_strays(print(crowded + row)[0])
+}

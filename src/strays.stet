@@ -2,8 +2,8 @@
 // moved if there's a free place for it, and is otherwise tied to its dots. All is in millimeters.
 import ./chain { Chain }
 import ./dots { Vector }
-import ./drawing { Drawing, Gauge, Label, Stretch, label_gap, label_half }
-import ./labels { Clearing }
+import ./drawing { Drawing, Gauge, Label, Stretch, extent_around, label_gap, label_half }
+import ./layout { Extent }
 
 // How much nearer its own dots have to be, for that to hold once the sheet's numbers are rounded.
 const least_lead = 0.003
@@ -23,7 +23,8 @@ fn is_stray(middle: Vector, own: Size, chains: [Chain]) -> Bool {
 
 fn chains_of(drawing: Drawing) -> List<Chain> { drawing.gauges.map(gauge => gauge.chain) }
 
-pub fn move(edit drawing: Drawing) {
+// A move can make the model larger, but only if `fits` says that the page has room for that.
+pub fn move(edit drawing: Drawing, fits: fn(Extent) -> Bool) {
   chains = chains_of(drawing)
   var strays = List<Size>()
   for i, count in drawing.counts {
@@ -33,19 +34,26 @@ pub fn move(edit drawing: Drawing) {
   if strays.is_empty() { return }
 
   // A count that moves may leave a place for one that had none.
-  var clearing = drawing.clearing()
+  var clearing = drawing.clearing(), extent = drawing.extents().model
   loop {
     var unmoved = List<Size>()
     for i in strays {
       edit count = drawing.counts[i]
       half = label_half(count.text)
       clearing.release(count.center, half)
-      match clearest_place(drawing.gauges[i], i, chains, half, clearing) {
+      clearest = clearest_place(drawing.gauges[i], i, chains, half, place => {
+        if not clearing.is_free(place, half) { return false }
+        grown = extent.union(extent_around(place, half))
+        grown == extent or fits(grown)
+      })
+
+      match clearest {
         some(place) => count.center = place
         none => unmoved.push(i)
       }
 
       clearing.occupy(count.center, half)
+      extent = extent.union(extent_around(count.center, half))
     }
 
     if unmoved.size == strays.size { return }
@@ -60,7 +68,7 @@ fn clearest_place(
   own: Size,
   chains: [Chain],
   half: Vector,
-  clearing: Clearing,
+  is_free: fn(Vector) -> Bool,
 ) -> Vector? {
   Chain { start, step, length } = gauge.chain
   (along, dot_size) = (step.normalize_or_zero().scale(spacing), step.length())
@@ -76,7 +84,7 @@ fn clearest_place(
       distance = gauge.chain.distance_to(place)
       to_beat = max(distance + least_lead, best_ratio * max(distance, usual))
       if chains[rival].distance_to(place) <= to_beat { continue }
-      if not clearing.is_free(place, half) { continue }
+      if not is_free(place) { continue }
       if gauge.chain.distance_to_outline(rings, place) > max_distance { continue }
 
       rival = nearest_other(place, own, chains)
