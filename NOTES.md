@@ -75,6 +75,8 @@
 - Only strays are moved. Places are tried half a millimeter apart, and the count's middle has to be
   within the 10 mm. It takes the free place where other dots are the most times as far as its own.
 - A place isn't free if the model would then be too large for the page, with its caption and indent.
+- Other models' dots count too. A count that strays only to those is moved within its model's room.
+  So with a wide pen, where it stands can depend on its neighbors, and on the indent.
 - A tied count stays where it was first put, and its line ends in the middle of its nearest dot.
 - Each model is traced at least once, on a new line or page if need be. More tracings fill the line.
 - A figure's room includes the baseline, and figures on one line share a baseline. A figure starts a

@@ -1,10 +1,12 @@
 // Sets a sheet's rows on pages, at true size, once for each pen.
 import markup
 import unicode
-import ./drawing { Drawing }
+import vectors { vec2 }
+import ./chain { Chain }
+import ./drawing { Drawing, Stretch }
 import ./edges { Reach }
 import ./figure { Figure }
-import ./layout { Area, DoesNotFit, Entry, Extent, Lack, Line, Place }
+import ./layout { Area, DoesNotFit, Entry, Extent, Lack, Line, Page, Place }
 import ./pen { Pen }
 import ./sheet { Indent, Model, PaperSize, Row, Sheet }
 import ./strays
@@ -87,7 +89,7 @@ fn area_of(sheet: Sheet) -> Area {
 
 fn pages_for(sheet: Sheet, pen: Pen) -> List<Html> {
   area = area_of(sheet)
-  drawings = sheet.rows.map(row => List.filled_by(row.models.size, i => {
+  var drawings = sheet.rows.map(row => List.filled_by(row.models.size, i => {
     draw(row.models[i], pen, sheet, is_below_caption: i == 0 and row.caption is not none)
   }))
 
@@ -99,6 +101,8 @@ fn pages_for(sheet: Sheet, pen: Pen) -> List<Html> {
   pages = layout.arrange(rows, area) catch DoesNotFit { row, entry, lack } {
     fail does_not_fit(sheet.rows[row].models[entry], pen, lack, sheet)
   }
+
+  for page in pages { settle_counts(page, edit drawings) }
 
   List.filled_by(pages.size, i => {
     lines =
@@ -124,7 +128,7 @@ fn start_of(reach: Reach, pen: Pen, indent: Indent, area: Area) -> Place {
 }
 
 // `start` is where the origin goes if the figure is first on an indented line.
-data Drawn { drawing: Drawing, start: Place? }
+data Drawn { drawing: Drawing, start: Place?, ties: List<Stretch> = [] }
 
 fn draw(model: Model, pen: Pen, sheet: Sheet, is_below_caption: Bool) -> Drawn {
   (least, area) = (drawing.least_extent(model.figure, pen), area_of(sheet))
@@ -135,8 +139,34 @@ fn draw(model: Model, pen: Pen, sheet: Sheet, is_below_caption: Bool) -> Drawn {
   start = sheet.indent.map(indent => start_of(model.figure.reach(), pen, indent, area))
   room = if is_below_caption { area.below_caption() } else { area }
   var drawn = Drawn { drawing: drawing.draw(model.figure, pen), start }
-  strays.move(edit drawn.drawing, extent => room.lack_alone(extent, start) is none)
+  strays.move(edit drawn.drawing, [], extent => room.lack_alone(extent, start) is none)
   drawn
+}
+
+// A count can stray to another model's dots too. The models have their places by now, so it's only
+// moved within its own model's box. Any count that's still a stray is then tied.
+fn settle_counts(page: Page, edit drawings: List<List<Drawn>>) {
+  models = page.lines.flat_map(line => {
+    line.items
+      .filter(
+        item => not item.is_tracing and drawings[line.row][item.entry].drawing.counts.size > 0
+      )
+      .map(item => (line.row, item.entry, vec2(F64(item.x), F64(line.baseline))))
+  })
+
+  for i, (row, entry, origin) in models {
+    var neighbors = List<Chain>()
+    for j, (other_row, other_entry, other_origin) in models {
+      if j == i { continue }
+      for gauge in drawings[other_row][other_entry].drawing.gauges {
+        neighbors.push(Chain { ..gauge.chain, start: gauge.chain.start + other_origin - origin })
+      }
+    }
+
+    edit drawn = drawings[row][entry]
+    strays.move(edit drawn.drawing, neighbors, _ => false)
+    drawn.ties = strays.ties(drawn.drawing, neighbors)
+  }
 }
 
 // What's lacking, at the least, for a figure that's too large to draw. Its ink can be slow to
@@ -170,11 +200,11 @@ fn does_not_fit(model: Model, pen: Pen, lack: Lack, sheet: Sheet) -> Mistake {
 fn set_line(line: Line, row: Row, drawings: [Drawn], area: Area) -> Html {
   var tracings = List<Html>(), models = List<Html>()
   for item in line.items {
-    drawn = drawings[item.entry].drawing
+    drawn = drawings[item.entry]
     if item.is_tracing {
-      tracings.push(placed("tracing", svg.tracing(drawn), item.x, line.baseline))
+      tracings.push(placed("tracing", svg.tracing(drawn.drawing), item.x, line.baseline))
     } else {
-      models.push(placed("model", svg.model(drawn, strays.ties(drawn)), item.x, line.baseline))
+      models.push(placed("model", svg.model(drawn.drawing, drawn.ties), item.x, line.baseline))
     }
   }
 

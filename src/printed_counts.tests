@@ -221,3 +221,18 @@ test "a count isn't moved off the page, so a model that just fits is still accep
   )
   expect_no_strays(print(crowded + row)[0])
 }
+
+test "a count that's nearer to the dots of the next model is moved to its own" {
+  page = print(`
+    pen 20 mm; nib 90
+    stroke post { (0, 2); (0, 0); measure height from end to start shift 1 }
+    stroke bar { (0, 0); (-1, 0); measure width from (0, 1) to (-1.1, 1) }
+    row bar, post
+    `)[0]
+  expect_no_strays(page)
+  expect page.all("tie").is_empty()
+}
+
+test "no count strays among several models on a page" (lesson: Lesson) {
+  for page in print(lesson.source() + "row s, s, s; row s") { expect_no_strays(page) }
+}

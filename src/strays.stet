@@ -21,11 +21,14 @@ fn is_stray(middle: Vector, own: Size, chains: [Chain]) -> Bool {
   any i, other in chains { i != own and other.distance_to(middle) <= limit }
 }
 
-fn chains_of(drawing: Drawing) -> List<Chain> { drawing.gauges.map(gauge => gauge.chain) }
+// `neighbors` are the dots of the other models on the page, from this one's origin.
+fn chains_of(drawing: Drawing, neighbors: [Chain]) -> List<Chain> {
+  drawing.gauges.map(gauge => gauge.chain) + neighbors
+}
 
 // A move can make the model larger, but only if `fits` says that the page has room for that.
-pub fn move(edit drawing: Drawing, fits: fn(Extent) -> Bool) {
-  chains = chains_of(drawing)
+pub fn move(edit drawing: Drawing, neighbors: [Chain], fits: fn(Extent) -> Bool) {
+  chains = chains_of(drawing, neighbors)
   var strays = List<Size>()
   for i, count in drawing.counts {
     if is_stray(count.center, i, chains) { strays.push(i) }
@@ -111,8 +114,8 @@ fn nearest_other(point: Vector, own: Size, chains: [Chain]) -> Size {
 }
 
 // Returns a line for each stray, from its edge to the middle of its nearest dot.
-pub fn ties(drawing: Drawing) -> List<Stretch> {
-  chains = chains_of(drawing)
+pub fn ties(drawing: Drawing, neighbors: [Chain]) -> List<Stretch> {
+  chains = chains_of(drawing, neighbors)
   var lines = List<Stretch>()
   for i, count in drawing.counts {
     if is_stray(count.center, i, chains) { lines.push(tie(count, chains[i])) }
