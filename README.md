@@ -149,7 +149,7 @@ right its body's ink goes, before that's rounded to its edges.
 | 3. Pens | The ink, the routes' points and the measuring dots go through the same conversion from dots to millimeters. | That this conversion follows the pen's width, and gives the true size. |
 | 4. Dots | Adding a part to a figure keeps its measures. In a drawing, each measure that spans a whole number of dots gets exactly that many, and no piece of another, with any pen. Any other length is counted to the nearest hundredth, and gets that count's whole dots, and a piece if something is left over. | That the dots lie tip to tip along the measure, and that no other measure hides them. The size of a piece, the printed count, and `bare`. |
 | 5. Order | A part's body is added after the body so far, and its marks after the marks. A part that's added as a mark goes whole after the marks, body first. A drawing numbers each stroke once, from 1: the body in that order, and then the marks. | That the word `mark` adds a part as a mark. Where the numbers and the arrows go. |
-| 6. Pages | The layout places every figure's box as a model and as a tracing, within the area that it's given, and touching no other. It only refuses a box that wouldn't fit a page by itself, and says which. Fitting counts any indent, and the caption of a row's first model. | That a box holds its whole figure. That the area is inside the margins, apart from the right one if there's an indent, and is on the paper. That captions are shown. The quick refusal of a figure that's far too large, and the line that a message points to. |
+| 6. Pages | The layout places every figure's box as a model and as a tracing, within the area that it's given, and touching no other. It only refuses a box that wouldn't fit a page by itself, and says which. Fitting counts any indent, and the caption of a row's first model. | That a box holds its whole figure. That the area is inside the margins, apart from the right one if there's an indent, and is on the paper. That captions are shown. The quick refusal of a figure that's far too large, and a message's width and line. |
 | 7. Files | No file is changed but by saving the sheet. It isn't saved or printed until all of it has been drawn without a mistake, and the check against overwriting the source has passed. | That this check really protects the source, whether it's reached by name, by a link, or as standard input or output. (It can't protect one that's piped in.) That what's written is the sheet, in the file that was named. That a failed save leaves the old sheet or the new one. |
 | 8. Ends | When a stroke's or a figure's ends are set, a point that it has itself named `start` or `end` becomes that end. | That every stroke and figure has its ends set, and its measures and its callers then use them. That the ends are otherwise the pen's, in the body. |
 | 9. Titles and captions | Nothing. | Their characters, direction, place and size, in both formats. |
@@ -157,13 +157,14 @@ right its body's ink goes, before that's rounded to its edges.
 | 11. Gaps | Given how far the two inks reach, a part is set at the gap that's asked for, within a hundredth of a dot. Its points, marks, measures and anchors all move sideways by one amount, and headings and nib angles stay as they were. It's accepted if the move and the moved points are within ±10000. An edge is the hundredth that's nearest to the reach. | Finding the reach, and keeping it up to date as parts are moved and added. That a `draw` line uses the gap that it states, from the body so far. That the curves keep their shapes, and the printed gap is within a fiftieth with any pen. |
 | 12. Stretching | A range gives every tenth from its start to its end, and is only refused if it runs backward or spans more than 100. Given the width at each value, the widest that fits is chosen, and the first on a tie. That choice only fails if all are too wide or all too narrow. The model's width, as `reed` measures it, never passes the limit. | Measuring the width. (It's between rounded edges, so the ink can be a hundredth of a dot wider.) That the model is drawn with the chosen value, and so fills the width as well as it can. That the range and the limit are the row's. The nearest width in a message, and the speed. |
 | 13. Indents | Given the place where each figure has to be when it starts a line, the layout puts every line's first figure exactly there, as a model or a tracing. Each box after it is 7 mm from the one before. | Working out that place from the indent, the edge and the pen, and so the tenth of a millimeter. That a line takes as many figures as fit. |
-| 14. Indented figures | Nothing. | That each figure is printed as it is without an indent, in both formats. |
+| 14. Indented figures | Nothing. | That each figure is printed as it is without an indent, in both formats. (A stray count may stand elsewhere, to stay on the page or away from a neighbor's dots.) |
 | 15. Lessons | The name that a sheet is saved to never ends in `.reed`, in any capitals. | That a link to such a name is refused too. The message and the exit code. |
+| 16. Counts | Moving counts changes nothing in a drawing but where they stand. Given the distances to the dots, a count gets a line to its own unless all the others are farther away. | Measuring those distances, and that every model on the page is counted in. That the line starts at its count, and shows. That only strays move, to a free place within 10 mm, and that one is only tied if there's none. |
 
 To test the printed sheet, src/viewer.tests reads the SVG and the HTML back into shapes on a page,
-and src/printed_*.tests compare those with generated sources, for rules 1 to 6, 9 to 11, 13 and 14.
-Marks, gaps and stretches are also compared with the same sheets set by hand. Showing or printing a
-sheet in a browser hasn't been tried.
+and src/printed_*.tests compare those with generated sources, for rules 1 to 6, 9 to 11, 13, 14
+and 16. Marks, gaps and stretches are also compared with the same sheets set by hand. Showing or
+printing a sheet in a browser hasn't been tried.
 
 Checked at run time: the limits in package.stet let the program open only the source, the file
 after `--out`, and its standard input and output.

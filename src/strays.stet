@@ -28,6 +28,11 @@ fn chains_of(drawing: Drawing, neighbors: [Chain]) -> List<Chain> {
 
 // A move can make the model larger, but only if `fits` says that the page has room for that.
 pub fn move(edit drawing: Drawing, neighbors: [Chain], fits: fn(Extent) -> Bool) {
+  // The ink, the dots, the numbers and what each count says all stay as they were.
+  claim identical(drawing, Drawing { ..old drawing, counts: drawing.counts })
+  claim drawing.counts.size == (old drawing.counts).size
+    and every i, count in old drawing.counts { drawing.counts[i].text == count.text }
+
   chains = chains_of(drawing, neighbors)
   var strays = List<Size>()
   for i, count in drawing.counts {
@@ -115,9 +120,29 @@ fn nearest_other(point: Vector, own: Size, chains: [Chain]) -> Size {
 
 // Returns a line for each stray, from its edge to the middle of its nearest dot.
 pub fn ties(drawing: Drawing, neighbors: [Chain]) -> List<Stretch> {
+  require drawing.counts.size == drawing.gauges.size
+
+  // A count of dots has a line to one of them, unless all other dots are farther away.
+  claim every i, count in drawing.counts {
+    if drawing.gauges[i].chain.nearest_middle(count.center) is some(dot) {
+      any line in result { identical(line.to, dot) }
+        or every j, other in chains_of(drawing, neighbors) {
+          j == i
+            or not other.distance_to(count.center) <= (dot - count.center).length() + least_lead
+        }
+    }
+  }
+
   chains = chains_of(drawing, neighbors)
   var lines = List<Stretch>()
   for i, count in drawing.counts {
+    invariant every done in 0..i {
+      if chains[done].nearest_middle(drawing.counts[done].center) is some(dot) {
+        any line in lines { identical(line.to, dot) }
+          or not is_stray(drawing.counts[done].center, done, chains)
+      }
+    }
+
     if is_stray(count.center, i, chains) { lines.push(tie(count, chains[i])) }
   }
 

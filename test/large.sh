@@ -13,6 +13,16 @@ repeat() { yes "$2" | head -n "$1"; }
 timeout 60 "$PROGRAM" crowd.reed -o crowd.svg
 [ "$(grep -c 'class="guide"' crowd.svg)" = 999 ]
 [ "$(grep -c 'class="dot"' crowd.svg)" = 2997 ]
+[ "$(grep -c 'class="tie"' crowd.svg)" = 999 ]
+
+# 4,000 measures almost on one another, so that each count is a stray with no place to go.
+{
+  echo 'pen 1 mm; paper A3; stroke s { (0, 0); (0, 3)'
+  seq 4000 | sed 's|.*|measure height from start to end shift & / 1000|'
+  echo '}; row s'
+} > strays.reed
+timeout 60 "$PROGRAM" strays.reed -o strays.svg
+[ "$(grep -c 'class="tie"' strays.svg)" -ge 3998 ]
 
 # A book of 2,000 rows.
 {
