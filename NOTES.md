@@ -1,9 +1,9 @@
 # Notes
 
 ## Open questions
-- With a small indent, may a number, a mark or a measure stand in the right margin? For now it may,
-  since `indent 0 mm` would otherwise always be refused. A printer that can't reach the edge of its
-  paper may cut it off.
+- Does rule 14 cover where a count stands? For now it doesn't: its "numbers" are the strokes'. An
+  indent can change where a stray count is moved, or have it tied, by leaving less room or giving its
+  model other neighbors. Otherwise a sheet that fits would be refused, or rule 16 broken.
 
 ## Rules that must always hold
 1. My stroke passes through every point that I state, in my order, at my direction and nib angle.
@@ -17,8 +17,8 @@
 7. A mistake never costs me my source file, or the sheet that I made before.
 8. A stroke's or a figure's own measures, and whatever draws it, agree on where its `start` and `end`
    are.
-9. My titles and captions keep every character that I wrote, and read in the direction of their first
-   letter.
+9. My titles and captions keep every character that I wrote. They run from right to left if their
+   first letter is Arabic, and otherwise from left to right.
 10. Rows and their models come in the order that I wrote them.
 11. The gap between my letters' ink is the one that I asked for, within a fiftieth of a dot, with any
     pen, and spacing never lifts a letter or changes its shape.
@@ -76,7 +76,6 @@
   within the 10 mm. It takes the free place where other dots are the most times as far as its own.
 - A place isn't free if the model would then be too large for the page, with its caption and indent.
 - Other models' dots count too. A count that strays only to those is moved within its model's room.
-  So with a wide pen, where it stands can depend on its neighbors, and on the indent.
 - A tied count stays where it was first put, and its line ends in the middle of its nearest dot.
 - Each model is traced at least once, on a new line or page if need be. More tracings fill the line.
 - A figure's room includes the baseline, and figures on one line share a baseline. A figure starts a
@@ -91,8 +90,8 @@
   a pen over 12.7 mm. Then it goes by the ink itself, to keep rule 13.
 - A caption stays with its row's first model, so the two have to fit on a page together.
 - A page for letter paper is 215 by 279 mm, which is just inside the paper.
-- Only Arabic is set from right to left, so a heading that starts in Hebrew isn't. A tatweel (U+0640)
-  counts as an Arabic letter, and a vowel mark or a direction mark isn't a letter.
+- At the start of a heading, a tatweel (U+0640) counts as an Arabic letter, and a vowel mark or a
+  direction mark isn't a letter.
 - An .svg file can't hold most control characters, so one in a heading is shown there as U+FFFD.
 - In a heading's width, an accent or a vowel mark counts as nothing, and a wide character, as in
   Chinese, counts double. A capital is one of Unicode's uppercase letters, in any alphabet.

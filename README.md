@@ -122,16 +122,17 @@ with that value and the line on which its row starts.
 With an **indent**, the first figure on every line, model or tracing, has its right edge that far
 from the right end of the baseline, with any pen. So lines of one width stand one under another. The
 other figures follow at their usual distances, as many as fit. Marks, measures and numbers don't
-count, so with a small indent they can stand in the 12 mm margin. It's a mistake if a line's first
-figure would run off the right of the paper, or past the left margin, and the message says how much
-room it needs. Without an indent, a line's first figure is set against the margin with all its
-marks, measures and numbers.
+count, so with a small indent they can stand in the 12 mm margin. Take care: a printer may cut off
+what's within about 5 mm of the paper's edge. It's a mistake if a line's first figure would run off
+the right of the paper, or past the left margin, and the message says how much room it needs, with
+the indent. Without an indent, a line's first figure is set against the margin with all its marks,
+measures and numbers.
 
 A title or a caption lies against the right margin. It's set from right to left if its first letter
-is in the Arabic script, and otherwise from left to right. Digits, spaces and punctuation aren't
-letters. One that's too long for its line is set smaller. The font can't be known, so widths are
-estimated: a capital letter counts as wide as the font's size, and most other characters as 0.7 of
-it. A very wide font may still pass the margin.
+is in the Arabic script, and otherwise from left to right, even in Hebrew. Digits, spaces and
+punctuation aren't letters. One that's too long for its line is set smaller. The font can't be known,
+so widths are estimated: a capital letter counts as wide as the font's size, and most other
+characters as 0.7 of it. A very wide font may still pass the margin.
 
 ## What's proved, and what's tested
 
