@@ -1,10 +1,5 @@
 # Notes
 
-## Open questions
-- Does rule 14 cover where a count stands? For now it doesn't: its "numbers" are the strokes'. An
-  indent can change where a stray count is moved, or have it tied, by leaving less room or giving its
-  model other neighbors. Otherwise a sheet that fits would be refused, or rule 16 broken.
-
 ## Rules that must always hold
 1. My stroke passes through every point that I state, in my order, at my direction and nib angle.
 2. Strokes that I join meet exactly at their anchors, and joining doesn't change their shapes.
@@ -25,7 +20,8 @@
 12. A stretched model is never wider than I asked.
 13. On a sheet with an indent, my lines start at the place that I asked for, within a tenth of a
     millimeter, with any pen.
-14. An indent never changes a figure's shape, size, numbers or dots.
+14. An indent never changes a figure's shape, size, stroke numbers or dots. It may change where a
+    stray count stands, or whether it's tied.
 15. Saving a sheet never replaces a file by a name that ends in `.reed`.
 16. Every count of dots is nearest to its own dots, or tied to them.
 
