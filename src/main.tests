@@ -1,5 +1,6 @@
 // These tests run the real main on a simulated machine.
 import server/scenarios { CommandResult, check_all_or_nothing, read_file, run_command, write_file }
+import ./viewer { images_in }
 
 // It has every part of the language, since thorough runs damage it in search of a panic.
 const lesson = `
@@ -63,6 +64,25 @@ test "--pen replaces the source's pens" with scenarios {
   })
 }
 
+test "a web page has a leaf for each --pen, with the title, the caption and that pen"
+    with scenarios {
+  with_tool(() => {
+    source = `
+      title "Meşk & ب"; pen 3 mm; paper letter landscape; nib 90
+      stroke bar { (0, 1); (-2.5, 1); measure width from start to end shift 1 }
+      row "الباء 2." bar
+      `
+    leaves = images_in(run_command("- --format html --pen 12 -p 20", input: source).stdout)
+    expect leaves.map(leaf => leaf.all("text").map(text => text.text)) == [
+      ["Meşk & ب", "50 mm", "1 / 1", "12 mm · ◆ 16.97 mm", "الباء 2.", "2.5", "1"],
+      ["Meşk & ب", "50 mm", "1 / 1", "20 mm · ◆ 28.28 mm", "الباء 2.", "2.5", "1"],
+    ]
+    expect leaves.map(leaf => leaf.all("tracing").size) == [3, 2]
+    models = leaves.map(leaf => leaf.only("model"))
+    expect models.map(model => model.get("transform")) == ["translate(243,53)", "translate(239,81)"]
+  })
+}
+
 test "a mistake is reported with its place, and the old sheet is kept" with scenarios {
   with_tool(() => {
     write_file("bad.reed", lesson.replace("lean: -1", "lean: (0, 0)"))
@@ -104,7 +124,9 @@ test "a file that can't be read or written has its own exit code" with scenarios
       == CommandResult { exit_code: 2, stderr: "reed: latin.reed isn't UTF-8 text\n" }
     expect run_command("x")
       == CommandResult { exit_code: 2, stderr: "reed: \"x\": no such file or folder\n" }
-    expect run_command("in.reed -o missing/a.svg").exit_code == 3
+    unsaved = run_command("in.reed -o missing/a.svg")
+    expect unsaved.exit_code == 3 and unsaved.stdout == ""
+    expect unsaved.stderr.contains("missing/a.svg")
   })
 }
 
@@ -171,6 +193,25 @@ test "a wrong indent is reported with its line" with scenarios {
   })
 }
 
+test "a mark that an indent leaves off the paper is reported with its row's line" with scenarios {
+  with_tool(() => {
+    write_file(
+      "lesson.reed",
+      `
+        pen 5 mm; paper A5; nib 45; indent 0 mm
+        stroke bar(length) { (0, 1); (-length, 1) }
+        figure f { draw bar(4); draw bar(1) at (3, 3) mark }
+        row f
+        `,
+    )
+    expect run_command("lesson.reed") == CommandResult {
+      exit_code: 1,
+      stderr: "lesson.reed:4:5: with a 5 mm pen and an indent of 0 mm, "
+        + "'f' needs 16 mm more on its right than the paper has\n",
+    }
+  })
+}
+
 const kept_for_sources = CommandResult {
   exit_code: 2,
   stderr: "reed: a sheet is never saved to a name that ends in .reed, "
@@ -195,6 +236,16 @@ test "a decimal comma in a call is pointed out, and isn't taken for two values" 
       stderr: "lesson.reed:2:11: a comma between digits is unclear: "
         + "write a decimal as 1.5, or two values as 1, 5\n",
     }
+  })
+}
+
+test "a decimal comma after a 0 is pointed out too" with scenarios {
+  with_tool(() => {
+    boat = `stroke boat(length, depth = 1) { (0, 1); (-length / 2, 1 - depth); (-length, 1) }`
+    write_file("lesson.reed", "{boat}\nfigure f \{ draw boat(10,5) }\nrow f\n")
+    refused = run_command("lesson.reed")
+    expect refused.exit_code == 1 and refused.stdout == ""
+    expect refused.stderr.starts_with("lesson.reed:2:24: a comma between digits")
   })
 }
 

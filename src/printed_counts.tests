@@ -236,3 +236,70 @@ test "a count that's nearer to the dots of the next model is moved to its own" {
 test "no count strays among several models on a page" (lesson: Lesson) {
   for page in print(lesson.source() + "row s, s, s; row s") { expect_no_strays(page) }
 }
+
+// Each model's counts and then its ties, as they're printed.
+fn places_in(page: Element) -> List<List<Text>> {
+  page.all("model").map(model => {
+    counts = model.children.filter(child => child.tag == "text")
+    counts.map(count => "{count.text} at {count.get("x")},{count.get("y")}")
+      + model.all("tie").map(tie => "tie {tie.get("d")}")
+  })
+}
+
+test "a stray goes to the clearest place, or stays where it was and is tied" {
+  [page] = print(`
+    pen 5 mm; paper A5
+    stroke apart {
+      (0, 7); m: (0, 2); (0, 0)
+      measure height from start to m shift 1
+      measure height from start to end shift 2
+    }
+    stroke over {
+      (0, 3); m: (0, 1); (0, 0)
+      measure height from start to m shift 1
+      measure height from start to end shift 1
+      measure width from start to end shift 1
+    }
+    row apart
+    row over
+    `)
+    else panic("one page")
+  expect places_in(page) == [
+    ["5 at 2.071,-40.917", "7 at 19.668,-23.669"],
+    [
+      "2 at 12.597,-13.062",
+      "3 at 7.571,3.367",
+      "0 at 4.536,-27.204",
+      "tie M11.607,-13.509 7.071,-10.607",
+    ],
+  ]
+}
+
+test "a count that strays to the next model's dots is only moved within its own model's box" {
+  [page] = print(`
+    pen 25 mm; nib 90
+    stroke a { (0, 0); (0, 1); measure width from (1, 1) to (-0.1, 1) }
+    stroke b { (0, 0); (-1, 0); measure height from (0, 1) to (0, 1.1) }
+    row a, b
+    `)
+    else panic("one page")
+  expect places_in(page) == [["1.1 at 15.91,-54.303"], ["0.1 at -13,-36.775"]]
+}
+
+test "a count that strays to the next model's dots is tied if its box has no place for it" {
+  [page] = print(`
+    paper A3; pen 40 mm; nib 90
+    stroke a { (0, 0); (0, 1); measure width from (-0.5, 0.5) to (-0.51, 0.5) }
+    stroke b {
+      (0, 0); (-1, 0)
+      measure width from (0.5, 0) to (-0.5, 0)
+      measure height from (0, 0) to (0, 0.1)
+    }
+    row a, b
+    `)
+    else panic("one page")
+  expect places_in(page) == [
+    ["0.01 at -28.567,-57.839"],
+    ["1 at -3.216,31.58", "0.1 at 32.254,-1.748", "tie M29.284,-2.828 0,-2.828"],
+  ]
+}
