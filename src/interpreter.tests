@@ -1,5 +1,5 @@
-import ./samples { Step, knot }
 import ./edges
+import ./samples { Step, knot }
 
 // The source is definitions, and then one call.
 fn run(source: Str) -> Figure {

@@ -3,7 +3,7 @@ import cli
 import file_details
 import io
 import ./dots
-import ./pages
+import ./formats
 import ./pen { Pen }
 import ./sheet
 import ./tokens { Mistake, Trial }
@@ -71,8 +71,8 @@ fn render(source: Str, options: Options, format: Format) -> Text {
   var practice = sheet.read(source)
   if not options.pens.is_empty() { practice.pens = options.pens.map(width => Pen { width }) }
   match format {
-    :svg => pages.as_svg(practice)
-    :html => pages.as_html(practice)
+    :svg => formats.as_svg(practice)
+    :html => formats.as_html(practice)
   }
 }
 

@@ -1,81 +1,23 @@
-// Sets a sheet's rows on pages, at true size, once for each pen.
+// Sets a sheet's rows on pages, at true size, with one pen.
 import markup
 import unicode
 import vectors { vec2 }
 import ./chain { Chain }
+import ./dots
 import ./drawing { Drawing, Stretch }
 import ./edges { Reach }
 import ./figure { Figure }
 import ./layout { Area, DoesNotFit, Entry, Extent, Lack, Line, Page, Place }
 import ./pen { Pen }
-import ./sheet { Indent, Model, PaperSize, Row, Sheet }
+import ./sheet { Indent, Model, Row, Sheet }
 import ./strays
 import ./svg { faint_color, ink_color }
 import ./tokens { Mistake }
-import ./dots
 
 // In millimeters. The title is above the area for figures, and the footer is below it.
 const side_margin = 12
 const top_margin = 24
 const bottom_margin = 20
-
-// Returns one SVG image, with its pages one below another.
-pub fn as_svg(sheet: Sheet) -> Text {
-  (width, height) = sheet.paper.sides()
-  var stack = List<Html>()
-  for i, page in all_pages(sheet) {
-    stack.push("<g class=\"page\" transform=\"translate(0,{i * height})\">\n{page}</g>\n")
-  }
-
-  image(width, height * stack.size, Html.join(stack)).xml()
-}
-
-// Returns a web page that a browser prints with each page on its own piece of paper.
-pub fn as_html(sheet: Sheet) -> Text {
-  (width, height) = sheet.paper.sides()
-  images = all_pages(sheet).map(page => image(width, height, page))
-  document: Html = """
-    <!doctype html>
-    <meta charset="utf-8">
-    <title>{sheet.title else "reed"}</title>
-    {page_style(sheet.paper.size, sheet.paper.is_landscape)}
-    <style>
-    @page \{ margin: 0 }
-    body \{ margin: 0 }
-    svg \{ display: block; break-inside: avoid }
-    svg + svg \{ break-before: page }
-    @media screen \{ body \{ background: #8c857b } svg \{ margin: 8mm auto } }
-    </style>
-    {images}
-    """
-  document.into_text()
-}
-
-// These are written out because a value can't be interpolated into a style sheet.
-table page_style(size: PaperSize, is_landscape: Bool) -> Html {
-  :a3     | false => "<style>@page \{ size: A3 portrait }</style>"
-  :a3     | true  => "<style>@page \{ size: A3 landscape }</style>"
-  :a4     | false => "<style>@page \{ size: A4 portrait }</style>"
-  :a4     | true  => "<style>@page \{ size: A4 landscape }</style>"
-  :a5     | false => "<style>@page \{ size: A5 portrait }</style>"
-  :a5     | true  => "<style>@page \{ size: A5 landscape }</style>"
-  :letter | false => "<style>@page \{ size: letter portrait }</style>"
-  :letter | true  => "<style>@page \{ size: letter landscape }</style>"
-}
-
-fn image(width: Int, height: Int, content: Html) -> Html {
-  """
-    <svg xmlns="http://www.w3.org/2000/svg" width="{width}mm" height="{height}mm" viewBox="0 0 {width} {height}" font-family="serif" stroke-linejoin="round">
-    {content}</svg>
-
-    """
-}
-
-fn all_pages(sheet: Sheet) -> List<Html> {
-  var pages = List<Html>()
-  for pen in sheet.pens { pages.append(pages_for(sheet, pen)) }
-  pages
-}
 
 // An indent places a figure by its edge, so its marks and numbers may stand in the right margin.
 fn area_of(sheet: Sheet) -> Area {
@@ -87,7 +29,7 @@ fn area_of(sheet: Sheet) -> Area {
   }
 }
 
-fn pages_for(sheet: Sheet, pen: Pen) -> List<Html> {
+pub fn for_pen(sheet: Sheet, pen: Pen) -> List<Html> {
   area = area_of(sheet)
   var drawings = sheet.rows.map(row => List.filled_by(row.models.size, i => {
     draw(row.models[i], pen, sheet, is_below_caption: i == 0 and row.caption is not none)

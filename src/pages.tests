@@ -1,3 +1,4 @@
+import ./formats { as_html, as_svg }
 import ./samples { Sketch, Step, sketched, written }
 
 const upright = `

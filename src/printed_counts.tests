@@ -2,14 +2,14 @@
 import vectors { vec2 }
 import ./dots { Vector, direction }
 import ./drawing
+import ./formats
 import ./measure { Axis }
-import ./pages
 import ./pen
 import ./sheet
 import ./viewer { Element, distance_to_line, edges, images_in, is_filled }
 
 fn print(source: Str) -> List<Element> {
-  images_in(pages.as_svg(sheet.read(source)))[0].all("page")
+  images_in(formats.as_svg(sheet.read(source)))[0].all("page")
 }
 
 // A measure as a student sees it.
@@ -109,7 +109,7 @@ const words: Str = embed "../examples/words.reed"
 
 test "no count strays in the lesson of words, even with a fine pen" {
   fine = sheet.Sheet { ..sheet.read(words), pens: [pen.Pen { width: each(0.3, 0.5, 1, 2.5) }] }
-  for page in images_in(pages.as_svg(fine))[0].all("page") { expect_no_strays(page) }
+  for page in images_in(formats.as_svg(fine))[0].all("page") { expect_no_strays(page) }
 }
 
 fn Seen.distance_to_outline(self, point: Vector) -> F64 {

@@ -1,8 +1,8 @@
 // The measuring dots on a printed sheet, compared with README.md's rules for them.
 import vectors { vec2 }
 import ./dots { Vector }
+import ./formats
 import ./measure { Axis }
-import ./pages
 import ./sheet
 import ./viewer { Element, are_at, edges, images_in, is_at, is_filled }
 
@@ -20,7 +20,7 @@ fn in_dots(point: (Halves, Halves)) -> Vector { vec2(F64(point.0), F64(point.1))
 
 fn written(point: (Halves, Halves)) -> Text { "({point.0}, {point.1}) / 2" }
 
-fn image_of(source: Str) -> Element { images_in(pages.as_svg(sheet.read(source)))[0] }
+fn image_of(source: Str) -> Element { images_in(formats.as_svg(sheet.read(source)))[0] }
 
 fn Lesson.image(self) -> Element {
   lines = @rulers.map(it => {

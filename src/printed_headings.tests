@@ -1,5 +1,5 @@
 // The title and the captions on a printed sheet, in both formats.
-import ./pages
+import ./formats
 import ./sheet
 import ./viewer { Element, images_in }
 
@@ -8,8 +8,8 @@ const upright = `stroke s { (0, 5); (0, 0) };`
 // Returns the title and the captions of a sheet that has one page.
 fn headings_in(source: Str) -> List<Element> {
   practice = sheet.read(upright + source)
-  page = images_in(pages.as_svg(practice))[0].only("page")
-  expect images_in(pages.as_html(practice)).map(image => image.children) == [page.children]
+  page = images_in(formats.as_svg(practice))[0].only("page")
+  expect images_in(formats.as_html(practice)).map(image => image.children) == [page.children]
   rows = page.children[page.children.size - 1]
   (page.children + rows.children).filter(child => child.tag == "text")
 }

@@ -1,13 +1,13 @@
 // Where the lines of a printed sheet start, when it has an indent.
 import ./dots { Number }
-import ./pages
+import ./formats
 import ./samples { Sketch, awkward, written }
 import ./sheet
 import ./tokens { Mistake }
 import ./viewer { Element, images_in }
 
 fn print(source: Str) -> List<Element> {
-  images_in(pages.as_svg(sheet.read(source)))[0].all("page")
+  images_in(formats.as_svg(sheet.read(source)))[0].all("page")
 }
 
 // A page's lines from the top, each with its models and tracings from the right.

@@ -1,6 +1,6 @@
 // Whole printed pages: which figures are on them, where they stand, and what surrounds them.
 import vectors { vec2 }
-import ./pages
+import ./formats
 import ./sheet
 import ./tokens { Mistake }
 import ./viewer { Bounds, Element, are_at, images_in }
@@ -52,7 +52,7 @@ fn Lesson.sheet(self) -> sheet.Sheet {
   sheet.read(source)
 }
 
-fn Lesson.pages(self) -> List<Element> { images_in(pages.as_svg(@sheet()))[0].all("page") }
+fn Lesson.pages(self) -> List<Element> { images_in(formats.as_svg(@sheet()))[0].all("page") }
 
 // A page's captions, baselines, models and tracings.
 fn contents(page: Element) -> [Element] { page.children[page.children.size - 1].children }
@@ -66,7 +66,7 @@ fn shape_of(figure: Element) -> Text { figure.only("ink").get("d") }
 // Tells a figure's letter by its ink, which is compared with each letter's when it's printed alone.
 fn reading_of(printed: [Element], pen: Millimeters) -> List<Text> {
   shapes = Letter.all.map(letter => {
-    alone = pages.as_svg(sheet.read("{alphabet}\npen {pen} mm; paper A5; row {letter.name}"))
+    alone = formats.as_svg(sheet.read("{alphabet}\npen {pen} mm; paper A5; row {letter.name}"))
     shape_of(images_in(alone)[0].only("model"))
   })
 
@@ -136,7 +136,7 @@ test "rows run down the pages, and their models from right to left, as they're w
     row "iki" s(15)
     row "üç" s(4)
     `
-  printed = images_in(pages.as_svg(sheet.read(source)))[0].all("page")
+  printed = images_in(formats.as_svg(sheet.read(source)))[0].all("page")
   captions = printed.map(page => contents(page).filter(item => item.tag == "text"))
   expect captions.map(each => each.map(caption => caption.text)) == [["bir"], ["iki", "üç"]]
   expect captions[1][0].number("y") < captions[1][1].number("y")
@@ -195,7 +195,7 @@ test "the examples are whole on the paper, and so are a long title and a long ca
     "{alphabet}\ntitle \"{long}\"; row \"{long}\" tall",
   )
 
-  for page in images_in(pages.as_svg(sheet.read(source)))[0].all("page") {
+  for page in images_in(formats.as_svg(sheet.read(source)))[0].all("page") {
     expect_whole_and_apart(page)
   }
 }
@@ -221,7 +221,7 @@ test "an indent changes no figure, heading or baseline, and leaves everything wh
   tenths: Tenths,
 ) {
   indented = sheet.Sheet { ..lesson.sheet(), indent: sheet.Indent.units(tenths * 10_000) }
-  image = pages.as_svg(indented) catch Mistake { message, .. } {
+  image = formats.as_svg(indented) catch Mistake { message, .. } {
     // No letter has more than 20 mm right of its edge, or 100 mm left of it.
     if message.contains("more on its right") {
       expect tenths < 80
@@ -234,7 +234,7 @@ test "an indent changes no figure, heading or baseline, and leaves everything wh
 
   (printed, plain) = (images_in(image)[0].all("page"), lesson.pages())
   expect figures_on(printed) == figures_on(plain)
-  expect images_in(pages.as_html(indented)).map(markup_in) == printed.map(markup_in)
+  expect images_in(formats.as_html(indented)).map(markup_in) == printed.map(markup_in)
 
   (width, height) = (F64(lesson.stock.width), F64(lesson.stock.height))
   room = Bounds { low: vec2(12.0, 24.0), high: vec2(width, height - 20.0) }
@@ -261,9 +261,9 @@ test "both formats have the same pages, at true size, on every paper" {
   rows = Letter.all.map(letter => Exercise { has_caption: true, letters: [letter, :deep] })
   lesson = Lesson { stock, pens: [6, 3], rows }
   (width, height) = (stock.width, stock.height)
-  web_page = pages.as_html(lesson.sheet())
+  web_page = formats.as_html(lesson.sheet())
   leaves = images_in(web_page)
-  [image] = images_in(pages.as_svg(lesson.sheet())) else panic("one image")
+  [image] = images_in(formats.as_svg(lesson.sheet())) else panic("one image")
 
   expect web_page.contains("@page \{ size: {stock.css} }")
   for rule in [`@page { margin: 0 }`, `body { margin: 0 }`, `svg + svg { break-before: page }`] {
@@ -292,7 +292,7 @@ test "a page fits on the paper that it asks for, with less than a millimeter to 
     rows: [Exercise { has_caption: false, letters: [:tall] }],
   }
 
-  web_page = pages.as_html(lesson.sheet())
+  web_page = formats.as_html(lesson.sheet())
   asked = web_page.cut_text("size: ").1 else panic("a page asks for its paper")
   (name, rest) = asked.cut(' ')
   (short, long) = match name {
@@ -331,7 +331,7 @@ fn paint_of(mark: Element) -> Text {
 
 test "each mark shows against what's under it, with the same lines and figures for every pen" {
   source = `stroke s { (0, 1.5); (0, 0); measure height from end to start shift 1 }; row s`
-  page = images_in(pages.as_svg(sheet.read("pen {each(1, 20)} mm; {source}")))[0].only("page")
+  page = images_in(formats.as_svg(sheet.read("pen {each(1, 20)} mm; {source}")))[0].only("page")
   var paints = marks_in(page).map(paint_of)
   paints.dedup()
   expect paints == [

@@ -2,8 +2,8 @@
 import vectors { vec2 }
 import ./curve { Knot, Knots }
 import ./dots { Point, Vector }
+import ./formats
 import ./nib
-import ./pages
 import ./samples { Sketch, Step, written }
 import ./sheet
 import ./viewer { Element, are_at, distance_to_line, edges, images_in, is_at, is_filled }
@@ -47,7 +47,7 @@ fn print(letter: Letter) -> Print {
   }
 
   source = "{definitions}figure f \{{body} }; pen {pen.to_fixed(1)} mm; paper A3 landscape; row f"
-  page = images_in(pages.as_svg(sheet.read(source)))[0].only("page")
+  page = images_in(formats.as_svg(sheet.read(source)))[0].only("page")
   Print { model: page.only("model"), page, strokes, pen }
 }
 
@@ -151,7 +151,7 @@ test "each stroke's number is tied to its start, and its arrow points along its 
 test "numbers of one, two and three digits are in order, and fit their badges" {
   draws = List.filled_by(120, i => "draw s at ({i % 12 * 3}, {i / 12 * 3})").join("; ")
   source = "stroke s \{ (0, 0); (0, -1) }; figure f \{ {draws} }; row f"
-  guides = images_in(pages.as_svg(sheet.read(source)))[0].all("guide")
+  guides = images_in(formats.as_svg(sheet.read(source)))[0].all("guide")
   expect guides.size == 120
   for i, guide in guides {
     number = guide.only("text")

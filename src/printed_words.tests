@@ -1,12 +1,12 @@
 // Words and lines on a printed sheet, compared with the same strokes set by hand.
 import ./dots { Number }
-import ./pages
+import ./formats
 import ./samples { Sketch, Step, awkward, written }
 import ./sheet
 import ./tokens
 import ./viewer { images_in }
 
-fn print(source: Str) -> Text { pages.as_svg(sheet.read(source)) }
+fn print(source: Str) -> Text { formats.as_svg(sheet.read(source)) }
 
 const letters = `
   paper A5
