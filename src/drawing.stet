@@ -214,19 +214,8 @@ pub fn extent_around(center: Vector, half: Vector) -> Extent { extent_of(corners
 
 fn corners(center: Vector, half: Vector) -> Ring { [center - half, center + half] }
 
-// The room that the figure's stated points take, which its drawing needs at the least. This is
-// quick even for a figure that's far too large to draw.
-pub fn least_extent(figure: Figure, pen: Pen) -> Extent {
-  var points = figure.strokes().flat_map(knots => knots.map(knot => knot.at.vector()))
-  for each in figure.measures {
-    points.extend([each.from.vector(), each.to.vector(), each.track().start, each.track().end])
-  }
-
-  extent_of(scaled(points, pen))
-}
-
 // The baseline always counts, so that it runs through the figure's line.
-fn extent_of(points: [Vector]) -> Extent {
+pub fn extent_of(points: [Vector]) -> Extent {
   require points.size > 0
 
   var low = points[0], high = points[0]

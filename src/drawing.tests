@@ -19,7 +19,6 @@ test "five dots of a 2 mm pen are 14.1 mm, and the notes take room beside the in
   expect drawing.gauges[0].whole[4][2].y.is_near(-14.142, 0.001)
   expect drawing.extents().tracing == Extent { left: 1, right: 1, above: 16, below: 2 }
   expect drawing.extents().model == Extent { left: 10, right: 3, above: 16, below: 7 }
-  expect least_extent(figure, Pen { width: 2 }) == Extent { left: 5, right: 1, above: 15, below: 1 }
 }
 
 test "another pen scales the ink and the dots together" (sketches: List<Sketch>, width: pen.Width) {

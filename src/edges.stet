@@ -26,15 +26,6 @@ pub fn reach_of(strokes: [Knots]) -> Reach {
   Reach { left: exact(left), right: exact(right) }
 }
 
-// The ink reaches at least this far.
-pub fn reach_of_points(strokes: [Knots]) -> Reach {
-  xs = strokes.flat_map(knots => knots.map(knot => knot.at.x))
-  Reach {
-    left: xs.min() else panic("there's a point"),
-    right: xs.max() else panic("there's a point"),
-  }
-}
-
 fn exact(x: F64) -> Exact {
   Exact.from_float(x, :half_even) else panic("curves are finite")
 }

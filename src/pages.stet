@@ -5,34 +5,19 @@ import vectors { vec2 }
 import ./chain { Chain }
 import ./dots
 import ./drawing { Drawing, Stretch }
-import ./edges { Reach }
-import ./figure { Figure }
-import ./layout { Area, DoesNotFit, Entry, Extent, Lack, Line, Page, Place }
+import ./frame { Frame, side_margin, top_margin }
+import ./layout { Area, DoesNotFit, Entry, Line, Page, Place }
 import ./pen { Pen }
-import ./sheet { Indent, Model, Row, Sheet }
+import ./refusals
+import ./sheet { Model, Row, Sheet }
 import ./strays
 import ./svg { faint_color, ink_color }
-import ./tokens { Mistake }
-
-// In millimeters. The title is above the area for figures, and the footer is below it.
-const side_margin = 12
-const top_margin = 24
-const bottom_margin = 20
-
-// An indent places a figure by its edge, so its marks and numbers may stand in the right margin.
-fn area_of(sheet: Sheet) -> Area {
-  (width, height) = sheet.paper.sides()
-  Area {
-    width: width - 2 * side_margin,
-    height: height - top_margin - bottom_margin,
-    overhang: if sheet.indent is none { 0 } else { side_margin },
-  }
-}
 
 pub fn for_pen(sheet: Sheet, pen: Pen) -> List<Html> {
-  area = area_of(sheet)
+  frame = Frame(sheet, pen)
+  area = frame.area
   var drawings = sheet.rows.map(row => List.filled_by(row.models.size, i => {
-    draw(row.models[i], pen, sheet, is_below_caption: i == 0 and row.caption is not none)
+    draw(row.models[i], frame, is_below_caption: i == 0 and row.caption is not none)
   }))
 
   rows = List.filled_by(sheet.rows.size, i => layout.Row {
@@ -41,7 +26,7 @@ pub fn for_pen(sheet: Sheet, pen: Pen) -> List<Html> {
   })
 
   pages = layout.arrange(rows, area) catch DoesNotFit { row, entry, lack } {
-    fail does_not_fit(sheet.rows[row].models[entry], pen, lack, sheet)
+    fail refusals.does_not_fit(sheet.rows[row].models[entry], lack, frame)
   }
 
   for page in pages { settle_counts(page, edit drawings) }
@@ -57,30 +42,14 @@ pub fn for_pen(sheet: Sheet, pen: Pen) -> List<Html> {
   })
 }
 
-// A line's ink has to start within a tenth of a millimeter of its indent, even once it's printed.
-const max_edge_error = 0.09
-
-// Where a figure's origin goes, for its right edge to be `indent` from the right margin.
-fn start_of(reach: Reach, pen: Pen, indent: Indent, area: Area) -> Place {
-  (ink, rounded) = (F64(reach.right) * pen.dot_size(), F64(reach.edges().right) * pen.dot_size())
-
-  // With the widest pen, an edge's rounding can come to 0.35 mm.
-  edge = if (rounded - ink).abs() <= max_edge_error { rounded } else { ink }
-  Place.from_float(F64(area.width) - F64(indent) - edge, :half_even) else panic("an edge is finite")
-}
-
 // `start` is where the origin goes if the figure is first on an indented line.
 data Drawn { drawing: Drawing, start: Place?, ties: List<Stretch> = [] }
 
-fn draw(model: Model, pen: Pen, sheet: Sheet, is_below_caption: Bool) -> Drawn {
-  (least, area) = (drawing.least_extent(model.figure, pen), area_of(sheet))
-  if least.width() > area.width + area.overhang or least.height() > area.height {
-    fail does_not_fit(model, pen, least_lack(model.figure, least, pen, sheet), sheet)
-  }
-
-  start = sheet.indent.map(indent => start_of(model.figure.reach(), pen, indent, area))
-  room = if is_below_caption { area.below_caption() } else { area }
-  var drawn = Drawn { drawing: drawing.draw(model.figure, pen), start }
+fn draw(model: Model, frame: Frame, is_below_caption: Bool) -> Drawn {
+  refusals.refuse_if_far_too_large(model, frame)
+  start = frame.start_of(model.figure)
+  room = if is_below_caption { frame.area.below_caption() } else { frame.area }
+  var drawn = Drawn { drawing: drawing.draw(model.figure, frame.pen), start }
   strays.move(edit drawn.drawing, [], extent => room.lack_alone(extent, start) is none)
   drawn
 }
@@ -109,32 +78,6 @@ fn settle_counts(page: Page, edit drawings: List<List<Drawn>>) {
     strays.move(edit drawn.drawing, neighbors, _ => false)
     drawn.ties = strays.ties(drawn.drawing, neighbors)
   }
-}
-
-// What's lacking, at the least, for a figure that's too large to draw. Its ink can be slow to
-// sweep, so its points stand in for it, unless they fit and what's right of its edge is at fault.
-fn least_lack(figure: Figure, least: Extent, pen: Pen, sheet: Sheet) -> Lack {
-  by_points = lack_with(edges.reach_of_points(figure.body), least, pen, sheet)
-  if by_points is :room(_, _) { by_points } else { lack_with(figure.reach(), least, pen, sheet) }
-}
-
-fn lack_with(reach: Reach, extent: Extent, pen: Pen, sheet: Sheet) -> Lack {
-  area = area_of(sheet)
-  start = sheet.indent.map(indent => start_of(reach, pen, indent, area))
-  area.lack_alone(extent, start) else panic("it's too large for any start")
-}
-
-fn does_not_fit(model: Model, pen: Pen, lack: Lack, sheet: Sheet) -> Mistake {
-  area = area_of(sheet)
-  var setting = "a {dots.show(pen.width)} mm pen"
-  if sheet.indent is some(indent) { setting += " and an indent of {dots.show(indent)} mm" }
-  need: Text = match lack {
-    :room(width, height) =>
-      "at least {width} by {height} mm, but the paper has room for {area.width} by {area.height}"
-    :overhang(excess) => "{excess} mm more on its right than the paper has"
-  }
-
-  Mistake { at: model.name.at, message: "with {setting}, '{model.name.text}' needs {need}" }
 }
 
 // The baseline shows through the tracings, but goes under the models so that it crosses out no

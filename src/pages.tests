@@ -1,5 +1,6 @@
 import ./formats { as_html, as_svg }
 import ./samples { Sketch, Step, sketched, written }
+import ./tokens
 
 const upright = `
   stroke upright(height) {
@@ -53,7 +54,7 @@ test "the call that's too large is the one that's pointed out" {
   // The first is refused when it's laid out, and the second before it's drawn.
   call = each("upright(17.5)", "upright(99)")
   source = upright + "pen 10 mm; row upright(1), upright(2); row upright(3), {call}, upright(4)"
-  expect as_svg(sheet.read(source)) fails Mistake { .. }
+  expect as_svg(sheet.read(source)) fails tokens.Mistake { .. }
   _ = as_svg(sheet.read(source)) catch mistake { expect source[mistake.at..].starts_with(call) }
 }
 
