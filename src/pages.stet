@@ -1,17 +1,16 @@
 // Sets a sheet's rows on pages, at true size, with one pen.
 import markup
-import unicode
 import vectors { vec2 }
 import ./chain { Chain }
-import ./dots
 import ./drawing { Drawing, Stretch }
 import ./frame { Frame, side_margin, top_margin }
+import ./furniture
 import ./layout { Area, DoesNotFit, Entry, Line, Page, Place }
 import ./pen { Pen }
 import ./refusals
 import ./sheet { Model, Row, Sheet }
 import ./strays
-import ./svg { faint_color, ink_color }
+import ./svg { faint_color }
 
 pub fn for_pen(sheet: Sheet, pen: Pen) -> List<Html> {
   frame = Frame(sheet, pen)
@@ -35,7 +34,7 @@ pub fn for_pen(sheet: Sheet, pen: Pen) -> List<Html> {
     lines =
       pages[i].lines.map(line => set_line(line, sheet.rows[line.row], drawings[line.row], area))
     """
-      {furniture(sheet, pen, "{i + 1} / {pages.size}")}<g transform="translate({side_margin},{top_margin})">
+      {furniture.blank_page(sheet, pen, "{i + 1} / {pages.size}")}<g transform="translate({side_margin},{top_margin})">
       {lines}</g>
 
       """
@@ -94,7 +93,7 @@ fn set_line(line: Line, row: Row, drawings: [Drawn], area: Area) -> Html {
   }
 
   caption: Html = match row.caption {
-    some(text) if line.has_caption => heading(text, area.width, line.top + 4, 3.6, area.width)
+    some(text) if line.has_caption => furniture.caption(text, line.top, area)
     else => ""
   }
 
@@ -107,60 +106,4 @@ fn set_line(line: Line, row: Row, drawings: [Drawn], area: Area) -> Html {
 fn placed(kind: Str, content: Html, x: Place, y: Int) -> Html {
   across = "{x}".without_trailing_zeros()
   "<g class=\"{kind}\" transform=\"translate({across},{y})\">\n{content}</g>\n"
-}
-
-// Text whose right edge is at x. The viewer chooses the font, so long text is made smaller by a
-// guess at its width.
-fn heading(text: Str, x: Int, y: Int, size: F64, room: Int) -> Html {
-  guess = estimated_width(text, size)
-  fitted = if guess > F64(room) { size * F64(room) / guess } else { size }
-  (direction, right_edge): (Str?, Str) = if starts_in_arabic(text) {
-    ("rtl", "start")
-  } else {
-    (none, "end")
-  }
-
-  """
-    <text x="{x}" y="{y}" font-size="{svg.number(fitted)}" direction="{direction}" text-anchor="{right_edge}" fill="{ink_color}">{text}</text>
-
-    """
-}
-
-// A capital letter is as wide as the font's size. The rest get 0.7 of it for each column that
-// they'd take in a terminal, so an accent or a vowel mark gets nothing.
-fn estimated_width(text: Str, size: F64) -> F64 {
-  capitals = text.chars.filter(c => unicode.category(c) is :uppercase_letter)
-  other_columns = unicode.display_width(text) - capitals.sum(c => unicode.char_width(c))
-  size * F64(capitals.size) + 0.7 * size * F64(other_columns)
-}
-
-// The stretch that's written before a letter's joined form. Unicode counts it as a letter, but
-// gives it no script, since several share it.
-const tatweel: Char = '\u{640}'
-
-fn starts_in_arabic(text: Str) -> Bool {
-  letter = text.chars.first_where(c => unicode.is_letter(c)) else return false
-  unicode.script(letter) is :arabic or letter == tatweel
-}
-
-// The paper, the title and the footer. The footer's 50 mm bar shows whether a printer has scaled
-// the page.
-fn furniture(sheet: Sheet, pen: Pen, page_number: Str) -> Html {
-  (width, height) = sheet.paper.sides()
-  (right, foot) = (width - side_margin, height - 11)
-  title: Html = match sheet.title {
-    some(text) => heading(text, right, 17, 6.0, right - side_margin)
-    none => ""
-  }
-
-  """
-    <rect width="{width}" height="{height}" fill="#fff"/>
-    {title}<g font-size="3" fill="{ink_color}">
-    <path d="M{side_margin},{foot - 2}v2h50v-2" fill="none" stroke="{ink_color}" stroke-width="0.15"/>
-    <text x="{side_margin + 25}" y="{foot - 1}" text-anchor="middle">50 mm</text>
-    <text x="{width / 2}" y="{foot}" text-anchor="middle">{page_number}</text>
-    <text x="{right}" y="{foot}" text-anchor="end">{dots.show(pen.width)} mm · ◆ {pen.dot_size().to_fixed(2)} mm</text>
-    </g>
-
-    """
 }
