@@ -16,8 +16,8 @@ pub data Drawing { ink: List<Ring>, gauges: List<Gauge>, guides: List<Guide>, co
 // end, and its place in the order.
 pub data Guide { path: List<[Vector; 4]>, arrowhead: Ring, number: Int, badge: Vector }
 
-// How many dots a gauge has, in figures.
-pub data Label { text: Text, center: Vector }
+// How many dots a gauge has, in digits. A stray's tie runs from its edge to the middle of its dot.
+pub data Label { text: Text, center: Vector, tie: Stretch? = none }
 
 // A measure's dots, and the thin lines from their two ends to the points that are measured.
 pub data Gauge { whole: List<Ring>, part: Ring?, chain: Chain, witnesses: [Stretch; 2] }

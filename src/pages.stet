@@ -2,7 +2,7 @@
 import markup
 import vectors { vec2 }
 import ./chain { Chain }
-import ./drawing { Drawing, Stretch }
+import ./drawing { Drawing }
 import ./frame { Frame, side_margin, top_margin }
 import ./furniture
 import ./layout { Area, DoesNotFit, Entry, Line, Page, Place }
@@ -42,7 +42,7 @@ pub fn for_pen(sheet: Sheet, pen: Pen) -> List<Html> {
 }
 
 // `start` is where the origin goes if the figure is first on an indented line.
-data Drawn { drawing: Drawing, start: Place?, ties: List<Stretch> = [] }
+data Drawn { drawing: Drawing, start: Place? }
 
 fn draw(model: Model, frame: Frame, is_below_caption: Bool) -> Drawn {
   refusals.refuse_if_far_too_large(model, frame)
@@ -75,7 +75,7 @@ fn settle_counts(page: Page, edit drawings: List<List<Drawn>>) {
 
     edit drawn = drawings[row][entry]
     strays.move(edit drawn.drawing, neighbors, _ => false)
-    drawn.ties = strays.ties(drawn.drawing, neighbors)
+    strays.tie(edit drawn.drawing, neighbors)
   }
 }
 
@@ -88,7 +88,7 @@ fn set_line(line: Line, row: Row, drawings: [Drawn], area: Area) -> Html {
     if item.is_tracing {
       tracings.push(placed("tracing", svg.tracing(drawn.drawing), item.x, line.baseline))
     } else {
-      models.push(placed("model", svg.model(drawn.drawing, drawn.ties), item.x, line.baseline))
+      models.push(placed("model", svg.model(drawn.drawing), item.x, line.baseline))
     }
   }
 

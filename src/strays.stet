@@ -28,10 +28,11 @@ fn chains_of(drawing: Drawing, neighbors: [Chain]) -> List<Chain> {
 
 // A move can make the model larger, but only if `fits` says that the page has room for that.
 pub fn move(edit drawing: Drawing, neighbors: [Chain], fits: fn(Extent) -> Bool) {
-  // The ink, the dots, the numbers and what each count says all stay as they were.
+  // Nothing changes but where the counts stand.
   claim identical(drawing, Drawing { ..old drawing, counts: drawing.counts })
-  claim drawing.counts.size == (old drawing.counts).size
-    and every i, count in old drawing.counts { drawing.counts[i].text == count.text }
+  claim drawing.counts.size == (old drawing.counts).size and every i, count in old drawing.counts {
+    identical(drawing.counts[i], Label { ..count, center: drawing.counts[i].center })
+  }
 
   chains = chains_of(drawing, neighbors)
   var strays = List<Size>()
@@ -118,14 +119,20 @@ fn nearest_other(point: Vector, own: Size, chains: [Chain]) -> Size {
   nearest else panic("a stray has other dots near it")
 }
 
-// Returns a line for each stray, from its edge to the middle of its nearest dot.
-pub fn ties(drawing: Drawing, neighbors: [Chain]) -> List<Stretch> {
+// Ties each stray to the middle of its nearest dot.
+pub fn tie(edit drawing: Drawing, neighbors: [Chain]) {
   require drawing.counts.size == drawing.gauges.size
+
+  // Nothing changes but the ties.
+  claim identical(drawing, Drawing { ..old drawing, counts: drawing.counts })
+  claim drawing.counts.size == (old drawing.counts).size and every i, count in old drawing.counts {
+    identical(drawing.counts[i], Label { ..count, tie: drawing.counts[i].tie })
+  }
 
   // A count of dots has a line to one of them, unless all other dots are farther away.
   claim every i, count in drawing.counts {
     if drawing.gauges[i].chain.nearest_middle(count.center) is some(dot) {
-      any line in result { identical(line.to, dot) }
+      (count.tie is some(line) and identical(line.to, dot))
         or every j, other in chains_of(drawing, neighbors) {
           j == i
             or not other.distance_to(count.center) <= (dot - count.center).length() + least_lead
@@ -134,22 +141,12 @@ pub fn ties(drawing: Drawing, neighbors: [Chain]) -> List<Stretch> {
   }
 
   chains = chains_of(drawing, neighbors)
-  var lines = List<Stretch>()
-  for i, count in drawing.counts {
-    invariant every done in 0..i {
-      if chains[done].nearest_middle(drawing.counts[done].center) is some(dot) {
-        any line in lines { identical(line.to, dot) }
-          or not is_stray(drawing.counts[done].center, done, chains)
-      }
-    }
-
-    if is_stray(count.center, i, chains) { lines.push(tie(count, chains[i])) }
+  for i, edit count in drawing.counts {
+    if is_stray(count.center, i, chains) { count.tie = line_to_dots(count, chains[i]) }
   }
-
-  lines
 }
 
-fn tie(count: Label, chain: Chain) -> Stretch {
+fn line_to_dots(count: Label, chain: Chain) -> Stretch {
   to = chain.nearest_middle(count.center) else panic("a stray has dots")
   halves = (to - count.center).over(label_half(count.text)).max_abs_component()
   Stretch { from: count.center.mix(to, 1.0 / max(halves, 1.0)), to }

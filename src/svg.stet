@@ -23,11 +23,11 @@ fn open_path(stretches: [Stretch]) -> Text {
   stretches.map(each => "M{pair(each.from)} {pair(each.to)}").join("")
 }
 
-pub fn model(drawing: Drawing, ties: [Stretch]) -> Html {
+pub fn model(drawing: Drawing) -> Html {
   Html.join(
     [outline(drawing.ink, ink_color, "#efe6d5")]
       + drawing.gauges.map(each => gauge(each))
-      + ties.map(each => tie(each))
+      + drawing.counts.filter_map(each => each.tie).map(each => tie(each))
       + drawing.counts.map(each => count(each))
       + drawing.guides.map(each => guide(each))
   )
