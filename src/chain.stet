@@ -5,6 +5,8 @@ import ./nib { Ring }
 // The dots lie tip to tip from `start`, and each is one `step` long. `length` counts any piece.
 pub data Chain { start: Vector, step: Vector, length: F64 }
 
+pub fn Chain.moved(self, offset: Vector) -> Chain { Chain { ..self, start: @start + offset } }
+
 // How many dots along the chain a point is.
 fn Chain.ahead(self, point: Vector) -> F64 { (point - @start).dot(@step) / @step.length_squared() }
 

@@ -3,7 +3,7 @@
 import ./chain { Chain }
 import ./dots { Vector }
 import ./drawing { Drawing, Gauge, Label, Stretch, extent_around, label_gap, label_half }
-import ./layout { Extent }
+import ./layout { Area, Extent, Place }
 
 // How much nearer its own dots have to be, for that to hold once the sheet's numbers are rounded.
 const least_lead = 0.003
@@ -26,8 +26,19 @@ fn chains_of(drawing: Drawing, neighbors: [Chain]) -> List<Chain> {
   drawing.gauges.map(gauge => gauge.chain) + neighbors
 }
 
-// A move can make the model larger, but only if `fits` says that the page has room for that.
-pub fn move(edit drawing: Drawing, neighbors: [Chain], fits: fn(Extent) -> Bool) {
+// Where a moved count has to stay: in the box that its model already has, or else wherever the
+// model would still fit a page by itself.
+pub type Limit = own_box | page(area: Area, start: Place?)
+
+fn Limit.allows(self, before: Extent, after: Extent) -> Bool {
+  match self {
+    :own_box => after == before
+    :page(area, start) => after == before or area.lack_alone(after, start) is none
+  }
+}
+
+// Moves each stray that has a free place within the limit.
+pub fn move(edit drawing: Drawing, neighbors: [Chain], limit: Limit) {
   // Nothing changes but where the counts stand.
   claim identical(drawing, Drawing { ..old drawing, counts: drawing.counts })
   claim drawing.counts.size == (old drawing.counts).size and every i, count in old drawing.counts {
@@ -51,9 +62,8 @@ pub fn move(edit drawing: Drawing, neighbors: [Chain], fits: fn(Extent) -> Bool)
       half = label_half(count.text)
       clearing.release(count.center, half)
       clearest = clearest_place(drawing.gauges[i], i, chains, half, place => {
-        if not clearing.is_free(place, half) { return false }
-        grown = extent.union(extent_around(place, half))
-        grown == extent or fits(grown)
+        clearing.is_free(place, half)
+          and limit.allows(extent, extent.union(extent_around(place, half)))
       })
 
       match clearest {
