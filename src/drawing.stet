@@ -6,7 +6,7 @@ import ./dots { Vector }
 import ./figure { Figure }
 import ./labels { Clearing }
 import ./layout { Entry, Extent }
-import ./measure { Marks, Measure, spans }
+import ./measure { Dots, Measure, spans }
 import ./nib { Ring }
 import ./pen { Pen }
 
@@ -20,7 +20,7 @@ pub data Guide { path: List<[Vector; 4]>, arrowhead: Ring, number: Int, badge: V
 pub data Label { text: Text, center: Vector, tie: Stretch? = none }
 
 // A measure's dots, and the thin lines from their two ends to the points that are measured.
-pub data Gauge { whole: List<Ring>, part: Ring?, chain: Chain, witnesses: [Stretch; 2] }
+pub data Gauge { whole: List<Ring>, piece: Ring?, chain: Chain, witnesses: [Stretch; 2] }
 
 pub data Stretch { from: Vector, to: Vector }
 
@@ -38,12 +38,12 @@ spec fn is_scaled(drawn: [Vector], ring: [Vector], pen: Pen) -> Bool {
 }
 
 // Whether a gauge has just these dots and this piece of one, at the pen's size.
-spec fn has_marks(gauge: Gauge, marks: Marks, pen: Pen) -> Bool {
-  gauge.whole.size == marks.whole.size
-    and every i in 0..marks.whole.size { is_scaled(gauge.whole[i], marks.whole[i], pen) }
-    and match marks.part {
-      some(part) => gauge.part is some(drawn) and is_scaled(drawn, part, pen)
-      none => gauge.part is none
+spec fn has_dots(gauge: Gauge, dots: Dots, pen: Pen) -> Bool {
+  gauge.whole.size == dots.whole.size
+    and every i in 0..dots.whole.size { is_scaled(gauge.whole[i], dots.whole[i], pen) }
+    and match dots.piece {
+      some(piece) => gauge.piece is some(drawn) and is_scaled(drawn, piece, pen)
+      none => gauge.piece is none
     }
 }
 
@@ -84,13 +84,13 @@ pub fn draw(figure: Figure, pen: Pen) -> Drawing {
   claim every i, measure in figure.measures {
     every n: Int {
       if spans(measure, n) {
-        result.gauges[i].whole.size == n and result.gauges[i].part is none
+        result.gauges[i].whole.size == n and result.gauges[i].piece is none
       }
     }
   }
 
   // The dots are scaled as the ink is.
-  claim every i, measure in figure.measures { has_marks(result.gauges[i], measure.marks(), pen) }
+  claim every i, measure in figure.measures { has_dots(result.gauges[i], measure.dots(), pen) }
 
   strokes = figure.strokes()
   swept = strokes.flat_map(knots => nib.ink(nib.sweep(knots)))
@@ -173,13 +173,13 @@ fn scaled(points: [Vector], pen: Pen) -> List<Vector> { points.map(point => pen.
 fn gauge(measure: Measure, pen: Pen) -> Gauge {
   // Whatever the pen, a length of n dots gets exactly n dots.
   claim every n: Int {
-    if spans(measure, n) { result.whole.size == n and result.part is none }
+    if spans(measure, n) { result.whole.size == n and result.piece is none }
   }
 
-  (marks, track, count) = (measure.marks(), measure.track(), measure.count())
+  (dots, track, count) = (measure.dots(), measure.track(), measure.count())
   Gauge {
-    whole: marks.whole.map(ring => scaled(ring, pen)),
-    part: marks.part.map(ring => scaled(ring, pen)),
+    whole: dots.whole.map(ring => scaled(ring, pen)),
+    piece: dots.piece.map(ring => scaled(ring, pen)),
     chain: Chain {
       start: pen.on_paper(track.start),
       step: pen.on_paper(track.along),
@@ -194,7 +194,7 @@ fn gauge(measure: Measure, pen: Pen) -> Gauge {
 
 // The whole dots, and then any piece.
 pub fn Gauge.dots(self) -> List<Ring> {
-  if @part is some(part) { @whole + [part] } else { @whole }
+  if @piece is some(piece) { @whole + [piece] } else { @whole }
 }
 
 fn Gauge.rings(self) -> List<Ring> { @dots() + @witnesses.map(line => [line.from, line.to]) }

@@ -82,25 +82,25 @@ pub fn Measure.track(self) -> Track {
   Track { start, end: start + span, along: span.normalize_or_zero() }
 }
 
-// What's left over after the whole dots is shown by that much of one more.
-pub data Marks { whole: List<Ring>, part: Ring? }
+// What's left over after the whole dots is shown by a piece: that much of one more.
+pub data Dots { whole: List<Ring>, piece: Ring? }
 
-pub fn Measure.marks(self) -> Marks {
+pub fn Measure.dots(self) -> Dots {
   // A length of n dots is shown with exactly n dots, and no piece of another.
   claim every n: Int {
-    if spans(self, n) { result.whole.size == n and result.part is none }
+    if spans(self, n) { result.whole.size == n and result.piece is none }
   }
 
   // Any length gets the dots of its count, and a piece just if something is left over.
   claim result.whole.size == @count().whole
-  claim (result.part is none) == (@count().hundredths == 0)
+  claim (result.piece is none) == (@count().hundredths == 0)
 
   count = @count()
   track = @track()
   share = F64(count.hundredths) / 100.0
-  Marks {
+  Dots {
     whole: List.filled_by(count.whole, i => track.dot(i, 1.0)),
-    part: if count.hundredths > 0 { track.dot(count.whole, share) } else { none },
+    piece: if count.hundredths > 0 { track.dot(count.whole, share) } else { none },
   }
 }
 

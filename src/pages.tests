@@ -23,7 +23,7 @@ test "a length of n dots is printed with n dots, whatever the pen" {
   expect image.count(`class="part-dot"`) == 0
 }
 
-test "what's left over is a part of a dot" {
+test "what's left over is a piece of a dot" {
   image = render("row upright(2.5)")
   expect (image.count(`class="dot"`), image.count(`class="part-dot"`)) == (2, 1)
 }
@@ -87,7 +87,7 @@ test "a page for letter paper on its side is at most 8.5 inches, or 215.9 mm, hi
 const letters: [u8] = embed "../examples/letters.reed"
 const words: [u8] = embed "../examples/words.reed"
 
-// Returns how many models, strokes, whole dots and parts of dots an example has.
+// Returns how many models, strokes, whole dots and pieces an example has.
 fn tally(example: [u8]) -> List<Int> {
   image = as_svg(sheet.read(example.utf8_lossy()))
   ["model", "guide", "dot", "part-dot"].map(kind => image.count("class=\"{kind}\""))

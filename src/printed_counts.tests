@@ -20,7 +20,7 @@ fn seen_in(model: Element) -> List<Seen> {
   List.filled_by(counts.size, i => Seen {
     text: counts[i].text,
     middle: counts[i].origin + vec2(counts[i].number("x"), counts[i].number("y") - 1.08),
-    rings: model.all("measure")[i].children.flat_map(mark => mark.rings()),
+    rings: model.all("measure")[i].children.flat_map(shape => shape.rings()),
   })
 }
 

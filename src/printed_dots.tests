@@ -163,9 +163,9 @@ test "a count isn't put inside a wide pen's dot, though it would fit there" {
 
 // The color that a model has at a point, apart from its guides and its lines.
 fn color_at(model: Element, point: Vector) -> Text {
-  marks = [model.only("ink")] + model.all("measure").flat_map(gauge => gauge.children)
-  top = marks.last_where(
-    mark => mark.get("fill") != "none" and is_filled(edges(mark.rings()), point)
+  shapes = [model.only("ink")] + model.all("measure").flat_map(gauge => gauge.children)
+  top = shapes.last_where(
+    shape => shape.get("fill") != "none" and is_filled(edges(shape.rings()), point)
   )
   top?.get("fill") else "none"
 }

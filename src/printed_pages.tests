@@ -314,25 +314,25 @@ fn is_true_size(image: Element, width: Int, height: Int) -> Bool {
     and image.get("viewbox") == "0 0 {width} {height}"
 }
 
-// A mark's name and paint. An edge is left out if it wouldn't show.
-fn paint_of(mark: Element) -> Text {
-  name = if mark.class == "" { mark.tag } else { mark.class }
-  var paint = "{name} {mark.attributes.get("fill") else "black"}"
-  if mark.attributes.has("stroke") and mark.number("stroke-width") > 0.0 {
-    paint += ", edge {mark.get("stroke")} {mark.get("stroke-width")}"
-    if mark.attributes.has("stroke-dasharray") { paint += " dashed" }
-    if mark.attributes.get("paint-order") == "stroke" { paint += " under the fill" }
+// A shape's name and paint. An edge is left out if it wouldn't show.
+fn paint_of(shape: Element) -> Text {
+  name = if shape.class == "" { shape.tag } else { shape.class }
+  var paint = "{name} {shape.attributes.get("fill") else "black"}"
+  if shape.attributes.has("stroke") and shape.number("stroke-width") > 0.0 {
+    paint += ", edge {shape.get("stroke")} {shape.get("stroke-width")}"
+    if shape.attributes.has("stroke-dasharray") { paint += " dashed" }
+    if shape.attributes.get("paint-order") == "stroke" { paint += " under the fill" }
   }
 
-  if mark.tag == "text" { paint += ", size {mark.get("font-size")}" }
-  if mark.tag == "circle" { paint += ", radius {mark.get("r")}" }
+  if shape.tag == "text" { paint += ", size {shape.get("font-size")}" }
+  if shape.tag == "circle" { paint += ", radius {shape.get("r")}" }
   paint
 }
 
-test "each mark shows against what's under it, with the same lines and figures for every pen" {
+test "each shape shows against what's under it, with the same lines and figures for every pen" {
   source = `stroke s { (0, 1.5); (0, 0); measure height from end to start shift 1 }; row s`
   page = images_in(formats.as_svg(sheet.read("pen {each(1, 20)} mm; {source}")))[0].only("page")
-  var paints = marks_in(page).map(paint_of)
+  var paints = shapes_in(page).map(paint_of)
   paints.dedup()
   expect paints == [
     "rect #fff",  // The paper, and its footer.
@@ -354,6 +354,6 @@ test "each mark shows against what's under it, with the same lines and figures f
   ]
 }
 
-fn marks_in(element: Element) -> List<Element> {
-  if element.tag == "g" { element.children.flat_map(child => marks_in(child)) } else { [element] }
+fn shapes_in(element: Element) -> List<Element> {
+  if element.tag == "g" { element.children.flat_map(child => shapes_in(child)) } else { [element] }
 }

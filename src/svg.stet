@@ -7,7 +7,7 @@ import ./nib { Ring }
 pub const ink_color = "#2b2118"
 pub const faint_color = "#b9ad9c"
 
-// Teachers mark their measures in red.
+// Teachers draw their measures in red.
 const measure_color = "#c0392b"
 const guide_color = "#1f5f8b"
 
@@ -46,10 +46,10 @@ fn outline(ink: [Ring], edge: Str, fill: Str) -> Html {
 
 // A piece of a dot isn't filled, even with white, since another measure's dot may lie under it.
 fn gauge(gauge: Gauge) -> Html {
-  var marks = gauge.whole.map(ring => dot(ring))
-  if gauge.part is some(part) {
-    marks.push("""
-      <path class="part-dot" d="{closed_path([part])}" fill="none" stroke-width="0.2"/>
+  var shapes = gauge.whole.map(ring => dot(ring))
+  if gauge.piece is some(piece) {
+    shapes.push("""
+      <path class="part-dot" d="{closed_path([piece])}" fill="none" stroke-width="0.2"/>
 
       """)
   }
@@ -57,7 +57,7 @@ fn gauge(gauge: Gauge) -> Html {
   """
     <g class="measure" fill="{measure_color}" stroke="{measure_color}" stroke-width="0">
     <path d="{open_path(gauge.witnesses)}" stroke-width="0.1" stroke-dasharray="0.6 0.6"/>
-    {marks}</g>
+    {shapes}</g>
 
     """
 }

@@ -58,7 +58,7 @@ pub fn position(source: Str, at: Size) -> scan.Position {
   scan.Position { line, column }
 }
 
-// Consumes a run of characters, and returns it without its invisible marks. Editors leave
+// Consumes a run of characters, and returns it without the invisible ones. Editors leave
 // byte-order marks, and direction marks in and around Arabic, that nobody can see to remove.
 fn eat_visible(edit input: scan.Scanner, accepts: fn(Char) -> Bool) -> Text {
   var visible = ""

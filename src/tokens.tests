@@ -73,9 +73,9 @@ test "lines are read alike, whichever line break the editor uses" (lines: List<L
   expect kinds(written(lines, ending)) == kinds(written(lines, "\n"))
 }
 
-test "a mark that nobody can see changes nothing, wherever it is" (lines: List<Line>) {
+test "a character that nobody can see changes nothing, wherever it is" (lines: List<Line>) {
   source = written(lines, "\n")
-  mark = each("\u{200c}", "\u{200e}", "\u{61c}", "\u{ad}", "\u{fe0f}", "\u{3164}")
-  marked = mark + source.char_list().map(c => "{c}{mark}").join("")
-  expect kinds(marked) == kinds(source)
+  invisible = each("\u{200c}", "\u{200e}", "\u{61c}", "\u{ad}", "\u{fe0f}", "\u{3164}")
+  littered = invisible + source.char_list().map(c => "{c}{invisible}").join("")
+  expect kinds(littered) == kinds(source)
 }
