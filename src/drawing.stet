@@ -17,12 +17,12 @@ pub data Drawing { ink: List<Ring>, gauges: List<Gauge>, guides: List<Guide>, co
 pub data Guide { path: List<[Vector; 4]>, arrowhead: Ring, number: Int, badge: Vector }
 
 // How many dots a gauge has, in digits. A stray's tie runs from its edge to the middle of its dot.
-pub data Label { text: Text, center: Vector, tie: Stretch? = none }
+pub data Label { text: Text, center: Vector, tie: ThinLine? = none }
 
 // A measure's dots, and the thin lines from their two ends to the points that are measured.
-pub data Gauge { whole: List<Ring>, piece: Ring?, chain: Chain, witnesses: [Stretch; 2] }
+pub data Gauge { whole: List<Ring>, piece: Ring?, chain: Chain, witnesses: [ThinLine; 2] }
 
-pub data Stretch { from: Vector, to: Vector }
+pub data ThinLine { from: Vector, to: Vector }
 
 // Room for the thickness of the lines.
 const margin = 0.5
@@ -186,8 +186,8 @@ fn gauge(measure: Measure, pen: Pen) -> Gauge {
       length: F64(count.whole) + F64(count.hundredths) / 100.0,
     },
     witnesses: [
-      Stretch { from: pen.on_paper(track.start), to: pen.on_paper(measure.from.vector()) },
-      Stretch { from: pen.on_paper(track.end), to: pen.on_paper(measure.to.vector()) },
+      ThinLine { from: pen.on_paper(track.start), to: pen.on_paper(measure.from.vector()) },
+      ThinLine { from: pen.on_paper(track.end), to: pen.on_paper(measure.to.vector()) },
     ],
   }
 }

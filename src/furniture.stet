@@ -60,7 +60,7 @@ fn estimated_width(text: Str, size: F64) -> F64 {
   size * F64(capitals.size) + 0.7 * size * F64(other_columns)
 }
 
-// The stretch that's written before a letter's joined form. Unicode counts it as a letter, but
+// The short bar that's written before a letter's joined form. Unicode counts it as a letter, but
 // gives it no script, since several share it.
 const tatweel: Char = '\u{640}'
 

@@ -2,7 +2,7 @@
 // moved if there's a free place for it, and is otherwise tied to its dots. All is in millimeters.
 import ./chain { Chain }
 import ./dots { Vector }
-import ./drawing { Drawing, Gauge, Label, Stretch, extent_around, label_gap, label_half }
+import ./drawing { Drawing, Gauge, Label, ThinLine, extent_around, label_gap, label_half }
 import ./layout { Area, Extent, Place }
 
 // How much nearer its own dots have to be, for that to hold once the sheet's numbers are rounded.
@@ -156,8 +156,8 @@ pub fn tie(edit drawing: Drawing, neighbors: [Chain]) {
   }
 }
 
-fn line_to_dots(count: Label, chain: Chain) -> Stretch {
+fn line_to_dots(count: Label, chain: Chain) -> ThinLine {
   to = chain.nearest_middle(count.center) else panic("a stray has dots")
   halves = (to - count.center).over(label_half(count.text)).max_abs_component()
-  Stretch { from: count.center.mix(to, 1.0 / max(halves, 1.0)), to }
+  ThinLine { from: count.center.mix(to, 1.0 / max(halves, 1.0)), to }
 }

@@ -1,7 +1,7 @@
 // Writes drawings as SVG, in which one unit is one millimeter.
 import markup
 import ./dots { Vector }
-import ./drawing { Drawing, Gauge, Guide, Label, Stretch, badge_radius, label_size }
+import ./drawing { Drawing, Gauge, Guide, Label, ThinLine, badge_radius, label_size }
 import ./nib { Ring }
 
 pub const ink_color = "#2b2118"
@@ -19,8 +19,8 @@ fn closed_path(rings: [Ring]) -> Text {
   rings.map(ring => "M{ring.map(point => pair(point)).join(" ")}Z").join("")
 }
 
-fn open_path(stretches: [Stretch]) -> Text {
-  stretches.map(each => "M{pair(each.from)} {pair(each.to)}").join("")
+fn open_path(lines: [ThinLine]) -> Text {
+  lines.map(each => "M{pair(each.from)} {pair(each.to)}").join("")
 }
 
 pub fn model(drawing: Drawing) -> Html {
@@ -65,7 +65,7 @@ fn gauge(gauge: Gauge) -> Html {
 fn dot(ring: Ring) -> Html { "<path class=\"dot\" d=\"{closed_path([ring])}\"/>\n" }
 
 // It's dark, and painted over the dots, since it may have to cross other measures'.
-fn tie(line: Stretch) -> Html {
+fn tie(line: ThinLine) -> Html {
   "<path class=\"tie\" d=\"{open_path([line])}\" stroke=\"{ink_color}\" stroke-width=\"0.15\"/>\n"
 }
 
