@@ -1,23 +1,28 @@
 // A figure as one pen draws it: in millimeters from the figure's origin, with y running down.
 import vectors { vec2 }
 import ./chain { Chain }
+import ./clearing { Clearing }
 import ./curve { Knots }
 import ./dots { Vector }
 import ./figure { Figure }
-import ./labels { Clearing }
 import ./layout { Entry, Extent }
 import ./measure { Dots, Measure, spans }
 import ./nib { Ring }
 import ./pen { Pen }
 
-pub data Drawing { ink: List<Ring>, gauges: List<Gauge>, guides: List<Guide>, counts: List<Label> }
+pub data Drawing {
+  ink: List<Ring>,
+  gauges: List<Gauge>,
+  guides: List<Guide>,
+  counts: List<PrintedCount>,
+}
 
 // Shows how to write one stroke: the path of the nib's middle as Bézier curves, an arrowhead at its
 // end, and its place in the order.
 pub data Guide { path: List<[Vector; 4]>, arrowhead: Ring, number: Int, badge: Vector }
 
 // How many dots a gauge has, in digits. A stray's tie runs from its edge to the middle of its dot.
-pub data Label { text: Text, center: Vector, tie: ThinLine? = none }
+pub data PrintedCount { text: Text, center: Vector, tie: ThinLine? = none }
 
 // A measure's dots, and the thin lines from their two ends to the points that are measured.
 pub data Gauge { whole: List<Ring>, piece: Ring?, chain: Chain, witnesses: [ThinLine; 2] }
@@ -27,10 +32,12 @@ pub data ThinLine { from: Vector, to: Vector }
 // Room for the thickness of the lines.
 const margin = 0.5
 
-// Numbers have to be legible, so they're the same size for every pen.
+// Stroke numbers and counts have to be legible, so they're the same size for every pen.
 pub const badge_radius = 1.8
-pub const label_size = 3.0
-pub const label_gap = 1.0
+pub const count_size = 3.0
+
+// How far a number or a count usually stands from what it belongs to.
+pub const clearance = 1.0
 
 // Whether `drawn` is `ring`, point for point, at the pen's size.
 spec fn is_scaled(drawn: [Vector], ring: [Vector], pen: Pen) -> Bool {
@@ -80,7 +87,7 @@ pub fn draw(figure: Figure, pen: Pen) -> Drawing {
 
   // Every measure gets its dots and its count. A length of n dots gets exactly n.
   claim result.gauges.size == figure.measures.size and result.counts.size == figure.measures.size
-  claim every i, measure in figure.measures { result.counts[i].text == measure.count().label() }
+  claim every i, measure in figure.measures { result.counts[i].text == measure.count().text() }
   claim every i, measure in figure.measures {
     every n: Int {
       if spans(measure, n) {
@@ -101,9 +108,9 @@ pub fn draw(figure: Figure, pen: Pen) -> Drawing {
 
   gauges = figure.measures.map(each => gauge(each, pen))
 
-  var clearing = clearing_around(ink, gauges), guides = List<Guide>(), counts = List<Label>()
+  var clearing = clearing_around(ink, gauges), guides = List<Guide>(), counts = List<PrintedCount>()
   for i, knots in strokes { guides.push(guide_for(knots, i + 1, pen, edit clearing)) }
-  for measure in figure.measures { counts.push(count_label(measure, pen, edit clearing)) }
+  for measure in figure.measures { counts.push(place_count(measure, pen, edit clearing)) }
   Drawing { ink, gauges, guides, counts }
 }
 
@@ -123,7 +130,7 @@ fn clearing_around(ink: [Ring], gauges: [Gauge]) -> Clearing {
 pub fn Drawing.clearing(self) -> Clearing {
   var clearing = clearing_around(@ink, @gauges)
   for guide in @guides { clearing.occupy(guide.badge, badge_half()) }
-  for count in @counts { clearing.occupy(count.center, label_half(count.text)) }
+  for count in @counts { clearing.occupy(count.center, count_half(count.text)) }
   clearing
 }
 
@@ -136,7 +143,7 @@ fn guide_for(knots: Knots, number: Int, pen: Pen, edit clearing: Clearing) -> Gu
   })
 
   behind = pen.on_paper(segments[0].leaving).scale(-1.0)
-  distance = F64(pen.width) / 2.0 + badge_radius + label_gap
+  distance = F64(pen.width) / 2.0 + badge_radius + clearance
   badge = clearing.place(path[0][0], behind, distance, badge_half())
   Guide { path, arrowhead: arrowhead(segments[segments.size - 1], pen), number, badge }
 }
@@ -152,21 +159,22 @@ fn arrowhead(last: curve.Segment, pen: Pen) -> Ring {
 }
 
 // The count goes beside the middle of its dots, on the side away from what they measure.
-fn count_label(measure: Measure, pen: Pen, edit clearing: Clearing) -> Label {
-  (text, track) = (measure.count().label(), measure.track())
+fn place_count(measure: Measure, pen: Pen, edit clearing: Clearing) -> PrintedCount {
+  (text, track) = (measure.count().text(), measure.track())
   middle = pen.on_paper(track.start.mix(track.end, 0.5))
   across = pen.on_paper(track.along).perpendicular()
   outward = middle - pen.on_paper(measure.from.vector())
   toward = if across.dot(outward) < 0.0 { across.scale(-1.0) } else { across }
-  half = label_half(text)
+  half = count_half(text)
   reach = toward.normalize_or_zero().abs().dot(half)
-  Label {
+  PrintedCount {
     text,
-    center: clearing.place(middle, toward, pen.dot_size() / 2.0 + reach + label_gap, half),
+    center: clearing.place(middle, toward, pen.dot_size() / 2.0 + reach + clearance, half),
   }
 }
 
-pub fn label_half(text: Str) -> Vector { vec2(0.33 * F64(text.size), 0.45).scale(label_size) }
+// Half of a count's width and height.
+pub fn count_half(text: Str) -> Vector { vec2(0.33 * F64(text.size), 0.45).scale(count_size) }
 
 fn scaled(points: [Vector], pen: Pen) -> List<Vector> { points.map(point => pen.on_paper(point)) }
 
@@ -202,7 +210,7 @@ fn Gauge.rings(self) -> List<Ring> { @dots() + @witnesses.map(line => [line.from
 pub fn Drawing.extents(self) -> Entry {
   notes = @gauges.flat_map(each => each.rings())
     + @guides.map(guide => guide.arrowhead + corners(guide.badge, badge_half()))
-    + @counts.map(label => corners(label.center, label_half(label.text)))
+    + @counts.map(count => corners(count.center, count_half(count.text)))
   Entry {
     model: extent_of((@ink + notes).flat_map(ring => ring)),
     tracing: extent_of(@ink.flat_map(ring => ring)),

@@ -38,9 +38,9 @@ test "each stroke has its number behind its start, and an arrow at its end" {
   expect second.arrowhead[1].x.is_near(-13.142, 0.001)
 }
 
-test "a gauge is labeled on the side away from its stroke" {
-  [label] =
+test "a count stands on the side away from its stroke" {
+  [count] =
     draw(measured([knot(0, 0), knot(0, 2.5)]), Pen { width: 2 }).counts else panic("one gauge")
-  expect label.text == "2.5"
-  expect label.center.x < -5.66 and label.center.y.is_near(-3.536, 0.001)
+  expect count.text == "2.5"
+  expect count.center.x < -5.66 and count.center.y.is_near(-3.536, 0.001)
 }

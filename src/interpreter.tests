@@ -32,7 +32,7 @@ const bar = `
 test "parameters lengthen a stroke, and its measures" {
   figure = run(bar + each("bar(5)", "bar(length: 5)", "bar(rise: 0.5, length: 5)", "bar(5, 0.5)"))
   expect figure.strokes() == [[knot(0, 0), knot(-5, 0.5)]]
-  expect figure.measures.map(each => each.count().label()) == ["5"]
+  expect figure.measures.map(each => each.count().text()) == ["5"]
   expect figure.anchors.keys() == ["tip", "start", "end"]
   expect figure.anchors.get("tip") == figure.anchors.get("end")
 }
@@ -54,7 +54,7 @@ test "the teacher can say where a stroke's end is" {
 
 test "a measure uses the end that the teacher named" {
   figure = run(`stroke s { (0, 0); end: (5, 0); (7, 0); measure width from start to end }; s`)
-  expect figure.measures[0].count().label() == "5"
+  expect figure.measures[0].count().text() == "5"
 }
 
 // The ways that a block can give a name to a value, or leave it alone.
@@ -176,7 +176,7 @@ test "parts meet at their anchors, in the order that they're written" {
     [knot(1.66667, 2), knot(-2.33333, 2)],
     [knot(-2.33333, 2), knot(-4.33333, 3)],
   ]
-  expect figure.measures.map(each => each.count().label()) == ["0.33", "4", "0.33"]
+  expect figure.measures.map(each => each.count().text()) == ["0.33", "4", "0.33"]
   expect figure.anchors.get("end") == Point { x: -4.33333, y: 3 }
 }
 

@@ -63,7 +63,7 @@ pub fn Measure.count(self) -> Count {
   Count { whole: hundredths / 100, hundredths: hundredths % 100 }
 }
 
-pub fn Count.label(self) -> Text {
+pub fn Count.text(self) -> Text {
   "{@whole}.{@hundredths.zero_pad(2)}".without_trailing_zeros()
 }
 

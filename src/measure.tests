@@ -16,19 +16,19 @@ test "five dots are five dots, whichever way they lie" {
 
   expect measure.dots().whole.size == 5
   expect measure.dots().piece is none
-  expect measure.count().label() == "5"
+  expect measure.count().text() == "5"
 }
 
 test "half a dot is a triangle" {
   measure = Measure { ..from_origin(:height, 0, 2.5), shift: -1 }
-  expect measure.count().label() == "2.5"
+  expect measure.count().text() == "2.5"
   expect measure.dots().whole.size == 2
   expect measure.dots().piece == [vec2(-1.0, 2.0), vec2(-0.5, 2.5), vec2(-1.5, 2.5)]
 }
 
 test "the longest measure can be counted" {
   (from, to) = (Point { x: -10_000, y: -10_000 }, Point { x: 10_000, y: 10_000 })
-  expect Measure { axis: :length, from, to }.count().label() == "28284.27"
+  expect Measure { axis: :length, from, to }.count().text() == "28284.27"
 }
 
 test "the dots lie tip to tip, and end where the length does" (axis: Axis, x: Step, y: Step) {

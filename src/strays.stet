@@ -2,7 +2,7 @@
 // moved if there's a free place for it, and is otherwise tied to its dots. All is in millimeters.
 import ./chain { Chain }
 import ./dots { Vector }
-import ./drawing { Drawing, Gauge, Label, ThinLine, extent_around, label_gap, label_half }
+import ./drawing { Drawing, Gauge, PrintedCount, ThinLine, extent_around, clearance, count_half }
 import ./layout { Area, Extent, Place }
 
 // How much nearer its own dots have to be, for that to hold once the sheet's numbers are rounded.
@@ -42,7 +42,7 @@ pub fn move(edit drawing: Drawing, neighbors: [Chain], limit: Limit) {
   // Nothing changes but where the counts stand.
   claim identical(drawing, Drawing { ..old drawing, counts: drawing.counts })
   claim drawing.counts.size == (old drawing.counts).size and every i, count in old drawing.counts {
-    identical(drawing.counts[i], Label { ..count, center: drawing.counts[i].center })
+    identical(drawing.counts[i], PrintedCount { ..count, center: drawing.counts[i].center })
   }
 
   chains = chains_of(drawing, neighbors)
@@ -59,7 +59,7 @@ pub fn move(edit drawing: Drawing, neighbors: [Chain], limit: Limit) {
     var unmoved = List<Size>()
     for i in strays {
       edit count = drawing.counts[i]
-      half = label_half(count.text)
+      half = count_half(count.text)
       clearing.release(count.center, half)
       clearest = clearest_place(drawing.gauges[i], i, chains, half, place => {
         clearing.is_free(place, half)
@@ -91,7 +91,7 @@ fn clearest_place(
 ) -> Vector? {
   Chain { start, step, length } = gauge.chain
   (along, dot_size) = (step.normalize_or_zero().scale(spacing), step.length())
-  usual = dot_size / 2.0 + half.y + label_gap
+  usual = dot_size / 2.0 + half.y + clearance
   rings = gauge.dots()
   aside = tries_within(dot_size / 2.0 + max_distance)
 
@@ -136,7 +136,7 @@ pub fn tie(edit drawing: Drawing, neighbors: [Chain]) {
   // Nothing changes but the ties.
   claim identical(drawing, Drawing { ..old drawing, counts: drawing.counts })
   claim drawing.counts.size == (old drawing.counts).size and every i, count in old drawing.counts {
-    identical(drawing.counts[i], Label { ..count, tie: drawing.counts[i].tie })
+    identical(drawing.counts[i], PrintedCount { ..count, tie: drawing.counts[i].tie })
   }
 
   // A count of dots has a line to one of them, unless all other dots are farther away.
@@ -156,8 +156,8 @@ pub fn tie(edit drawing: Drawing, neighbors: [Chain]) {
   }
 }
 
-fn line_to_dots(count: Label, chain: Chain) -> ThinLine {
+fn line_to_dots(count: PrintedCount, chain: Chain) -> ThinLine {
   to = chain.nearest_middle(count.center) else panic("a stray has dots")
-  halves = (to - count.center).over(label_half(count.text)).max_abs_component()
+  halves = (to - count.center).over(count_half(count.text)).max_abs_component()
   ThinLine { from: count.center.mix(to, 1.0 / max(halves, 1.0)), to }
 }

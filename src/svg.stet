@@ -1,7 +1,7 @@
 // Writes drawings as SVG, in which one unit is one millimeter.
 import markup
 import ./dots { Vector }
-import ./drawing { Drawing, Gauge, Guide, Label, ThinLine, badge_radius, label_size }
+import ./drawing { Drawing, Gauge, Guide, PrintedCount, ThinLine, badge_radius, count_size }
 import ./nib { Ring }
 
 pub const ink_color = "#2b2118"
@@ -69,8 +69,8 @@ fn tie(line: ThinLine) -> Html {
   "<path class=\"tie\" d=\"{open_path([line])}\" stroke=\"{ink_color}\" stroke-width=\"0.15\"/>\n"
 }
 
-fn count(label: Label) -> Html {
-  centered(label.text, label.center, label_size, measure_color)
+fn count(count: PrintedCount) -> Html {
+  centered(count.text, count.center, count_size, measure_color)
 }
 
 // A thin line ties the numbered badge to the point where the pen lands.

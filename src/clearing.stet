@@ -1,4 +1,4 @@
-// Finds a clear place on the paper for each number, near what it stands for.
+// Finds a clear place on the paper for each stroke number and count, near what it stands for.
 import math { tau }
 import ./dots { Vector, direction }
 
@@ -20,7 +20,7 @@ fn index_of(position: F64) -> Int {
   (position / cell_size).floor().to_int() else panic("a drawing is finite")
 }
 
-// Keeps labels off a polygon's edges.
+// Keeps boxes off a polygon's edges.
 pub fn Clearing.avoid(edit self, ring: [Vector]) {
   for i, from in ring {
     to = ring[(i + 1) % ring.size]
@@ -29,8 +29,8 @@ pub fn Clearing.avoid(edit self, ring: [Vector]) {
   }
 }
 
-// Keeps labels off the inside of a convex polygon, by smaller and smaller copies of its edges that
-// are too close for a label to fit between.
+// Keeps boxes off the inside of a convex polygon, by smaller and smaller copies of its edges that
+// are too close for a box to fit between.
 pub fn Clearing.avoid_inside(edit self, ring: [Vector], center: Vector) {
   reach = ring.map(corner => (corner - center).length()).max() else return
   layers = index_of(reach) / 3 + 1  // They're at most three cells apart.
@@ -83,7 +83,7 @@ pub fn Clearing.occupy(edit self, center: Vector, half: Vector) {
   @taken.extend(cells_in(center, half))
 }
 
-// A label's box holds nothing else, since it was free when the label was put there.
+// The box holds nothing else, since it was free when it was taken.
 pub fn Clearing.release(edit self, center: Vector, half: Vector) {
   for cell in cells_in(center, half) { _ = @taken.swap_remove(cell) }
 }
