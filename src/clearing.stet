@@ -32,14 +32,14 @@ pub fn Clearing.avoid(edit self, ring: [Vector]) {
 // Keeps boxes off the inside of a convex polygon, by smaller and smaller copies of its edges that
 // are too close for a box to fit between.
 pub fn Clearing.avoid_inside(edit self, ring: [Vector], center: Vector) {
-  reach = ring.map(corner => (corner - center).length()).max() else return
-  layers = index_of(reach) / 3 + 1  // They're at most three cells apart.
+  radius = ring.map(corner => (corner - center).length()).max() else return
+  layers = index_of(radius) / 3 + 1  // They're at most three cells apart.
   for layer in 1..layers {
     @avoid(ring.map(corner => center.mix(corner, F64(layer) / F64(layers))))
   }
 }
 
-// Returns the center of a free box that reaches `half` each way, and takes that box. It's at least
+// Returns the center of a free box that extends `half` each way, and takes that box. It's at least
 // `distance` from `near`, as close as it can be, and then as nearly `toward` as it can be.
 pub fn Clearing.place(
   edit self,
@@ -67,7 +67,7 @@ pub fn Clearing.place(
   }
 }
 
-// Whether nothing is drawn in the box that reaches `half` each way from `center`.
+// Whether nothing is drawn in the box that extends `half` each way from `center`.
 pub fn Clearing.is_free(self, center: Vector, half: Vector) -> Bool {
   ((left, top), (right, bottom)) = (cell_of(center - half), cell_of(center + half))
   for x in left..=right {

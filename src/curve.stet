@@ -50,15 +50,17 @@ fn bent_segment(from: Point, to: Point, bend: Bend) -> Segment {
   chord = from.way_to(to)
   Segment {
     from,
-    leaving: chord.rotate(direction(bend.leaving)).scale(reach(bend.leaving, bend.arriving)),
-    arriving: chord.rotate(direction(-bend.arriving)).scale(reach(bend.arriving, bend.leaving)),
+    leaving: chord.rotate(direction(bend.leaving))
+      .scale(handle_length(bend.leaving, bend.arriving)),
+    arriving: chord.rotate(direction(-bend.arriving))
+      .scale(handle_length(bend.arriving, bend.leaving)),
     to,
   }
 }
 
 // The length of a handle, in chords, from the bends at its own end and at the far one. It's at most
 // 4, as in METAFONT, since it grows without bound when both ends point backward.
-fn reach(near: F64, far: F64) -> F64 {
+fn handle_length(near: F64, far: F64) -> F64 {
   sines = (near.sin() - far.sin() / 16.0) * (far.sin() - near.sin() / 16.0)
   above = 2.0 + 2.0.sqrt() * sines * (near.cos() - far.cos())
   golden = (5.0.sqrt() - 1.0) / 2.0

@@ -166,10 +166,10 @@ fn place_count(measure: Measure, pen: Pen, edit clearing: Clearing) -> PrintedCo
   outward = middle - pen.on_paper(measure.from.vector())
   toward = if across.dot(outward) < 0.0 { across.scale(-1.0) } else { across }
   half = count_half(text)
-  reach = toward.normalize_or_zero().abs().dot(half)
+  to_its_side = toward.normalize_or_zero().abs().dot(half)
   PrintedCount {
     text,
-    center: clearing.place(middle, toward, pen.dot_size() / 2.0 + reach + clearance, half),
+    center: clearing.place(middle, toward, pen.dot_size() / 2.0 + to_its_side + clearance, half),
   }
 }
 

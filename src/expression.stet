@@ -108,19 +108,19 @@ pub fn already_defined(name: Name) -> Mistake {
   Mistake { at: name.at, message: "'{name.text}' is already defined" }
 }
 
-table Heading | degrees: Number {
-  right       | 0
-  up          | 90
-  left        | 180
-  down        | 270
+table Direction | degrees: Number {
+  right         | 0
+  up            | 90
+  left          | 180
+  down          | 270
 }
 
 fn Scope.look_up(self, name: Name) -> Value {
   if @own.get(name.text) is some(value) { return value }
   if @sheet.get(name.text) is some(value) { return value }
-  heading = Heading.from_name(name.text)
+  direction = Direction.from_name(name.text)
     else fail Mistake { at: name.at, message: "nothing above is named '{name.text}'" }
-  :number(heading.degrees)
+  :number(direction.degrees)
 }
 
 pub fn Scope.value(self, expression: Expression) -> Value {

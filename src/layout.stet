@@ -41,7 +41,7 @@ pub data Line {
 
 pub data Page { lines: List<Line> }
 
-// The part of the paper that figures can use. A figure that's put at its `start` can also reach
+// The part of the paper that figures can use. A figure that's put at its `start` can also go
 // `overhang` past the right side.
 pub data Area { width: Size, height: Size, overhang: Size = 0 }
 

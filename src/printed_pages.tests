@@ -216,7 +216,7 @@ fn figures_on(printed: [Element]) -> Set<Text> {
   Set.of(printed.flat_map(page => contents(page).filter(is_figure).map(markup_in)))
 }
 
-test "an indent changes no figure, heading or baseline, and leaves everything whole and apart" (
+test "an indent changes no figure, title or baseline, and leaves everything whole and apart" (
   lesson: Lesson,
   tenths: Tenths,
 ) {

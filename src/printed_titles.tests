@@ -6,7 +6,7 @@ import ./viewer { Element, images_in }
 const upright = `stroke s { (0, 5); (0, 0) };`
 
 // Returns the title and the captions of a sheet that has one page.
-fn headings_in(source: Str) -> List<Element> {
+fn texts_in(source: Str) -> List<Element> {
   practice = sheet.read(upright + source)
   page = images_in(formats.as_svg(practice))[0].only("page")
   expect images_in(formats.as_html(practice)).map(image => image.children) == [page.children]
@@ -15,10 +15,10 @@ fn headings_in(source: Str) -> List<Element> {
 }
 
 // On A4 paper.
-fn is_against_the_right_margin(heading: Element) -> Bool { heading.bounds().high.x == 198.0 }
+fn is_against_the_right_margin(text: Element) -> Bool { text.bounds().high.x == 198.0 }
 
-test "Arabic headings are set from right to left" {
-  headings = headings_in(`
+test "an Arabic title or caption is set from right to left" {
+  texts = texts_in(`
     title "1. الدرس الأول."
     row "حرف الألف، خمس نقاط." s
     row "الدرس 3: Elif" s
@@ -26,8 +26,8 @@ test "Arabic headings are set from right to left" {
     row "12." s
     `)
 
-  expect headings.map(heading => heading.direction()) == ["rtl", "rtl", "rtl", "ltr", "ltr"]
-  expect headings.all(is_against_the_right_margin)
+  expect texts.map(text => text.direction()) == ["rtl", "rtl", "rtl", "ltr", "ltr"]
+  expect texts.all(is_against_the_right_margin)
 }
 
 // One of each kind of character. Only a letter has a direction. Widths are in tenths of the font's
@@ -56,51 +56,51 @@ table Glyph       | text: Str  | direction: Str? | width: Int {
 
 fn spelled(glyphs: [Glyph]) -> Text { glyphs.map(glyph => glyph.text).join("") }
 
-fn headings_of(title: [Glyph], caption: [Glyph]) -> List<Element> {
-  headings_in("title \"{spelled(title)}\"; row \"{spelled(caption)}\" s")
+fn texts_of(title: [Glyph], caption: [Glyph]) -> List<Element> {
+  texts_in("title \"{spelled(title)}\"; row \"{spelled(caption)}\" s")
 }
 
 fn expect_as_written(title: [Glyph], caption: [Glyph]) {
-  headings = headings_of(title, caption)
+  texts = texts_of(title, caption)
   for i, glyphs in [title, caption] {
     first_letter = glyphs.first_where(glyph => glyph.direction is not none)
-    expect headings[i].direction() == (first_letter?.direction else "ltr")
-    expect headings[i].text == spelled(glyphs)
-    expect is_against_the_right_margin(headings[i])
+    expect texts[i].direction() == (first_letter?.direction else "ltr")
+    expect texts[i].text == spelled(glyphs)
+    expect is_against_the_right_margin(texts[i])
   }
 }
 
-test "a heading keeps its characters, and runs as its first letter does, at the right margin" (
+test "a title or a caption keeps its characters, and runs as its first letter does, at the right margin" (
   title: List<Glyph>,
   caption: List<Glyph>,
 ) {
   expect_as_written(title, caption)
 }
 
-test "each kind of character either sets a heading's direction, or leaves it to the next" {
+test "each kind of character either sets the text's direction, or leaves it to the next" {
   glyph = each(Glyph.all)
   expect_as_written([glyph, :arabic], [glyph, :latin])
 }
 
 test "a title in capitals is set small enough for them" {
-  [title] = headings_in(`title "MAHMUD CELALEDDİN MUHAKKAK MEŞK MECMUASI MUKADDİMESİ"; row s`)
-    else panic("one heading")
+  [title] = texts_in(`title "MAHMUD CELALEDDİN MUHAKKAK MEŞK MECMUASI MUKADDİMESİ"; row s`)
+    else panic("one title")
   expect title.get("font-size") == "3.683"
 }
 
 // A title's size is 6 mm and a caption's is 3.6, unless that's too wide for the 186 mm line.
 fn expect_fitted(glyphs: [Glyph]) {
   width = F64(glyphs.sum(glyph => glyph.width)) / 10.0
-  headings = headings_of(glyphs, glyphs)
+  texts = texts_of(glyphs, glyphs)
   for i, full_size in [6.0, 3.6] {
     largest = if full_size * width <= 186.0 { full_size } else { 186.0 / width }
-    expect (headings[i].number("font-size") - largest).abs() < 0.00051
+    expect (texts[i].number("font-size") - largest).abs() < 0.00051
   }
 }
 
 type Repeats = Int where 1 <= it <= 40
 
-test "any heading is as large as its line allows, by the widths of its characters" (
+test "any title or caption is as large as its line allows, by the widths of its characters" (
   runs: List<(Glyph, Repeats)>,
 ) {
   expect_fitted(runs.flat_map(((glyph, count)) => List.filled(count, glyph)))
@@ -111,12 +111,12 @@ test "each kind of character has its own width" {
 }
 
 test "a title that's too long is set smaller" {
-  [title] = headings_in(
+  [title] = texts_in(
     `title "sülüs meşki, ikinci ders: elif, be, cim, dal, ra ve sin harfleri"; row s`
-  ) else panic("one heading")
+  ) else panic("one title")
   expect title.get("font-size") == "4.152"
 }
 
-test "a heading is set smaller as soon as it's too long, and not before" {
+test "a title or a caption is set smaller as soon as it's too long, and not before" {
   expect_fitted(List.filled(each(44, 45, 73, 74), Glyph.latin))
 }
