@@ -1,4 +1,4 @@
-import ./formats { as_html, as_svg }
+import ./printer { html_of, svg_of }
 import ./samples { Sketch, Step, sketched, written }
 import ./tokens
 
@@ -9,27 +9,25 @@ const upright = `
   };
   `
 
-fn render(source: Str) -> Text { as_svg(sheet.read(upright + source)) }
-
 fn mistake_in(source: Str) -> Text {
-  _ = render(source) catch mistake { return mistake.message }
+  _ = svg_of(upright + source) catch mistake { return mistake.message }
   "no mistake"
 }
 
 test "a length of n dots is printed with n dots, whatever the pen" {
   (n, width) = (each(1..=12), each("0.1", "1.7", "5"))
-  image = render("pen {width} mm; row upright({n} / 3 * 3)")
+  image = svg_of(upright + "pen {width} mm; row upright({n} / 3 * 3)")
   expect image.count(`class="dot"`) == n
   expect image.count(`class="part-dot"`) == 0
 }
 
 test "what's left over is a piece of a dot" {
-  image = render("row upright(2.5)")
+  image = svg_of(upright + "row upright(2.5)")
   expect (image.count(`class="dot"`), image.count(`class="part-dot"`)) == (2, 1)
 }
 
 test "each pen gets pages of its own, at true size" {
-  image = render("pen 2 mm, 20 mm; row upright(5); row upright(5)")
+  image = svg_of(upright + "pen 2 mm, 20 mm; row upright(5); row upright(5)")
   expect image.contains(`width="210mm" height="891mm" viewBox="0 0 210 891"`)
   expect image.count(">2 mm · ◆ 2.83 mm<") == 1
   expect image.count(">20 mm · ◆ 28.28 mm<") == 2
@@ -37,7 +35,7 @@ test "each pen gets pages of its own, at true size" {
 }
 
 test "a title or a caption can't break the image" {
-  image = render("title \"<b> & \u{1}\"; row \"</svg>\" upright(1)")
+  image = svg_of(upright + "title \"<b> & \u{1}\"; row \"</svg>\" upright(1)")
   expect image.contains(">&lt;b&gt; &amp; \u{fffd}</text>")
   expect image.count("</svg>") == 1
 }
@@ -54,8 +52,8 @@ test "the call that's too large is the one that's pointed out" {
   // The first is refused when it's laid out, and the second before it's drawn.
   call = each("upright(17.5)", "upright(99)")
   source = upright + "pen 10 mm; row upright(1), upright(2); row upright(3), {call}, upright(4)"
-  expect as_svg(sheet.read(source)) fails tokens.Mistake { .. }
-  _ = as_svg(sheet.read(source)) catch mistake { expect source[mistake.at..].starts_with(call) }
+  expect svg_of(source) fails tokens.Mistake { .. }
+  _ = svg_of(source) catch mistake { expect source[mistake.at..].starts_with(call) }
 }
 
 test "a figure can take the whole width between the margins" {
@@ -66,7 +64,7 @@ test "a figure can take the whole width between the margins" {
 }
 
 test "a web page has an image for each piece of paper" {
-  page = as_html(sheet.read(upright + `title "A & B"; paper A5; pen 2 mm, 3 mm; row upright(5)`))
+  page = html_of(upright + `title "A & B"; paper A5; pen 2 mm, 3 mm; row upright(5)`)
   expect page.contains("<title>A &amp; B</title>") and page.contains("size: A5 portrait")
   expect page.count(`width="148mm" height="210mm" viewBox="0 0 148 210"`) == 2
   expect page.count(`class="dot"`) == 10
@@ -75,12 +73,12 @@ test "a web page has an image for each piece of paper" {
 // A browser only looks in the first 1,024 bytes, and otherwise guesses the encoding.
 test "a web page declares UTF-8 before any of the teacher's letters" {
   title = "Meşk ب".repeat(each(1, 200))
-  page = as_html(sheet.read(upright + "title \"{title}\"; row upright(5)"))
+  page = html_of(upright + "title \"{title}\"; row upright(5)")
   expect page.starts_with("<!doctype html>\n<meta charset=\"utf-8\">\n<title>{title}</title>")
 }
 
 test "a page for letter paper on its side is at most 8.5 inches, or 215.9 mm, high" {
-  page = as_html(sheet.read(upright + "paper letter landscape; row upright(5)"))
+  page = html_of(upright + "paper letter landscape; row upright(5)")
   expect page.contains("size: letter landscape") and page.contains(`width="279mm" height="215mm"`)
 }
 
@@ -89,7 +87,7 @@ const words: [u8] = embed "../examples/words.reed"
 
 // Returns how many models, strokes, whole dots and pieces an example has.
 fn tally(example: [u8]) -> List<Int> {
-  image = as_svg(sheet.read(example.utf8_lossy()))
+  image = svg_of(example.utf8_lossy())
   ["model", "guide", "dot", "part-dot"].map(kind => image.count("class=\"{kind}\""))
 }
 
@@ -113,7 +111,7 @@ test "the printed strokes pass through their points, meet at their anchors, and 
 ) {
   (a, b) = (sketched(first), sketched(second))
   width = 1.0 + F64(tenths) / 10.0
-  image = render(
+  image = svg_of(
     written("a", a)
       + written("b", b)
       + `

@@ -5,12 +5,9 @@ import ./drawing
 import ./formats
 import ./measure { Axis }
 import ./pen
+import ./printer { model_of, print }
 import ./sheet
-import ./viewer { Element, distance_to_line, edges, images_in, is_filled }
-
-fn print(source: Str) -> List<Element> {
-  images_in(formats.as_svg(sheet.read(source)))[0].all("page")
-}
+import ./viewer { Element, distance_to_line, edges, is_filled, pages_in }
 
 // A measure as a student sees it.
 data Seen { text: Text, middle: Vector, rings: List<List<Vector>> }
@@ -49,7 +46,7 @@ const two_columns = `
   `
 
 test "the counts of two columns side by side are each nearest their own, with no line" {
-  model = print(two_columns)[0].only("model")
+  model = model_of(two_columns)
   seen = seen_in(model)
   expect seen.map(each => (each.text, each.rings.size)) == [("5", 5), ("7", 7)]
   expect lead(seen, 0, seen[0].middle) > 1.0 and lead(seen, 1, seen[1].middle) > 1.0
@@ -109,7 +106,7 @@ const words: Str = embed "../examples/words.reed"
 
 test "no count strays in the lesson of words, even with a fine pen" {
   fine = sheet.Sheet { ..sheet.read(words), pens: [pen.Pen { width: each(0.3, 0.5, 1, 2.5) }] }
-  for page in images_in(formats.as_svg(fine))[0].all("page") { expect_no_strays(page) }
+  for page in pages_in(formats.as_svg(fine)) { expect_no_strays(page) }
 }
 
 fn Seen.distance_to_outline(self, point: Vector) -> F64 {
@@ -118,7 +115,7 @@ fn Seen.distance_to_outline(self, point: Vector) -> F64 {
 
 test "only a stray is moved, and then to within 10 mm of its dots" (lesson: Lesson) {
   source = lesson.source() + "row s"
-  (read, model) = (sheet.read(source), print(source)[0].only("model"))
+  (read, model) = (sheet.read(source), model_of(source))
   seen = seen_in(model)
   for i, count in drawing.draw(read.rows[0].models[0].figure, read.pens[0]).counts {
     usual = model.origin + count.center
@@ -150,7 +147,7 @@ fn has_room(model: Element, own: Size, point: Vector) -> Bool {
 fn radius(count: Seen) -> F64 { vec2(F64(count.text.size), 1.35).length() }
 
 test "a count is only tied if there's no free place by its own dots" (lesson: Lesson) {
-  model = print(lesson.source() + "row s")[0].only("model")
+  model = model_of(lesson.source() + "row s")
   seen = seen_in(model)
   for i, each in seen {
     if not model.all("tie").any(tie => each.is_tied_by(tie)) { continue }
@@ -165,7 +162,7 @@ test "a count is only tied if there's no free place by its own dots" (lesson: Le
 
 test "a count with no place of its own is tied by a thin, dark line over the other dots" {
   // The five dots are also five of the seven, and the third measure has none.
-  model = print(`
+  model = model_of(`
     stroke s {
       (0, 7); m: (0, 2); (0, 0)
       measure height from start to m shift 1
@@ -173,8 +170,7 @@ test "a count with no place of its own is tied by a thin, dark line over the oth
       measure width from start to end shift 1
     }
     row s
-    `)[0]
-    .only("model")
+    `)
   (seen, tie) = (seen_in(model), model.only("tie"))
   expect seen.map(each => each.is_tied_by(tie)) == [true, false, false]
   expect (tie.get("stroke"), tie.get("stroke-width")) == ("#2b2118", "0.15")

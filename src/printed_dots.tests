@@ -1,10 +1,9 @@
 // The measuring dots on a printed sheet, compared with README.md's rules for them.
 import vectors { vec2 }
 import ./dots { Vector }
-import ./formats
 import ./measure { Axis }
-import ./sheet
-import ./viewer { Element, are_at, edges, images_in, is_at, is_filled }
+import ./printer { model_of, print }
+import ./viewer { Element, are_at, edges, is_at, is_filled }
 
 type Halves = Int where -6 <= it <= 6
 
@@ -20,19 +19,17 @@ fn in_dots(point: (Halves, Halves)) -> Vector { vec2(F64(point.0), F64(point.1))
 
 fn written(point: (Halves, Halves)) -> Text { "({point.0}, {point.1}) / 2" }
 
-fn image_of(source: Str) -> Element { images_in(formats.as_svg(sheet.read(source)))[0] }
-
-fn Lesson.image(self) -> Element {
+fn Lesson.source(self) -> Text {
   lines = @rulers.map(it => {
     "measure {it.axis.name} from {written(it.from)} to {written(it.to)} shift {it.shift} / 2"
   })
 
-  image_of("""
+  """
     pen {@pen / 10}.{@pen % 10} mm; paper A3
     stroke s \{ (0, 0); (0, 1); {lines.join("; ")} }
     figure f \{ draw s at {written(@joint)}; draw s bare }
     row f
-    """)
+    """
 }
 
 // Where one of the stroke's points belongs on the page.
@@ -79,8 +76,7 @@ fn has_corners(element: Element, corners: [Vector]) -> Bool {
 }
 
 test "five dots of a 2 mm pen stand on one another, and reach 14.142 mm" {
-  model = image_of(`pen 2 mm; stroke s { (0, 5); (0, 0); measure height from end to start }; row s`)
-    .only("model")
+  model = model_of(`pen 2 mm; stroke s { (0, 5); (0, 0); measure height from end to start }; row s`)
   tips = [0.0, 2.828, 5.657, 8.485, 11.314, 14.142]
   expect model.all("dot").size == 5
   for i, dot in model.all("dot") {
@@ -91,10 +87,10 @@ test "five dots of a 2 mm pen stand on one another, and reach 14.142 mm" {
 }
 
 test "every measure's dots lie tip to tip along it, at the pen's size" (lesson: Lesson) {
-  image = lesson.image()
-  model = image.only("model")
+  model = model_of(lesson.source())
   expect model.all("measure").size == 3
-  expect image.all("dot").size == lesson.rulers.sum(ruler => ruler.chain().hundredths / 100)
+  expect print(lesson.source()).sum(page => page.all("dot").size)
+    == lesson.rulers.sum(ruler => ruler.chain().hundredths / 100)
   for i, gauge in model.all("measure") {
     chain = lesson.rulers[i].chain()
     (whole, rest) = (chain.hundredths / 100, chain.hundredths % 100)
@@ -109,7 +105,7 @@ test "every measure's dots lie tip to tip along it, at the pen's size" (lesson: 
 test "every measure has its count, and thin lines to the two points that it measures" (
   lesson: Lesson,
 ) {
-  model = lesson.image().only("model")
+  model = model_of(lesson.source())
   counts = model.children.filter(child => child.tag == "text")
   expect counts.size == 3
   for i, ruler in lesson.rulers {
@@ -125,8 +121,7 @@ test "every measure has its count, and thin lines to the two points that it meas
 }
 
 test "a count is printed beside the middle of its dots" {
-  model = image_of(`stroke s { (0, 4); (0, 0); measure height from end to start shift 2 }; row s`)
-    .only("model")
+  model = model_of(`stroke s { (0, 4); (0, 0); measure height from end to start shift 2 }; row s`)
   [count] = model.children.filter(child => child.tag == "text") else panic("one count")
 
   // The dots' right tips are 10.607 mm out, and their middle is 8.485 mm up.
@@ -143,22 +138,19 @@ fn expect_counts_off_the_dots(model: Element) {
 }
 
 test "no count is hidden on a dot" (lesson: Lesson) {
-  expect_counts_off_the_dots(lesson.image().only("model"))
+  expect_counts_off_the_dots(model_of(lesson.source()))
 }
 
 test "a count isn't put inside a wide pen's dot, though it would fit there" {
-  expect_counts_off_the_dots(
-    image_of("""
-      pen {each(6, 10, 25)} mm; paper A3
-      stroke s \{
-        (0, 3); (0, 0)
-        measure height from end to start shift 1
-        measure width from (1, 1.5) to (3, 1.5)
-      }
-      row s
-      """)
-      .only("model")
-  )
+  expect_counts_off_the_dots(model_of("""
+    pen {each(6, 10, 25)} mm; paper A3
+    stroke s \{
+      (0, 3); (0, 0)
+      measure height from end to start shift 1
+      measure width from (1, 1.5) to (3, 1.5)
+    }
+    row s
+    """))
 }
 
 // The color that a model has at a point, apart from its guides and its lines.
@@ -171,7 +163,7 @@ fn color_at(model: Element, point: Vector) -> Text {
 }
 
 test "every whole dot shows all over, whatever else is measured" (lesson: Lesson) {
-  model = lesson.image().only("model")
+  model = model_of(lesson.source())
   for ring in model.all("dot").flat_map(dot => dot.rings()) {
     for corner in ring {
       expect color_at(model, corner.mix(ring[0].mix(ring[2], 0.5), 0.3)) == "#c0392b"
@@ -180,7 +172,7 @@ test "every whole dot shows all over, whatever else is measured" (lesson: Lesson
 }
 
 test "five dots are still five when a shorter measure lies along them" {
-  model = image_of(`
+  model = model_of(`
     stroke s {
       (0, 5); waist: (0, 2.9); (0, 0)
       measure height from end to start shift 2
@@ -188,7 +180,6 @@ test "five dots are still five when a shorter measure lies along them" {
     }
     row s
     `)
-    .only("model")
 
   for up in [0.5, 1.5, 2.5, 3.5, 4.5] {
     expect color_at(model, model.origin + vec2(2.0, -up).scale(4.24264)) == "#c0392b"

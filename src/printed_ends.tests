@@ -1,12 +1,11 @@
 // Joins and measures on a printed sheet, where the teacher has used the names `start` and `end`.
 import vectors { vec2 }
-import ./formats
-import ./sheet
-import ./viewer { are_at, images_in }
+import ./printer { model_of }
+import ./viewer { are_at }
 
 // Checks the points of each stroke, in dots, and the count of the one measure.
 fn expect_model(source: Str, strokes: List<List<(F64, F64)>>, dots: Int) {
-  model = images_in(formats.as_svg(sheet.read("pen 10 mm; paper A5; {source}")))[0].only("model")
+  model = model_of("pen 10 mm; paper A5; {source}")
   routes = model.all("route").flat_map(route => route.trails)
   expect routes.size == strokes.size
   for i, points in strokes {

@@ -1,14 +1,9 @@
 // Where the lines of a printed sheet start, when it has an indent.
 import ./dots { Number }
-import ./formats
+import ./printer { print }
 import ./samples { Sketch, awkward, written }
-import ./sheet
 import ./tokens { Mistake }
-import ./viewer { Element, images_in }
-
-fn print(source: Str) -> List<Element> {
-  images_in(formats.as_svg(sheet.read(source)))[0].all("page")
-}
+import ./viewer { Element }
 
 // A page's lines from the top, each with its models and tracings from the right.
 fn lines_on(page: Element) -> List<List<Element>> {

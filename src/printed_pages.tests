@@ -1,7 +1,6 @@
 // Whole printed pages: which figures are on them, where they stand, and what surrounds them.
 import vectors { vec2 }
-import ./formats
-import ./sheet
+import ./printer { html_of, model_of, print, svg_of }
 import ./tokens { Mistake }
 import ./viewer { Bounds, Element, are_at, images_in }
 
@@ -41,7 +40,7 @@ data Exercise { has_caption: Bool, letters: List<Letter> } where 1 <= letters.si
 data Lesson { stock: Stock, pens: List<Millimeters>, rows: List<Exercise> }
   where 1 <= pens.size <= 2, 1 <= rows.size <= 6
 
-fn Lesson.sheet(self) -> sheet.Sheet {
+fn Lesson.source(self) -> Text {
   var source = "{alphabet}\ntitle \"Meşk\"; paper {@stock.setting}"
   source += "\npen {@pens.map(width => "{width} mm").join(", ")}"
   for i, row in @rows {
@@ -49,10 +48,8 @@ fn Lesson.sheet(self) -> sheet.Sheet {
     source += row.letters.map(letter => letter.name).join(", ")
   }
 
-  sheet.read(source)
+  source
 }
-
-fn Lesson.pages(self) -> List<Element> { images_in(formats.as_svg(@sheet()))[0].all("page") }
 
 // A page's captions, baselines, models and tracings.
 fn contents(page: Element) -> [Element] { page.children[page.children.size - 1].children }
@@ -66,8 +63,7 @@ fn shape_of(figure: Element) -> Text { figure.only("ink").get("d") }
 // Tells a figure's letter by its ink, which is compared with each letter's when it's printed alone.
 fn reading_of(printed: [Element], pen: Millimeters) -> List<Text> {
   shapes = Letter.all.map(letter => {
-    alone = formats.as_svg(sheet.read("{alphabet}\npen {pen} mm; paper A5; row {letter.name}"))
-    shape_of(images_in(alone)[0].only("model"))
+    shape_of(model_of("{alphabet}\npen {pen} mm; paper A5; row {letter.name}"))
   })
 
   printed.flat_map(page => {
@@ -111,7 +107,7 @@ fn expect_rows(reading: [Text], rows: [Exercise]) {
 test "each pen's pages have every row: its caption, its models, and their tracings in turn" (
   lesson: Lesson,
 ) {
-  printed = lesson.pages()
+  printed = print(lesson.source())
   var first = 0
   for pen in lesson.pens {
     count = footer(printed[first])[2].text.trim_prefix("1 / ").to_int() else panic("a first page")
@@ -136,7 +132,7 @@ test "rows run down the pages, and their models from right to left, as they're w
     row "iki" s(15)
     row "üç" s(4)
     `
-  printed = images_in(formats.as_svg(sheet.read(source)))[0].all("page")
+  printed = print(source)
   captions = printed.map(page => contents(page).filter(item => item.tag == "text"))
   expect captions.map(each => each.map(caption => caption.text)) == [["bir"], ["iki", "üç"]]
   expect captions[1][0].number("y") < captions[1][1].number("y")
@@ -147,7 +143,7 @@ test "rows run down the pages, and their models from right to left, as they're w
 }
 
 test "every model and tracing stands on a printed baseline" (lesson: Lesson) {
-  for page in lesson.pages() {
+  for page in print(lesson.source()) {
     baselines = contents(page).flat_map(item => item.trails)
     figures = contents(page).filter(is_figure)
     expect figures.size > 0
@@ -183,7 +179,7 @@ fn expect_whole_and_apart(page: Element) {
 }
 
 test "everything is whole on the paper, and clear of its neighbors" (lesson: Lesson) {
-  for page in lesson.pages() { expect_whole_and_apart(page) }
+  for page in print(lesson.source()) { expect_whole_and_apart(page) }
 }
 
 test "the examples are whole on the paper, and so are a long title and a long caption" {
@@ -195,9 +191,7 @@ test "the examples are whole on the paper, and so are a long title and a long ca
     "{alphabet}\ntitle \"{long}\"; row \"{long}\" tall",
   )
 
-  for page in images_in(formats.as_svg(sheet.read(source)))[0].all("page") {
-    expect_whole_and_apart(page)
-  }
+  for page in print(source) { expect_whole_and_apart(page) }
 }
 
 type Tenths = Int where 0 <= it <= 1000
@@ -220,8 +214,8 @@ test "an indent changes no figure, title or baseline, and leaves everything whol
   lesson: Lesson,
   tenths: Tenths,
 ) {
-  indented = sheet.Sheet { ..lesson.sheet(), indent: sheet.Indent.units(tenths * 10_000) }
-  image = formats.as_svg(indented) catch Mistake { message, .. } {
+  indented = "{lesson.source()}\nindent {tenths / 10}.{tenths % 10} mm"
+  printed = print(indented) catch Mistake { message, .. } {
     // No letter has more than 20 mm right of its edge, or 100 mm left of it.
     if message.contains("more on its right") {
       expect tenths < 80
@@ -232,9 +226,9 @@ test "an indent changes no figure, title or baseline, and leaves everything whol
     return
   }
 
-  (printed, plain) = (images_in(image)[0].all("page"), lesson.pages())
+  plain = print(lesson.source())
   expect figures_on(printed) == figures_on(plain)
-  expect images_in(formats.as_html(indented)).map(markup_in) == printed.map(markup_in)
+  expect images_in(html_of(indented)).map(markup_in) == printed.map(markup_in)
 
   (width, height) = (F64(lesson.stock.width), F64(lesson.stock.height))
   room = Bounds { low: vec2(12.0, 24.0), high: vec2(width, height - 20.0) }
@@ -261,9 +255,9 @@ test "both formats have the same pages, at true size, on every paper" {
   rows = Letter.all.map(letter => Exercise { has_caption: true, letters: [letter, :deep] })
   lesson = Lesson { stock, pens: [6, 3], rows }
   (width, height) = (stock.width, stock.height)
-  web_page = formats.as_html(lesson.sheet())
+  web_page = html_of(lesson.source())
   leaves = images_in(web_page)
-  [image] = images_in(formats.as_svg(lesson.sheet())) else panic("one image")
+  [image] = images_in(svg_of(lesson.source())) else panic("one image")
 
   expect web_page.contains("@page \{ size: {stock.css} }")
   for rule in [`@page { margin: 0 }`, `body { margin: 0 }`, `svg + svg { break-before: page }`] {
@@ -292,7 +286,7 @@ test "a page fits on the paper that it asks for, with less than a millimeter to 
     rows: [Exercise { has_caption: false, letters: [:tall] }],
   }
 
-  web_page = formats.as_html(lesson.sheet())
+  web_page = html_of(lesson.source())
   asked = web_page.cut_text("size: ").1 else panic("a page asks for its paper")
   (name, rest) = asked.cut(' ')
   (short, long) = match name {
@@ -331,7 +325,7 @@ fn paint_of(shape: Element) -> Text {
 
 test "each shape shows against what's under it, with the same lines and figures for every pen" {
   source = `stroke s { (0, 1.5); (0, 0); measure height from end to start shift 1 }; row s`
-  page = images_in(formats.as_svg(sheet.read("pen {each(1, 20)} mm; {source}")))[0].only("page")
+  [page] = print("pen {each(1, 20)} mm; {source}") else panic("one page")
   var paints = shapes_in(page).map(paint_of)
   paints.dedup()
   expect paints == [

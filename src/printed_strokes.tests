@@ -2,11 +2,10 @@
 import vectors { vec2 }
 import ./curve { Knot, Knots }
 import ./dots { Point, Vector }
-import ./formats
 import ./nib
+import ./printer { model_of, print }
 import ./samples { Sketch, Step, written }
-import ./sheet
-import ./viewer { Element, are_at, distance_to_line, edges, images_in, is_at, is_filled }
+import ./viewer { Element, are_at, distance_to_line, edges, is_at, is_filled }
 
 type Place = Int where 0 <= it <= 3
 
@@ -25,12 +24,12 @@ fn Part.knots(self) -> Knots {
 }
 
 // A letter's page, and its strokes as they should lie once they're joined.
-data Print { page: Element, model: Element, strokes: List<Knots>, pen: F64 }
+data Printed { page: Element, model: Element, strokes: List<Knots>, pen: F64 }
 
-fn print(letter: Letter) -> Print {
-  pen = 1.0 + F64(letter.pen) / 10.0
+fn Letter.printed(self) -> Printed {
+  pen = 1.0 + F64(@pen) / 10.0
   var definitions = "", body = "", strokes = List<Knots>()
-  for i, part in letter.parts {
+  for i, part in @parts {
     var knots = part.knots()
     definitions += written("s{i}", knots)
     body += "\npart{i}: draw s{i}"
@@ -47,12 +46,12 @@ fn print(letter: Letter) -> Print {
   }
 
   source = "{definitions}figure f \{{body} }; pen {pen.to_fixed(1)} mm; paper A3 landscape; row f"
-  page = images_in(formats.as_svg(sheet.read(source)))[0].only("page")
-  Print { model: page.only("model"), page, strokes, pen }
+  [page] = print(source) else panic("one page")
+  Printed { model: page.only("model"), page, strokes, pen }
 }
 
 // Where a point in dots belongs, in a model or a tracing.
-fn Print.place(self, figure: Element, point: Vector) -> Vector {
+fn Printed.place(self, figure: Element, point: Vector) -> Vector {
   figure.origin + vec2(point.x, -point.y).scale(@pen * 1.41421356)
 }
 
@@ -66,7 +65,7 @@ fn is_along(offset: Vector, unit: Vector) -> Bool {
 }
 
 test "each dashed route passes through its points, at their headings" (letter: Letter) {
-  printed = print(letter)
+  printed = letter.printed()
   routes = printed.model.all("route")
   expect routes.size == printed.strokes.size
   for s, knots in printed.strokes {
@@ -87,7 +86,7 @@ test "each dashed route passes through its points, at their headings" (letter: L
 }
 
 test "each dashed route stays on the model's ink" (letter: Letter) {
-  model = print(letter).model
+  model = letter.printed().model
   outline = edges(model.only("ink").rings())
   for route in model.all("route").flat_map(each => each.trails) {
     for curve in 0..route.handles.size {
@@ -101,7 +100,7 @@ test "each dashed route stays on the model's ink" (letter: Letter) {
 }
 
 test "the outline meets both tips of the nib, as it's held at each point" (letter: Letter) {
-  printed = print(letter)
+  printed = letter.printed()
   corners = printed.model.only("ink").rings().flat_map(ring => ring)
   for knot in printed.strokes.flat_map(knots => knots) {
     center = printed.place(printed.model, knot.at.vector())
@@ -113,7 +112,7 @@ test "the outline meets both tips of the nib, as it's held at each point" (lette
 
 // nib.tests shows that these polygons cover what the nib swept, and no more.
 test "the model and its tracings have all the ink of every stroke" (letter: Letter) {
-  printed = print(letter)
+  printed = letter.printed()
   swept = printed.strokes.flat_map(knots => nib.ink(nib.sweep(knots)))
   tracings = printed.page.all("tracing")
   expect tracings.size > 0
@@ -129,7 +128,7 @@ test "the model and its tracings have all the ink of every stroke" (letter: Lett
 test "each stroke's number is tied to its start, and its arrow points along its end" (
   letter: Letter,
 ) {
-  printed = print(letter)
+  printed = letter.printed()
   guides = printed.model.all("guide")
   expect guides.size == printed.strokes.size
   for i, guide in guides {
@@ -151,7 +150,7 @@ test "each stroke's number is tied to its start, and its arrow points along its 
 test "numbers of one, two and three digits are in order, and fit their badges" {
   draws = List.filled_by(120, i => "draw s at ({i % 12 * 3}, {i / 12 * 3})").join("; ")
   source = "stroke s \{ (0, 0); (0, -1) }; figure f \{ {draws} }; row f"
-  guides = images_in(formats.as_svg(sheet.read(source)))[0].all("guide")
+  guides = model_of(source).all("guide")
   expect guides.size == 120
   for i, guide in guides {
     number = guide.only("text")

@@ -1,15 +1,13 @@
 // The title and the captions on a printed sheet, in both formats.
-import ./formats
-import ./sheet
+import ./printer { html_of, print }
 import ./viewer { Element, images_in }
 
 const upright = `stroke s { (0, 5); (0, 0) };`
 
 // Returns the title and the captions of a sheet that has one page.
 fn texts_in(source: Str) -> List<Element> {
-  practice = sheet.read(upright + source)
-  page = images_in(formats.as_svg(practice))[0].only("page")
-  expect images_in(formats.as_html(practice)).map(image => image.children) == [page.children]
+  [page] = print(upright + source) else panic("one page")
+  expect images_in(html_of(upright + source)).map(image => image.children) == [page.children]
   rows = page.children[page.children.size - 1]
   (page.children + rows.children).filter(child => child.tag == "text")
 }

@@ -1,12 +1,8 @@
 // Words and lines on a printed sheet, compared with the same strokes set by hand.
 import ./dots { Number }
-import ./formats
+import ./printer { print, svg_of }
 import ./samples { Sketch, Step, awkward, written }
-import ./sheet
 import ./tokens
-import ./viewer { images_in }
-
-fn print(source: Str) -> Text { formats.as_svg(sheet.read(source)) }
 
 const letters = `
   paper A5
@@ -39,12 +35,12 @@ test "a word's dots are numbered after its letters, and no join lands on one" {
     }
     row bina
     `
-  expect print(letters + word) == print(letters + by_hand)
+  expect svg_of(letters + word) == svg_of(letters + by_hand)
 }
 
 test "a mark takes room on the page" {
   figure = "figure f \{ draw elif; draw nokta at {each("(0, 900)", "(-900, 0)")} mark }; row f"
-  expect print(letters + figure) fails tokens.Mistake { message, .. }
+  expect svg_of(letters + figure) fails tokens.Mistake { message, .. }
     and message.contains("'f' needs at least")
 }
 
@@ -53,8 +49,8 @@ test "letters are set by the gaps between their ink" {
   measure = "measure width from a.end to c.end shift -2.5"
   spaced = "a: draw elif; draw tail(3) gap 1; c: draw elif gap 1 / 2"
   by_hand = "a: draw elif; draw tail(3) at (-1.5, -1); c: draw elif at (-5.3, 5)"
-  expect print(shapes + "figure f \{ {spaced}; {measure} }; row f")
-    == print(shapes + "figure f \{ {by_hand}; {measure} }; row f")
+  expect svg_of(shapes + "figure f \{ {spaced}; {measure} }; row f")
+    == svg_of(shapes + "figure f \{ {by_hand}; {measure} }; row f")
 }
 
 test "a negative gap tucks a letter in, and marks don't count toward a gap" {
@@ -72,7 +68,7 @@ test "a negative gap tucks a letter in, and marks don't count toward a gap" {
     }
     row f
     `
-  expect print(letters + spaced) == print(letters + by_hand)
+  expect svg_of(letters + spaced) == svg_of(letters + by_hand)
 }
 
 test "a gap is between the curves, and not their points" {
@@ -82,8 +78,8 @@ test "a gap is between the curves, and not their points" {
     stroke hook { (0, 3) heading left + 10; (0, 0) heading right }
     stroke bow { (0, 2) heading right; (0, -1) heading left };
     `
-  expect print(shapes + `figure f { draw hook; draw bow gap 0.5 }; row f`)
-    == print(shapes + `figure f { draw hook; draw bow at (-3.61, 2) }; row f`)
+  expect svg_of(shapes + `figure f { draw hook; draw bow gap 0.5 }; row f`)
+    == svg_of(shapes + `figure f { draw hook; draw bow at (-3.61, 2) }; row f`)
 }
 
 test "the printed gap is within a fiftieth of a dot with any pen, and no letter is lifted or bent" (
@@ -94,8 +90,8 @@ test "the printed gap is within a fiftieth of a dot with any pen, and no letter 
   (first, second) = (awkward(sketches[0]), awkward(sketches[1]))
   figure =
     "figure f \{ draw a; draw b gap {thirds} / 3 }; pen {pen} mm; paper A3 landscape; row f, b"
-  images = images_in(print(written("a", first) + written("b", second) + figure))
-  [word, alone] = images[0].all("model") else panic("two models")
+  printed = print(written("a", first) + written("b", second) + figure)
+  [word, alone] = printed.flat_map(page => page.all("model")) else panic("two models")
 
   // The second letter's polygons come last.
   (rings, own_rings) = (word.only("ink").rings(), alone.only("ink").rings())
@@ -126,12 +122,12 @@ const ba = `
   `
 
 test "each model is stretched by one value for every pen, and a tie takes the smallest" {
-  expect print(letters + ba + "row ba(stretch: 3 to 12) width 9.37, under(2 to 8) width 6.55")
-    == print(letters + ba + "row ba(7.3), under(3)")
+  expect svg_of(letters + ba + "row ba(stretch: 3 to 12) width 9.37, under(2 to 8) width 6.55")
+    == svg_of(letters + ba + "row ba(7.3), under(3)")
 }
 
 test "only the value that's chosen has to fit the paper" {
-  expect print(letters + ba + "row ba(1 to 101) width 9") == print(letters + ba + "row ba(7)")
+  expect svg_of(letters + ba + "row ba(1 to 101) width 9") == svg_of(letters + ba + "row ba(7)")
 }
 
 test "gap, mark, to and width still work as names" {
@@ -156,14 +152,14 @@ test "gap, mark, to and width still work as names" {
     }
     row f
     `
-  expect print(letters + shapes + named) == print(letters + shapes + by_hand)
+  expect svg_of(letters + shapes + named) == svg_of(letters + shapes + by_hand)
 }
 
 const lesson: Str = embed "../examples/lines.reed"
 
 // None of its marks reaches past its body, so all the ink can be measured.
 test "the example's two lines are printed 40 dots wide, to within one step of their keşide" {
-  models = images_in(print(lesson))[0].all("model")
+  models = print(lesson).flat_map(page => page.all("model"))
   expect models.size == 2
   for model in models {
     xs = model.only("ink").rings().flat_map(ring => ring.map(point => point.x)).sorted_by(x => x)

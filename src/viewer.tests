@@ -43,6 +43,9 @@ pub fn images_in(document: Str) -> List<Element> {
   whole.children
 }
 
+// Returns the pages of an image.
+pub fn pages_in(image: Str) -> List<Element> { images_in(image)[0].all("page") }
+
 fn close(edit open: List<Element>, name: Str) {
   element = open.pop() else panic("nothing is open")
   if element.tag != name { panic("an end tag doesn't match") }
