@@ -1,3 +1,5 @@
+import ./blame { mistake_in }
+
 fn evaluate(source: Str) -> Value {
   sheet: Map<Text, Value> = Map.of_pairs([("height", Value.number(7)), ("gap", Value.number(1))])
   var scope = Scope { sheet }, input = tokens.read(source)
@@ -6,11 +8,6 @@ fn evaluate(source: Str) -> Value {
   expression = parse(edit input)
   expect input.is_at_end()
   scope.value(expression)
-}
-
-fn mistake_in(source: Str) -> Text {
-  _ = evaluate(source) catch mistake { return "{mistake.at}: {mistake.message}" }
-  "no mistake"
 }
 
 test "numbers follow the usual precedence" {
@@ -27,15 +24,17 @@ test "points are added, scaled and taken apart" {
 }
 
 test "a mistake is pointed out where it is" {
-  expect mistake_in("1 + (2, 3)") == "2: can't work out a number + a point"
-  expect mistake_in("(1, body)") == "4: expected a number, but this is a part"
-  expect mistake_in("1 + hieght") == "4: nothing above is named 'hieght'"
-  expect mistake_in("body.top") == "5: there's no point named 'top', only end"
-  expect mistake_in("gap.x") == "4: a number has no 'x'"
-  expect mistake_in("1 / (gap - 2)") == "2: this divides by zero"
-  expect mistake_in("9999 + 2") == "5: this goes outside the range -10000 to 10000"
-  expect mistake_in("(1, 2") == "5: expected ')', but found the end of the file"
-  expect mistake_in(each("(", "-").repeat(1000)) == "0: this is nested too deeply"
+  expect mistake_in("1 + (2, 3)", evaluate) == "+ (2, 3): can't work out a number + a point"
+  expect mistake_in("(1, body)", evaluate) == "body): expected a number, but this is a part"
+  expect mistake_in("1 + hieght", evaluate) == "hieght: nothing above is named 'hieght'"
+  expect mistake_in("body.top", evaluate) == "top: there's no point named 'top', only end"
+  expect mistake_in("gap.x", evaluate) == "x: a number has no 'x'"
+  expect mistake_in("1 / (gap - 2)", evaluate) == "/ (gap - 2): this divides by zero"
+  expect mistake_in("9999 + 2", evaluate) == "+ 2: this goes outside the range -10000 to 10000"
+  expect mistake_in("(1, 2", evaluate) == ": expected ')', but found the end of the file"
+
+  deep = each("(", "-").repeat(1000)
+  expect mistake_in(deep, evaluate) == "{deep}: this is nested too deeply"
 }
 
 test "a long chain doesn't count as nesting" {

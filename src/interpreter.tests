@@ -1,3 +1,4 @@
+import ./blame { mistake_in }
 import ./edges
 import ./samples { Step, knot }
 
@@ -10,15 +11,6 @@ fn run(source: Str) -> Figure {
   }
 
   library.draw(syntax.parse_call(edit input))
-}
-
-// Returns the message, after the first characters of what it points to.
-fn mistake_in(source: Str) -> Text {
-  _ = run(source) catch mistake {
-    return "{source[mistake.at..].first_bytes(6)}: {mistake.message}"
-  }
-
-  "no mistake"
 }
 
 const bar = `
@@ -116,7 +108,7 @@ test "a number or a part that's named start or end keeps its name, and doesn't m
   expect figure.measures.map(each => each.to) == [Point { x: 3, y: 3 }]
 
   // A measure that takes it for the anchor is refused.
-  expect mistake_in(bar + "figure f \{ {body}; measure length from start to end }; f")
+  expect mistake_in(bar + "figure f \{ {body}; measure length from start to end }; f", run)
     .contains("expected a point")
 }
 
@@ -127,32 +119,38 @@ test "a name hides a direction" {
 test "an angle is from -360 to 360" {
   setting = each("nib", "heading")
   (sign, source) = (each("", "-"), "stroke s(a) \{ (0, 0) {setting} a; (1, 0) };")
-  expect mistake_in(source + "s({sign}360)") == "no mistake"
-  expect mistake_in(source + "s({sign}360.00001)").ends_with("an angle is from -360 to 360")
+  expect mistake_in(source + "s({sign}360)", run) == "no mistake"
+  expect mistake_in(source + "s({sign}360.00001)", run).ends_with("an angle is from -360 to 360")
 }
 
 test "a name has to come before its use, but only in a definition that's run" {
   early = `stroke early { (0, 0); (n, 0); let n = 1 };`
-  expect mistake_in(early + "early") == "n, 0);: nothing above is named 'n'"
-  expect mistake_in(early + bar + "bar(1)") == "no mistake"
+  expect mistake_in(early + "early", run) == "n, 0); let n = 1 };early: nothing above is named 'n'"
+  expect mistake_in(early + bar + "bar(1)", run) == "no mistake"
 }
 
 test "a wrong call is pointed out" {
-  expect mistake_in(bar + "bat(1)") == "bat(1): no stroke or figure is named 'bat'"
-  expect mistake_in(bar + "bar") == "bar: 'bar' needs its 'length'"
-  expect mistake_in(bar + "bar(1, 2, 3)") == "3): 'bar' takes 2 values"
-  expect mistake_in(bar + "bar(size: 1)") == "size: : 'bar' has no parameter 'size'"
-  expect mistake_in(bar + "bar(1, length: 2)") == "length: 'length' is given twice"
-  expect mistake_in(`stroke s(a, a) { (0, 0) }; s(1)`) == "a) \{ (: 'a' is already defined"
-  expect mistake_in(bar + bar + "bar(1)") == "bar(le: 'bar' is already defined"
+  expect mistake_in(bar + "bat(1)", run) == "bat(1): no stroke or figure is named 'bat'"
+  expect mistake_in(bar + "bar", run) == "bar: 'bar' needs its 'length'"
+  expect mistake_in(bar + "bar(1, 2, 3)", run) == "3): 'bar' takes 2 values"
+  expect mistake_in(bar + "bar(size: 1)", run) == "size: 1): 'bar' has no parameter 'size'"
+  expect mistake_in(bar + "bar(1, length: 2)", run) == "length: 2): 'length' is given twice"
+  expect mistake_in(`stroke s(a, a) { (0, 0) }; s(1)`, run)
+    == "a) \{ (0, 0) }; s(1): 'a' is already defined"
+  expect mistake_in(bar + bar + "bar(1)", run)
+    == "bar(length, rise = length / 10) \{: 'bar' is already defined"
 }
 
 test "a stroke that can't be drawn is pointed out" {
-  expect mistake_in(bar + "bar(0)") == "(-leng: this point is the same as the one before it"
-  expect mistake_in(`stroke s { (0, 0) }; s`) == `s { (0: 's' needs at least two points`
-  expect mistake_in(`stroke s { (0, 0) touch 2 }; s`) == "2 }; s: a touch is from 0 to 1"
-  expect mistake_in(`stroke s { (0, 0) nib 361 }; s`) == "361 };: an angle is from -360 to 360"
-  expect mistake_in(`stroke s { a: (0, 0); a: (1, 1) }; s`) == "a: (1,: 'a' is already defined"
+  expect mistake_in(bar + "bar(0)", run)
+    == "(-length, rise): this point is the same as the one before it"
+  expect mistake_in(`stroke s { (0, 0) }; s`, run)
+    == `s { (0, 0) }; s: 's' needs at least two points`
+  expect mistake_in(`stroke s { (0, 0) touch 2 }; s`, run) == "2 }; s: a touch is from 0 to 1"
+  expect mistake_in(`stroke s { (0, 0) nib 361 }; s`, run)
+    == "361 }; s: an angle is from -360 to 360"
+  expect mistake_in(`stroke s { a: (0, 0); a: (1, 1) }; s`, run)
+    == "a: (1, 1) }; s: 'a' is already defined"
 }
 
 const word = `
@@ -181,15 +179,15 @@ test "parts meet at their anchors, in the order that they're written" {
 }
 
 test "a figure that can't be drawn is pointed out" {
-  expect mistake_in(`figure f {}; f`) == `f {}; : 'f' needs something to draw`
-  expect mistake_in(`figure f { (0, 0) }; f`)
-    == "(0, 0): expected draw, measure, let or a label, but found '('"
-  expect mistake_in(`figure f { draw g }; figure g { draw f }; f`)
+  expect mistake_in(`figure f {}; f`, run) == `f {}; f: 'f' needs something to draw`
+  expect mistake_in(`figure f { (0, 0) }; f`, run)
+    == "(0, 0) }; f: expected draw, measure, let or a label, but found '('"
+  expect mistake_in(`figure f { draw g }; figure g { draw f }; f`, run)
     == "f }; f: 'f' is drawn inside itself"
-  expect mistake_in(bar + `figure f { draw bar(1) with top at (0, 0) }; f`)
-    == "top at: there's no point named 'top', only tip, start, end"
-  expect mistake_in(bar + `figure f { draw bar(9) at (-9999, 0) }; f`)
-    == "(-9999: this goes outside the range -10000 to 10000"
+  expect mistake_in(bar + `figure f { draw bar(1) with top at (0, 0) }; f`, run)
+    == "top at (0, 0) }; f: there's no point named 'top', only tip, start, end"
+  expect mistake_in(bar + `figure f { draw bar(9) at (-9999, 0) }; f`, run)
+    == "(-9999, 0) }; f: this goes outside the range -10000 to 10000"
 }
 
 test "a mistake lists the calls that led to it" {
@@ -246,10 +244,10 @@ fn tower(levels: Int, copies: Int) -> Text {
 
 test "a figure can't grow without bound" {
   expect run(tower(1, 999)).strokes().size == 999
-  expect mistake_in(tower(1, 1000)).ends_with("'f1' needs at most 999 strokes")
-  expect mistake_in(tower(60, 2)).ends_with("'f10' needs at most 999 strokes")
+  expect mistake_in(tower(1, 1000), run).ends_with("'f1' needs at most 999 strokes")
+  expect mistake_in(tower(60, 2), run).ends_with("'f10' needs at most 999 strokes")
   expect run(tower(98, 1)).strokes().size == 1
-  expect mistake_in(tower(99, 1)).ends_with("figures can be nested at most 100 deep")
+  expect mistake_in(tower(99, 1), run).ends_with("figures can be nested at most 100 deep")
 }
 
 // `s(n)` starts at x = n, so that a test can tell the strokes apart.
@@ -275,8 +273,8 @@ test "`mark` goes before or after `bare`, and only once" {
   (words, measures) = each(("mark", 2), ("mark bare", 1), ("bare mark", 1))
   figure = run(numbered + "figure f \{ draw s(0) at (1, 0) {words}; draw s(2) }; f")
   expect numbers(figure.strokes()) == "2 1" and figure.measures.size == measures
-  expect mistake_in(numbered + "figure f \{ draw s(1) {words} mark }; f")
-    == "mark }: expected the end of the line, but found 'mark'"
+  expect mistake_in(numbered + "figure f \{ draw s(1) {words} mark }; f", run)
+    == "mark }; f: expected the end of the line, but found 'mark'"
 }
 
 test "the pen's ends are the body's, unless the teacher names others" {
@@ -289,15 +287,17 @@ test "the pen's ends are the body's, unless the teacher names others" {
 }
 
 test "a figure needs a body, even if it's only drawn as a mark" {
-  signs = `figure signs { draw s(1) mark }; figure f { draw s(2); draw signs mark };`
-  expect mistake_in(numbered + signs + each("signs", "f"))
-    == "signs : 'signs' needs a stroke that isn't a mark"
+  signs = `figure signs { draw s(1) mark }`
+  expect mistake_in(
+    "{numbered}{signs}\nfigure f \{ draw s(2); draw signs mark }; {each("signs", "f")}",
+    run,
+  ) == "signs \{ draw s(1) mark }: 'signs' needs a stroke that isn't a mark"
 }
 
 test "marks count toward a figure's strokes" {
   source = numbered + "figure f \{ draw s(0); {"draw s(1) mark;".repeat(998)}"
   expect run(source + "}; f").strokes().size == 999
-  expect mistake_in(source + "draw s(1) mark }; f").ends_with("'f' needs at most 999 strokes")
+  expect mistake_in(source + "draw s(1) mark }; f", run).ends_with("'f' needs at most 999 strokes")
 }
 
 // With this nib, the ink of `post` reaches a quarter of a dot to each side of its x.
@@ -336,19 +336,19 @@ test "a gap that can't be set is pointed out" {
   both = "a part can't have 'gap' together with 'at' or 'with'"
   no_body = "a gap needs a stroke before it that isn't a mark"
   too_far = "this goes outside the range -10000 to 10000"
-  (lines, expected) = each(
-    ("draw post; draw post gap 1 at (0, 0)", "at (0,: {both}"),
-    ("draw post; draw post gap 1 with top at (0, 0)", "with t: {both}"),
-    ("draw post; draw post at (0, 0) gap 1", "gap 1 : {both}"),
-    ("draw post; draw post with top at (0, 0) gap 1", "gap 1 : {both}"),
-    ("draw post gap 1", "1 }; f: {no_body}"),
-    ("draw post mark; draw post gap 1", "1 }; f: {no_body}"),
-    ("draw post; draw post gap (1, 0)", "(1, 0): expected a number, but this is a point"),
-    ("draw post; draw post gap 10000", "10000 : {too_far}"),
-    ("draw post; draw flagged gap 9999", "9999 }: {too_far}"),
+  (before, rest, message) = each(
+    ("draw post; draw post gap 1", "at (0, 0)", both),
+    ("draw post; draw post gap 1", "with top at (0, 0)", both),
+    ("draw post; draw post at (0, 0)", "gap 1", both),
+    ("draw post; draw post with top at (0, 0)", "gap 1", both),
+    ("draw post gap", "1", no_body),
+    ("draw post mark; draw post gap", "1", no_body),
+    ("draw post; draw post gap", "(1, 0)", "expected a number, but this is a point"),
+    ("draw post; draw post gap", "10000", too_far),
+    ("draw post; draw flagged gap", "9999", too_far),
   )
 
-  expect mistake_in(post + "figure f \{ {lines} }; f") == expected
+  expect mistake_in(post + "figure f \{ {before} {rest} }; f", run) == "{rest} }; f: {message}"
 }
 
 type Placing = where_it_is | at(Step) | gap(Step)

@@ -1,6 +1,6 @@
+import ./blame { mistake_in }
 import ./printer { html_of, svg_of }
 import ./samples { Sketch, Step, sketched, written }
-import ./tokens
 
 const upright = `
   stroke upright(height) {
@@ -8,11 +8,6 @@ const upright = `
     measure height from end to start shift 1.5
   };
   `
-
-fn mistake_in(source: Str) -> Text {
-  _ = svg_of(upright + source) catch mistake { return mistake.message }
-  "no mistake"
-}
 
 test "a length of n dots is printed with n dots, whatever the pen" {
   (n, width) = (each(1..=12), each("0.1", "1.7", "5"))
@@ -41,26 +36,25 @@ test "a title or a caption can't break the image" {
 }
 
 test "a figure that's too large is refused, and not shrunk" {
-  expect mistake_in("pen 10 mm; row upright(16.7)") == "no mistake"
-  expect mistake_in(`pen 10 mm; row "Elif" upright(16.7)`)
-    == "with a 10 mm pen, 'upright' needs at least 41 by 259 mm, but the paper has room for 186 by 253"
-  expect mistake_in("row upright(10000)")
-    == "with a 3 mm pen, 'upright' needs at least 8 by 42428 mm, but the paper has room for 186 by 253"
+  expect mistake_in(upright + "pen 10 mm; row upright(16.7)", svg_of) == "no mistake"
+  expect mistake_in(upright + `pen 10 mm; row "Elif" upright(16.7)`, svg_of)
+    == "upright(16.7): with a 10 mm pen, 'upright' needs at least 41 by 259 mm, but the paper has room for 186 by 253"
+  expect mistake_in(upright + "row upright(10000)", svg_of)
+    == "upright(10000): with a 3 mm pen, 'upright' needs at least 8 by 42428 mm, but the paper has room for 186 by 253"
 }
 
 test "the call that's too large is the one that's pointed out" {
   // The first is refused when it's laid out, and the second before it's drawn.
   call = each("upright(17.5)", "upright(99)")
   source = upright + "pen 10 mm; row upright(1), upright(2); row upright(3), {call}, upright(4)"
-  expect svg_of(source) fails tokens.Mistake { .. }
-  _ = svg_of(source) catch mistake { expect source[mistake.at..].starts_with(call) }
+  expect mistake_in(source, svg_of).starts_with("{call}, upright(4): ")
 }
 
 test "a figure can take the whole width between the margins" {
   // Its number is above its middle, and a dot of this pen is 1.414 mm.
   hook = `pen 1 mm; stroke s(x) { (9, 9) nib 90; (0, 0) corner; (x, 0) };`
-  expect mistake_in(hook + "row s(130.4)") == "no mistake"
-  expect mistake_in(hook + "row s(130.5)").contains("needs at least 187 by")
+  expect mistake_in(hook + "row s(130.4)", svg_of) == "no mistake"
+  expect mistake_in(hook + "row s(130.5)", svg_of).contains("needs at least 187 by")
 }
 
 test "a web page has an image for each piece of paper" {

@@ -1,4 +1,5 @@
 // Where the lines of a printed sheet start, when it has an indent.
+import ./blame { mistake_in }
 import ./dots { Number }
 import ./printer { print }
 import ./samples { Sketch, awkward, written }
@@ -73,15 +74,9 @@ test "an indent can come last, isn't rounded, and is the same for each pen" {
   ]
 }
 
-// The message, after the source from the place that it points to.
-fn mistake_in(source: Str) -> Text {
-  _ = print(source) catch Mistake { at, message, .. } { return "{source[at..]}: {message}" }
-  "no mistake"
-}
-
 test "a figure that an indent would push past the left margin is refused" {
   expect places(small + bar + "indent 72 mm; row bar(7)") == ["model(52,10)", "tracing(52,27)"]
-  expect mistake_in(small + bar + "indent 72.1 mm; row bar(1), bar(7)")
+  expect mistake_in(small + bar + "indent 72.1 mm; row bar(1), bar(7)", print)
     == "bar(7): with a 5 mm pen and an indent of 72.1 mm, 'bar' needs at least 125 by 11 mm, "
       + "but the paper has room for 124 by 166"
 }
@@ -89,14 +84,14 @@ test "a figure that an indent would push past the left margin is refused" {
 test "a figure that's far too wide is told a width that counts the indent" {
   source = `indent 100 mm; stroke s { (0, 1); (-47, 1) }; row s`
   needs = "s: with a 3 mm pen and an indent of 100 mm, 's' needs at least"
-  expect mistake_in(source) == "{needs} 300 by 6 mm, but the paper has room for 186 by 253"
-  expect mistake_in("paper A4 landscape; {source}").starts_with("{needs} 302 by")
-  expect mistake_in("paper A3 landscape; {source}") == "no mistake"
+  expect mistake_in(source, print) == "{needs} 300 by 6 mm, but the paper has room for 186 by 253"
+  expect mistake_in("paper A4 landscape; {source}", print).starts_with("{needs} 302 by")
+  expect mistake_in("paper A3 landscape; {source}", print) == "no mistake"
 }
 
 test "a mark that's far off the right of the paper isn't blamed on the paper's width" {
   figure = small + bar + "figure f \{ draw bar(1); draw bar(1) at (40, 3) mark };"
-  expect mistake_in(figure + "indent 10 mm; row f")
+  expect mistake_in(figure + "indent 10 mm; row f", print)
     == "f: with a 5 mm pen and an indent of 10 mm, 'f' needs 262 mm more on its right than the paper has"
 }
 
@@ -120,8 +115,8 @@ test "a mark or a measure can stand in the right margin, but is refused if it's 
     each(("draw bar(1) at (2, 3) mark", 10), ("measure height from (0, 0) to (0, 1) shift 2", 10))
 
   figure = small + bar + "figure f \{ draw bar(1); {extra} };"
-  expect mistake_in(figure + "indent {excess} mm; row f") == "no mistake"
-  expect mistake_in(figure + "indent 0 mm; row f")
+  expect mistake_in(figure + "indent {excess} mm; row f", print) == "no mistake"
+  expect mistake_in(figure + "indent 0 mm; row f", print)
     == "f: with a 5 mm pen and an indent of 0 mm, 'f' needs {excess} mm more on its right than the paper has"
 }
 
@@ -161,7 +156,7 @@ test "every line's ink starts within a tenth of a millimeter of the indent, with
     } else {
       // A curve can be too tall for the paper, and then it needs the same height with no indent.
       height = message.cut_text(" by ").1 else panic("it needs room")
-      expect mistake_in(plain).ends_with(" by {height}")
+      expect mistake_in(plain, print).ends_with(" by {height}")
     }
 
     return
@@ -201,7 +196,7 @@ test "a refusal's width counts the indent and the body, and no more, on every pa
   // An upright nib's ink ends at its points, and a figure's room is up to 2.5 mm more than that.
   takes = F64(banner.indent) / 100.0 + F64(length * pen) * 1.41421356
   for (paper, room) in [("A5", 124.0), ("A4", 186.0), ("A4 landscape", 273.0), ("A3", 273.0)] {
-    message = mistake_in("paper {paper}; {source}")
+    message = mistake_in("paper {paper}; {source}", print)
     if message.cut_text("needs at least ").1 is some(need) {
       width = need.cut(' ').0.to_float() else panic("it gives a width")
       expect takes <= width <= takes + 2.5

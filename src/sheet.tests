@@ -1,9 +1,6 @@
-const bar = `stroke bar(length = unit) { (0, 0); (length, 0) }; let unit = 2;`
+import ./blame { mistake_in }
 
-fn mistake_in(source: Str) -> Text {
-  _ = read(source) catch mistake { return "{mistake.at}: {mistake.message}" }
-  "no mistake"
-}
+const bar = `stroke bar(length = unit) { (0, 0); (length, 0) }; let unit = 2;`
 
 test "a sheet has its settings and its rows" {
   sheet = read(
@@ -38,26 +35,31 @@ test "the settings can be left out" {
 }
 
 test "a wrong setting is pointed out" {
-  expect mistake_in("pen 2,5 mm") == "5: expected 'mm', but found ','"
-  expect mistake_in("pen {each("0", "50.1")} mm") == "4: a pen is from 0.1 to 50 mm wide"
-  expect mistake_in("nib 1; nib 2") == "7: 'nib' is given twice"
-  expect mistake_in("paper B5") == "6: expected A3, A4, A5 or letter, but found 'B5'"
-  expect mistake_in("row a b") == "6: expected the end of the line, but found 'b'"
-  expect mistake_in("") == "0: there's nothing to draw: add a line such as 'row elif'"
+  expect mistake_in("pen 2,5 mm", read) == ",5 mm: expected 'mm', but found ','"
+  width = each("0", "50.1")
+  expect mistake_in("pen {width} mm", read) == "{width} mm: a pen is from 0.1 to 50 mm wide"
+  expect mistake_in("nib 1; nib 2", read) == "nib 2: 'nib' is given twice"
+  expect mistake_in("paper B5", read) == "B5: expected A3, A4, A5 or letter, but found 'B5'"
+  expect mistake_in("row a b", read) == "b: expected the end of the line, but found 'b'"
+  expect mistake_in("", read) == ": there's nothing to draw: add a line such as 'row elif'"
 }
 
 test "an indent is a plain number from 0 to 100 with its mm, given once at the top level" {
-  expect mistake_in("{bar} row bar; indent {each("0 mm", "100 mm", "0.00001mm")}") == "no mistake"
-  expect mistake_in("indent 100.00001 mm") == "7: an indent is from 0 to 100 mm"
-  expect mistake_in("indent -1 mm") == "7: expected a distance, such as 15 mm, but found '-'"
-  expect mistake_in("indent a mm") == "7: expected a distance, such as 15 mm, but found 'a'"
-  expect mistake_in("indent 1 + 2 mm") == "9: expected 'mm', but found '+'"
-  expect mistake_in("indent 1,5 mm") == "8: expected 'mm', but found ','"
-  expect mistake_in("indent 1 cm") == "9: expected 'mm', but found 'cm'"
-  expect mistake_in("indent 1 mm, 2 mm") == "11: expected the end of the line, but found ','"
-  expect mistake_in("indent 0 mm; indent 0 mm") == "13: 'indent' is given twice"
-  expect mistake_in("stroke s \{ indent 1 mm }").starts_with("18: expected")
-  expect mistake_in("figure f \{ indent 1 mm }").starts_with("11: expected")
+  expect mistake_in("{bar} row bar; indent {each("0 mm", "100 mm", "0.00001mm")}", read)
+    == "no mistake"
+  expect mistake_in("indent 100.00001 mm", read) == "100.00001 mm: an indent is from 0 to 100 mm"
+  expect mistake_in("indent -1 mm", read)
+    == "-1 mm: expected a distance, such as 15 mm, but found '-'"
+  expect mistake_in("indent a mm", read)
+    == "a mm: expected a distance, such as 15 mm, but found 'a'"
+  expect mistake_in("indent 1 + 2 mm", read) == "+ 2 mm: expected 'mm', but found '+'"
+  expect mistake_in("indent 1,5 mm", read) == ",5 mm: expected 'mm', but found ','"
+  expect mistake_in("indent 1 cm", read) == "cm: expected 'mm', but found 'cm'"
+  expect mistake_in("indent 1 mm, 2 mm", read)
+    == ", 2 mm: expected the end of the line, but found ','"
+  expect mistake_in("indent 0 mm; indent 0 mm", read) == "indent 0 mm: 'indent' is given twice"
+  expect mistake_in("stroke s \{ indent 1 mm }", read).starts_with("1 mm }: expected")
+  expect mistake_in("figure f \{ indent 1 mm }", read).starts_with("indent 1 mm }: expected")
 }
 
 test "indent still works as a name" {
@@ -69,8 +71,8 @@ test "indent still works as a name" {
 }
 
 test "a point that's written with a decimal comma and a semicolon isn't taken for another point" {
-  expect mistake_in(`stroke s { (0, 0); (1,5; -2) }; row s`)
-    == "23: expected ')', but found the end of the line"
+  expect mistake_in(`stroke s { (0, 0); (1,5; -2) }; row s`, read)
+    == "; -2) }; row s: expected ')', but found the end of the line"
 }
 
 test "a comment doesn't hide the point on the next line" {
@@ -80,7 +82,7 @@ test "a comment doesn't hide the point on the next line" {
 
 test "a name can have the non-joiner of Ottoman spelling, or a direction mark before its digit" {
   name = each("كشيده\u{200c}لى", "ب\u{200e}2")
-  expect mistake_in("stroke {name} \{ (0, 0); (1, 1) }; row {name}") == "no mistake"
+  expect mistake_in("stroke {name} \{ (0, 0); (1, 1) }; row {name}", read) == "no mistake"
 }
 
 // `line(n)` is n + 0.5 dots wide.
@@ -126,15 +128,16 @@ test "a stretch that can't be made is pointed out" {
     ("line(1); let n = 3 to 5", "to 5", "expected the end of the line, but found 'to'"),
   )
 
-  source = "{line}\nrow line(1),\n{row}"
-  expect mistake_in(source) == "{source.cut_text(place).0.size}: {message}"
+  rest = row[row.cut_text(place).0.size..]
+  expect mistake_in("{line}\nrow line(1),\n{row}", read) == "{rest}: {message}"
 }
 
 test "a mistake at any value is reported as usual, even far from the best one" {
   source = line + "figure f(n) \{ draw line(n); draw line(8 - n) };"
-  expect read(source + "row f(5 to 9) width 6") fails Mistake { at, message, calls, trial }
+  stretched = source + "\nrow f(5 to 9) width 6"
+  expect mistake_in(stretched, read) == mistake_in(source + "\nrow f(8)", read)
+  expect read(stretched) fails Mistake { calls, trial, .. }
     and trial?.value == 8
-    and "{at}: {message}" == mistake_in(source + "row f(8)")
     and calls.map(call => call.text) == ["line", "f"]
 }
 
@@ -169,7 +172,7 @@ test "a comma between a call's values is a mistake just if it has a digit on eac
             and message.contains("1.5")
             and message.contains("1, 5")
         } else {
-          expect mistake_in(source) == "no mistake"
+          expect mistake_in(source, read) == "no mistake"
         }
       }
     }
@@ -177,6 +180,6 @@ test "a comma between a call's values is a mistake just if it has a digit on eac
 }
 
 test "a range's ends can't have a decimal comma either" {
-  (row, place) = each(("line(1,5 to 3) width 3", 6), ("line(1 to 3,5) width 3", 11))
-  expect mistake_in("row {row}").starts_with("{4 + place}: a comma between digits")
+  (before, rest) = each(("line(1", ",5 to 3) width 3"), ("line(1 to 3", ",5) width 3"))
+  expect mistake_in("row {before}{rest}", read).starts_with("{rest}: a comma between digits")
 }

@@ -1,11 +1,8 @@
+import ./blame { mistake_in }
+
 fn parse(source: Str) -> Definition {
   var input = tokens.read(source)
   parse_definition(edit input, :stroke)
-}
-
-fn mistake_in(source: Str) -> Text {
-  _ = parse(source) catch mistake { return "{mistake.at}: {mistake.message}" }
-  "no mistake"
 }
 
 test "a stroke has parameters, points and measures" {
@@ -27,12 +24,13 @@ test "a stroke has parameters, points and measures" {
 }
 
 test "a line that makes no sense is pointed out" {
-  expect mistake_in("a \{ (0, 0)\n") == "0: 'a' has no closing '}'"
-  expect mistake_in("a(x y) \{}") == "4: expected ',' or ')', but found 'y'"
-  expect mistake_in("a \{ (0, 0) (1, 1) }") == "11: expected the end of the line, but found '('"
-  expect mistake_in("a \{ (0, 0) nib 1 nib 2 }") == "17: 'nib' is given twice"
-  expect mistake_in("a \{ (0, 0) angle 1 }")
-    == "11: expected heading, nib, touch or corner, but found 'angle'"
-  expect mistake_in("a \{ measure from a to b }")
-    == "12: expected height, width or length, but found 'from'"
+  expect mistake_in("a \{ (0, 0)\n", parse) == "a \{ (0, 0): 'a' has no closing '}'"
+  expect mistake_in("a(x y) \{}", parse) == "y) \{}: expected ',' or ')', but found 'y'"
+  expect mistake_in("a \{ (0, 0) (1, 1) }", parse)
+    == "(1, 1) }: expected the end of the line, but found '('"
+  expect mistake_in("a \{ (0, 0) nib 1 nib 2 }", parse) == "nib 2 }: 'nib' is given twice"
+  expect mistake_in("a \{ (0, 0) angle 1 }", parse)
+    == "angle 1 }: expected heading, nib, touch or corner, but found 'angle'"
+  expect mistake_in("a \{ measure from a to b }", parse)
+    == "from a to b }: expected height, width or length, but found 'from'"
 }

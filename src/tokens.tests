@@ -1,3 +1,5 @@
+import ./blame { mistake_in }
+
 fn kinds(source: Str) -> List<Kind> { read(source).all.map(token => token.kind) }
 
 test "each kind of token is read, and comments are skipped" {
@@ -21,16 +23,12 @@ test "a line goes on inside parentheses and after a comma" {
   expect kinds("(1\n),\n\n2") == kinds("(1), 2")
 }
 
-fn mistake_in(source: Str) -> Text {
-  _ = read(source) catch mistake { return "{mistake.at}: {mistake.message}" }
-  "no mistake"
-}
-
 test "what can't be read is pointed out" {
-  expect mistake_in("a \"b\nc\"") == "2: this quote isn't closed"
-  expect mistake_in("a ?") == "2: unexpected character '?'"
-  expect mistake_in(each("1.", "1.000001")) == "0: write 1 to 5 digits after a decimal point"
-  expect mistake_in(each("10000.1", "9".repeat(30))) == "0: a number can be at most 10000"
+  expect mistake_in("a \"b\nc\"", read) == "\"b: this quote isn't closed"
+  expect mistake_in("a ?", read) == "?: unexpected character '?'"
+  (odd, huge) = (each("1.", "1.000001"), each("10000.1", "9".repeat(30)))
+  expect mistake_in(odd, read) == "{odd}: write 1 to 5 digits after a decimal point"
+  expect mistake_in(huge, read) == "{huge}: a number can be at most 10000"
 }
 
 test "a label is only taken with its colon" {
