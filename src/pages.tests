@@ -1,6 +1,6 @@
 import ./blame { mistake_in }
 import ./printer { html_of, svg_of }
-import ./samples { Sketch, Step, sketched, written }
+import ./samples { Sketch, Step, letters_example, sketched, words_example, written }
 
 const upright = `
   stroke upright(height) {
@@ -76,17 +76,14 @@ test "a page for letter paper on its side is at most 8.5 inches, or 215.9 mm, hi
   expect page.contains("size: letter landscape") and page.contains(`width="279mm" height="215mm"`)
 }
 
-const letters: [u8] = embed "../examples/letters.reed"
-const words: [u8] = embed "../examples/words.reed"
-
 // Returns how many models, strokes, whole dots and pieces an example has.
-fn tally(example: [u8]) -> List<Int> {
-  image = svg_of(example.utf8_lossy())
+fn tally(example: Str) -> List<Int> {
+  image = svg_of(example)
   ["model", "guide", "dot", "part-dot"].map(kind => image.count("class=\"{kind}\""))
 }
 
-expect tally(letters) == [6, 16, 7 + 6 + 11 + 5 + 2 + 4 + 6, 1]
-expect tally(words) == [2 * 3, 2 * 15, 2 * (3 + 9 + 5 + 3 * 6), 0]
+expect tally(letters_example) == [6, 16, 7 + 6 + 11 + 5 + 2 + 4 + 6, 1]
+expect tally(words_example) == [2 * 3, 2 * 15, 2 * (3 + 9 + 5 + 3 * 6), 0]
 
 // Reads back, from one stroke's guide in an image, the points that its curves start and end at.
 fn route_in(guide: Str) -> List<(F64, F64)> {

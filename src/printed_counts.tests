@@ -3,9 +3,9 @@ import vectors { vec2 }
 import ./dots { Vector, direction }
 import ./drawing
 import ./formats
-import ./measure { Axis }
 import ./pen
 import ./printer { model_of, print }
+import ./samples { Ruler, words_example }
 import ./sheet
 import ./viewer { Element, distance_to_line, edges, is_filled, pages_in }
 
@@ -13,10 +13,10 @@ import ./viewer { Element, distance_to_line, edges, is_filled, pages_in }
 data Seen { text: Text, middle: Vector, rings: List<List<Vector>> }
 
 fn seen_in(model: Element) -> List<Seen> {
-  counts = model.children.filter(child => child.tag == "text")
+  counts = model.counts()
   List.filled_by(counts.size, i => Seen {
     text: counts[i].text,
-    middle: counts[i].origin + vec2(counts[i].number("x"), counts[i].number("y") - 1.08),
+    middle: counts[i].bounds().middle(),
     rings: model.all("measure")[i].children.flat_map(shape => shape.rings()),
   })
 }
@@ -53,21 +53,13 @@ test "the counts of two columns side by side are each nearest their own, with no
   expect model.all("tie").is_empty()
 }
 
-// A coarse grid makes measures that cross, overlap, lie side by side or have no length.
-type Halves = Int where -5 <= it <= 5
-
-data Ruler { axis: Axis, from: (Halves, Halves), to: (Halves, Halves), shift: Halves }
-
 // In tenths of a millimeter.
 type Tenths = Int where 3 <= it <= 120
 
 data Lesson { rulers: List<Ruler>, pen: Tenths } where 2 <= rulers.size <= 6
 
 fn Lesson.source(self) -> Text {
-  lines = @rulers.map(it => {
-    "measure {it.axis.name} from {it.from} / 2 to {it.to} / 2 shift {it.shift} / 2"
-  })
-
+  lines = @rulers.map(ruler => ruler.line())
   "pen {@pen / 10}.{@pen % 10} mm; paper A3; stroke s \{ (0, 0); (0, 1); {lines.join("; ")} };"
 }
 
@@ -102,10 +94,12 @@ test "every count of dots is nearest to its own dots, or tied to them" (lesson: 
   expect_no_strays(print(lesson.source() + "row s")[0])
 }
 
-const words: Str = embed "../examples/words.reed"
-
 test "no count strays in the lesson of words, even with a fine pen" {
-  fine = sheet.Sheet { ..sheet.read(words), pens: [pen.Pen { width: each(0.3, 0.5, 1, 2.5) }] }
+  fine = sheet.Sheet {
+    ..sheet.read(words_example),
+    pens: [pen.Pen { width: each(0.3, 0.5, 1, 2.5) }],
+  }
+
   for page in pages_in(formats.as_svg(fine)) { expect_no_strays(page) }
 }
 
@@ -236,7 +230,7 @@ test "no count strays among several models on a page" (lesson: Lesson) {
 // Each model's counts and then its ties, as they're printed.
 fn places_in(page: Element) -> List<List<Text>> {
   page.all("model").map(model => {
-    counts = model.children.filter(child => child.tag == "text")
+    counts = model.counts()
     counts.map(count => "{count.text} at {count.get("x")},{count.get("y")}")
       + model.all("tie").map(tie => "tie {tie.get("d")}")
   })

@@ -1,13 +1,9 @@
 // The measuring dots on a printed sheet, compared with README.md's rules for them.
 import vectors { vec2 }
 import ./dots { Vector }
-import ./measure { Axis }
 import ./printer { model_of, print }
+import ./samples { Halves, Ruler }
 import ./viewer { Element, are_at, edges, is_at, is_filled }
-
-type Halves = Int where -6 <= it <= 6
-
-data Ruler { axis: Axis, from: (Halves, Halves), to: (Halves, Halves), shift: Halves }
 
 // In tenths of a millimeter.
 type Tenths = Int where 1 <= it <= 80
@@ -17,17 +13,12 @@ data Lesson { rulers: [Ruler; 3], joint: (Halves, Halves), pen: Tenths }
 
 fn in_dots(point: (Halves, Halves)) -> Vector { vec2(F64(point.0), F64(point.1)).scale(0.5) }
 
-fn written(point: (Halves, Halves)) -> Text { "({point.0}, {point.1}) / 2" }
-
 fn Lesson.source(self) -> Text {
-  lines = @rulers.map(it => {
-    "measure {it.axis.name} from {written(it.from)} to {written(it.to)} shift {it.shift} / 2"
-  })
-
+  lines = @rulers.map(ruler => ruler.line())
   """
     pen {@pen / 10}.{@pen % 10} mm; paper A3
     stroke s \{ (0, 0); (0, 1); {lines.join("; ")} }
-    figure f \{ draw s at {written(@joint)}; draw s bare }
+    figure f \{ draw s at {@joint} / 2; draw s bare }
     row f
     """
 }
@@ -41,13 +32,13 @@ fn Lesson.place(self, model: Element, point: Vector) -> Vector {
 // The row of dots that a measure should get.
 data Chain { start: Vector, step: Vector, hundredths: Int }
 
-fn Ruler.chain(self) -> Chain {
-  (from, shift) = (in_dots(@from), F64(@shift) / 2.0)
-  var span = in_dots(@to) - from
-  if @axis is :height { span.x = 0.0 }
-  if @axis is :width { span.y = 0.0 }
+fn chain_for(ruler: Ruler) -> Chain {
+  (from, shift) = (in_dots(ruler.from), F64(ruler.shift) / 2.0)
+  var span = in_dots(ruler.to) - from
+  if ruler.axis is :height { span.x = 0.0 }
+  if ruler.axis is :width { span.y = 0.0 }
   step = span.normalize_or_zero()
-  aside = match @axis {
+  aside = match ruler.axis {
     :height => vec2(shift, 0.0)
     :width => vec2(0.0, shift)
     :length => vec2(-step.y * shift, step.x * shift)
@@ -90,9 +81,9 @@ test "every measure's dots lie tip to tip along it, at the pen's size" (lesson: 
   model = model_of(lesson.source())
   expect model.all("measure").size == 3
   expect print(lesson.source()).sum(page => page.all("dot").size)
-    == lesson.rulers.sum(ruler => ruler.chain().hundredths / 100)
+    == lesson.rulers.sum(ruler => chain_for(ruler).hundredths / 100)
   for i, gauge in model.all("measure") {
-    chain = lesson.rulers[i].chain()
+    chain = chain_for(lesson.rulers[i])
     (whole, rest) = (chain.hundredths / 100, chain.hundredths % 100)
     expect (gauge.all("dot").size, gauge.all("part-dot").size) == (whole, min(rest, 1))
     for place, dot in gauge.all("dot") + gauge.all("part-dot") {
@@ -106,10 +97,10 @@ test "every measure has its count, and thin lines to the two points that it meas
   lesson: Lesson,
 ) {
   model = model_of(lesson.source())
-  counts = model.children.filter(child => child.tag == "text")
+  counts = model.counts()
   expect counts.size == 3
   for i, ruler in lesson.rulers {
-    chain = ruler.chain()
+    chain = chain_for(ruler)
     expect counts[i].text == "{F64(chain.hundredths) / 100.0}"
 
     (from, to) = (in_dots(ruler.from), in_dots(ruler.to))
@@ -122,7 +113,7 @@ test "every measure has its count, and thin lines to the two points that it meas
 
 test "a count is printed beside the middle of its dots" {
   model = model_of(`stroke s { (0, 4); (0, 0); measure height from end to start shift 2 }; row s`)
-  [count] = model.children.filter(child => child.tag == "text") else panic("one count")
+  [count] = model.counts() else panic("one count")
 
   // The dots' right tips are 10.607 mm out, and their middle is 8.485 mm up.
   expect (count.get("x"), count.get("y"), count.get("text-anchor"))
@@ -131,8 +122,8 @@ test "a count is printed beside the middle of its dots" {
 
 // Counts and dots are both red, so a count on a dot can't be seen.
 fn expect_counts_off_the_dots(model: Element) {
-  for count in model.children.filter(child => child.tag == "text") {
-    middle = count.origin + vec2(count.number("x"), count.number("y") - 1.0)
+  for count in model.counts() {
+    middle = count.bounds().middle()
     expect not model.all("dot").any(dot => is_filled(edges(dot.rings()), middle))
   }
 }

@@ -14,7 +14,7 @@ fn expect_model(source: Str, strokes: List<List<(F64, F64)>>, dots: Int) {
   }
 
   expect model.all("dot").size == dots
-  expect model.children.filter(child => child.tag == "text").map(count => count.text) == ["{dots}"]
+  expect model.counts().map(count => count.text) == ["{dots}"]
 }
 
 test "a stroke is joined to the point that a `let` names `end`" {

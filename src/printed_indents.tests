@@ -2,7 +2,7 @@
 import ./blame { mistake_in }
 import ./dots { Number }
 import ./printer { print }
-import ./samples { Sketch, awkward, written }
+import ./samples { Sketch, awkward, lines_example, written }
 import ./tokens { Mistake }
 import ./viewer { Element }
 
@@ -166,11 +166,9 @@ test "every line's ink starts within a tenth of a millimeter of the indent, with
   expect indents.size >= 2 and indents.all(each => each.is_near(F64(indent), 0.1))
 }
 
-const lesson: Str = embed "../examples/lines.reed"
-
 // None of its marks reaches past its body, so all the ink can be measured.
 test "the example's two lines and their tracings all start 8 mm from the margin" {
-  indents = print(lesson).flat_map(indents_on)
+  indents = print(lines_example).flat_map(indents_on)
   expect indents.size == 4 and indents.all(each => each.is_near(8.0, 0.1))
 }
 

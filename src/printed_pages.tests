@@ -1,6 +1,7 @@
 // Whole printed pages: which figures are on them, where they stand, and what surrounds them.
 import vectors { vec2 }
 import ./printer { html_of, model_of, print, svg_of }
+import ./samples { letters_example, lines_example, words_example }
 import ./tokens { Mistake }
 import ./viewer { Bounds, Element, are_at, images_in }
 
@@ -16,10 +17,6 @@ const alphabet = `
   `
 
 type Letter = tall | deep | wide | far | bowl | pair
-
-const letters_example: [u8] = embed "../examples/letters.reed"
-const words_example: [u8] = embed "../examples/words.reed"
-const lines_example: [u8] = embed "../examples/lines.reed"
 
 table Stock   | setting: Str       | css: Str           | width: Int | height: Int {
   a3          | "A3"               | "A3 portrait"      | 297        | 420
@@ -185,9 +182,9 @@ test "everything is whole on the paper, and clear of its neighbors" (lesson: Les
 test "the examples are whole on the paper, and so are a long title and a long caption" {
   long = "Meşk ".repeat(60)
   source = each(
-    letters_example.utf8_lossy(),
-    words_example.utf8_lossy(),
-    lines_example.utf8_lossy(),
+    letters_example,
+    words_example,
+    lines_example,
     "{alphabet}\ntitle \"{long}\"; row \"{long}\" tall",
   )
 

@@ -1,7 +1,7 @@
 // Words and lines on a printed sheet, compared with the same strokes set by hand.
 import ./dots { Number }
 import ./printer { print, svg_of }
-import ./samples { Sketch, Step, awkward, written }
+import ./samples { Sketch, Step, awkward, lines_example, written }
 import ./tokens
 
 const letters = `
@@ -155,11 +155,9 @@ test "gap, mark, to and width still work as names" {
   expect svg_of(letters + shapes + named) == svg_of(letters + shapes + by_hand)
 }
 
-const lesson: Str = embed "../examples/lines.reed"
-
 // None of its marks reaches past its body, so all the ink can be measured.
 test "the example's two lines are printed 40 dots wide, to within one step of their keşide" {
-  models = print(lesson).flat_map(page => page.all("model"))
+  models = print(lines_example).flat_map(page => page.all("model"))
   expect models.size == 2
   for model in models {
     xs = model.only("ink").rings().flat_map(ring => ring.map(point => point.x)).sorted_by(x => x)

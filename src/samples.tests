@@ -1,6 +1,11 @@
-// Strokes for the tests of several modules.
+// Strokes, measures and lessons for the tests of several modules.
 import ./curve { Knot, Knots }
 import ./dots { Number, Point }
+import ./measure { Axis }
+
+pub const letters_example: Str = embed "../examples/letters.reed"
+pub const words_example: Str = embed "../examples/words.reed"
+pub const lines_example: Str = embed "../examples/lines.reed"
 
 pub fn knot(x: Number, y: Number) -> Knot { Knot { at: Point { x, y } } }
 
@@ -46,4 +51,14 @@ pub fn written(name: Str, knots: Knots) -> Text {
   }
 
   source + "}\n"
+}
+
+// In halves of a dot. A coarse grid makes measures that cross, overlap, lie side by side or have no
+// length.
+pub type Halves = Int where -6 <= it <= 6
+
+pub data Ruler { axis: Axis, from: (Halves, Halves), to: (Halves, Halves), shift: Halves }
+
+pub fn Ruler.line(self) -> Text {
+  "measure {@axis.name} from {@from} / 2 to {@to} / 2 shift {@shift} / 2"
 }

@@ -139,6 +139,9 @@ pub fn Element.only(self, name: Str) -> Element {
   found
 }
 
+// A model's counts, in the order of its measures.
+pub fn Element.counts(self) -> List<Element> { @children.filter(child => child.tag == "text") }
+
 pub fn Element.get(self, name: Str) -> Str { @attributes.get(name) else panic("no such attribute") }
 
 pub fn Element.number(self, name: Str) -> F64 { number_in(@get(name)) }
@@ -176,6 +179,8 @@ pub fn is_filled(outline: [(Vector, Vector)], point: Vector) -> Bool {
 }
 
 pub data Bounds { low: Vector, high: Vector }
+
+pub fn Bounds.middle(self) -> Vector { @low.mix(@high, 0.5) }
 
 pub fn Bounds.holds(self, other: Bounds) -> Bool {
   @low.min(other.low) == @low and @high.max(other.high) == @high
