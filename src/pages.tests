@@ -1,5 +1,5 @@
 import ./blame { mistake_in }
-import ./printer { html_of, svg_of }
+import ./printer { html_of, model_of, svg_of }
 import ./samples { Sketch, Step, letters_example, sketched, words_example, written }
 
 const upright = `
@@ -85,16 +85,6 @@ fn tally(example: Str) -> List<Int> {
 expect tally(letters_example) == [6, 16, 7 + 6 + 11 + 5 + 2 + 4 + 6, 1]
 expect tally(words_example) == [2 * 3, 2 * 15, 2 * (3 + 9 + 5 + 3 * 6), 0]
 
-// Reads back, from one stroke's guide in an image, the points that its curves start and end at.
-fn route_in(guide: Str) -> List<(F64, F64)> {
-  path = guide.split_text(`class="route" d="M`).get(1) else panic("a guide has a route")
-  path.cut('"').0.split('C').map(piece => {
-    last = piece.words().last() else panic("a curve has points")
-    (x, some(y)) = last.cut(',') else panic("a point is a pair")
-    (x.to_float() else panic("x is a number"), y.to_float() else panic("y is a number"))
-  })
-}
-
 test "the printed strokes pass through their points, meet at their anchors, and are in order" (
   first: [Sketch; 2],
   second: [Sketch; 2],
@@ -102,7 +92,7 @@ test "the printed strokes pass through their points, meet at their anchors, and 
 ) {
   (a, b) = (sketched(first), sketched(second))
   width = 1.0 + F64(tenths) / 10.0
-  image = svg_of(
+  model = model_of(
     written("a", a)
       + written("b", b)
       + `
@@ -113,16 +103,17 @@ test "the printed strokes pass through their points, meet at their anchors, and 
       + "\npen {width.to_fixed(1)} mm"
   )
 
-  [_, guide_a, guide_b] = image.split_text(`class="guide"`).list() else panic("two strokes")
-  expect guide_a.contains(">1</text>") and guide_b.contains(">2</text>")
-  expect route_in(guide_a)[1] == route_in(guide_b)[1]
+  expect model.all("guide").map(guide => copy guide.only("text").text) == ["1", "2"]
+  [route_a, route_b] = model.all("route").flat_map(route => route.trails) else panic("two strokes")
+  expect route_a.points[1] == route_b.points[1]
 
   dot = width * 1.41421356
-  for (knots, route) in [(a, route_in(guide_a)), (b, route_in(guide_b))] {
-    expect route.size == knots.size
+  for (knots, route) in [(a, route_a), (b, route_b)] {
+    expect route.points.size == knots.size
     for i, knot in knots {
-      expect (route[i].0 - dot * F64(knot.at.x - knots[1].at.x + a[1].at.x)).abs() < 0.001
-      expect (route[i].1 + dot * F64(knot.at.y - knots[1].at.y + a[1].at.y)).abs() < 0.001
+      point = route.points[i] - model.origin
+      expect (point.x - dot * F64(knot.at.x - knots[1].at.x + a[1].at.x)).abs() < 0.001
+      expect (point.y + dot * F64(knot.at.y - knots[1].at.y + a[1].at.y)).abs() < 0.001
     }
   }
 }
