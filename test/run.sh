@@ -23,9 +23,17 @@ cp in.reed kept.reed
 expect_exit 0 "$PROGRAM" in.reed -o sheet.svg
 [ "$(grep -c 'class="dot"' sheet.svg)" = 5 ]
 
-ln -s in.reed link.svg
-expect_exit 2 "$PROGRAM" in.reed -o link.svg
+# A link can lead to the source. If that's a .reed file, its name is refused first.
+ln -s in.reed lesson.svg
+expect_exit 2 "$PROGRAM" in.reed -o lesson.svg
+expect_text err "ends in .reed"
 cmp in.reed kept.reed
+
+cp in.reed in.txt
+ln -s in.txt link.svg
+expect_exit 2 "$PROGRAM" in.txt -o link.svg
+expect_text err "the sheet would overwrite its source"
+cmp in.txt kept.reed
 
 # Standard input can be the file that --out names. From another file or a pipe, it's accepted.
 cp in.reed in.svg
