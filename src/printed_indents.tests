@@ -138,17 +138,8 @@ test "an indent goes by the rounded edge, unless a wide pen puts that too far fr
   expect indents.size > 0 and indents.all(each => each.is_near(indent, 0.0011))
 }
 
-type Hundredths = Int where 0 <= it <= 10_000
-
-test "every line's ink starts within a tenth of a millimeter of the indent, with any pen" (
-  sketches: [[Sketch; 2]; 2],
-  hundredths: Hundredths,
-) {
-  indent = Number.units(hundredths * 1000)
-  pen: Number = each(0.7, 3, 12.7, 20)
-  plain = written("a", awkward(sketches[0]))
-    + written("b", awkward(sketches[1]))
-    + "paper A3 landscape; pen {pen} mm; row a, b; row b"
+// Either every line starts at the indent, or the sheet is refused for a good reason.
+fn expect_lines_at_indent(plain: Str, indent: Number) {
   printed = print("{plain}; indent {indent} mm") catch Mistake { message, .. } {
     if message.contains("more on its right") {
       // Only a number can be off the paper, and none is that far from its stroke.
@@ -164,6 +155,30 @@ test "every line's ink starts within a tenth of a millimeter of the indent, with
 
   indents = printed.flat_map(indents_on)
   expect indents.size >= 2 and indents.all(each => each.is_near(F64(indent), 0.1))
+}
+
+type Hundredths = Int where 0 <= it <= 10_000
+
+test "every line's ink starts within a tenth of a millimeter of the indent, with any pen" (
+  sketches: [[Sketch; 2]; 2],
+  hundredths: Hundredths,
+) {
+  pen: Number = each(0.7, 3, 12.7, 20)
+  plain = written("a", awkward(sketches[0]))
+    + written("b", awkward(sketches[1]))
+    + "paper A3 landscape; pen {pen} mm; row a, b; row b"
+  expect_lines_at_indent(plain, Number.units(hundredths * 1000))
+}
+
+test "a curve that's too tall for the paper needs the same height with an indent" {
+  // Its points fit, so it's only refused once it's drawn.
+  plain = `
+    paper A3 landscape; pen 20 mm
+    stroke loop { (0, -2); (-0.5, 1.5) heading down; (-0.5, 0) heading 45; (0, 2) }
+    row loop
+    `
+  expect mistake_in(plain, print).ends_with("the paper has room for 396 by 253")
+  expect_lines_at_indent(plain, 50)
 }
 
 // None of its marks reaches past its body, so all the ink can be measured.
