@@ -1,5 +1,5 @@
 // How the tests ask about a mistake, whichever step of the program finds it.
-import ./tokens { Mistake }
+import ./mistakes { Mistake }
 
 // Runs a step on the source. Returns the rest of the line from the place that the mistake points
 // to, and then its message.

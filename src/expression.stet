@@ -1,7 +1,8 @@
 // Arithmetic on numbers and points, such as `body.end + (0, height / 2)`: reading it, and working
 // it out.
 import ./dots { Number, Point }
-import ./tokens { Mistake, Name, Tokens }
+import ./mistakes { Mistake }
+import ./tokens { Name, Tokens }
 
 pub type Expression { pub readonly at: Size, form: Form }
 

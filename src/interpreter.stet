@@ -4,8 +4,9 @@ import ./dots { Number, Point }
 import ./expression { Expression, Scope, Value }
 import ./figure { Figure }
 import ./measure { Measure }
+import ./mistakes { Mistake }
 import ./syntax { Argument, Call, Definition, DrawLine, Join, KnotLine, MeasureLine, Parameter }
-import ./tokens { Mistake, Name }
+import ./tokens { Name }
 
 // A few lines can double a figure again and again, so these stop it before memory runs out.
 const max_strokes = 999
@@ -26,11 +27,20 @@ pub fn Library.define(edit self, take definition: Definition) {
 
 pub fn Library.draw(self, call: Call) -> Figure { @run(call, Scope { sheet: @constants }, []) }
 
+// Fails for a mistake in the call itself, such as a wrong label, but doesn't run what it calls.
+pub fn Library.check(self, call: Call) {
+  _ = arguments_of(call, @definition(call.name), Scope { sheet: @constants })
+}
+
+fn Library.definition(self, name: Name) -> read Definition {
+  @definitions.get(name.text)
+    else fail Mistake { at: name.at, message: "no stroke or figure is named '{name.text}'" }
+}
+
 // `callers` names the figures that are being drawn, outermost first.
 fn Library.run(self, call: Call, caller: Scope, callers: [Text]) -> Figure {
   Name { at, text: name } = call.name
-  definition = @definitions.get(name)
-    else fail Mistake { at, message: "no stroke or figure is named '{name}'" }
+  definition = @definition(call.name)
   if callers.has(name) {
     fail Mistake { at, message: "'{name}' is drawn inside itself" }
   }
@@ -41,7 +51,7 @@ fn Library.run(self, call: Call, caller: Scope, callers: [Text]) -> Figure {
 
   arguments = arguments_of(call, definition, caller)
   @run_body(definition, arguments, callers + [name]) catch mistake {
-    fail Mistake { ..mistake, calls: mistake.calls + [call.name] }
+    fail mistake.caused_by(at, "in '{name}', called")
   }
 }
 

@@ -192,7 +192,7 @@ test "a figure that can't be drawn is pointed out" {
 
 test "a mistake lists the calls that led to it" {
   _ = run(bar + word + "pair(0)") catch mistake {
-    expect mistake.calls.map(call => call.text) == ["bar", "pair"]
+    expect mistake.causes.map(cause => cause.text) == ["in 'bar', called", "in 'pair', called"]
     return
   }
 
@@ -220,9 +220,9 @@ test "a mistake lists a call just when it lies in what that call draws" {
   before = pieces[..cut].join("1")
   _ = run(before + "1 / 0" + pieces[cut..].join("1")) catch mistake {
     expect mistake.at == before.size + 2
-    expect mistake.calls.map(call => call.text).join(" ") == match before.count("}") {
-      0 => "inner outer"
-      1 => "outer"
+    expect mistake.causes.map(cause => cause.text).join("; ") == match before.count("}") {
+      0 => "in 'inner', called; in 'outer', called"
+      1 => "in 'outer', called"
       else => ""
     }
 

@@ -2,11 +2,11 @@
 import cli
 import file_details
 import io
-import ./dots
 import ./formats
+import ./mistakes { Mistake }
 import ./pen { Pen }
 import ./sheet
-import ./tokens { Mistake, Trial }
+import ./tokens
 
 // There's one save in a whole run, and nothing else changes a file.
 claim never uses files except [files.read, io.save_or_print]
@@ -79,13 +79,8 @@ fn render(source: Str, options: Options, format: Format) -> Text {
 fn describe(mistake: Mistake, file: Str, source: Str) -> Text {
   place = tokens.position(source, mistake.at)
   var lines: List<Text> = ["{file}:{place.line}:{place.column}: {mistake.message}"]
-  for call in mistake.calls {
-    lines.push("  in '{call.text}', called on line {tokens.position(source, call.at).line}")
-  }
-
-  if mistake.trial is some(Trial { value, row_at }) {
-    row = tokens.position(source, row_at)
-    lines.push("  while trying the value {dots.show(value)}, for the row on line {row.line}")
+  for cause in mistake.causes {
+    lines.push("  {cause.text} on line {tokens.position(source, cause.at).line}")
   }
 
   lines.join("\n")

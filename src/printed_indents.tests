@@ -1,9 +1,9 @@
 // Where the lines of a printed sheet start, when it has an indent.
 import ./blame { mistake_in }
 import ./dots { Number }
+import ./mistakes { Mistake }
 import ./printer { print }
 import ./samples { Sketch, awkward, lines_example, written }
-import ./tokens { Mistake }
 import ./viewer { Element }
 
 // A page's lines from the top, each with its models and tracings from the right.

@@ -1,8 +1,8 @@
 // Whole printed pages: which figures are on them, where they stand, and what surrounds them.
 import vectors { vec2 }
+import ./mistakes { Mistake }
 import ./printer { html_of, model_of, print, svg_of }
 import ./samples { letters_example, lines_example, words_example }
-import ./tokens { Mistake }
 import ./viewer { Bounds, Element, are_at, images_in }
 
 // Each letter has a shape of its own. They reach above and below the baseline, lie far from their

@@ -1,8 +1,8 @@
 // Words and lines on a printed sheet, compared with the same strokes set by hand.
 import ./dots { Number }
+import ./mistakes { Mistake }
 import ./printer { print, svg_of }
 import ./samples { Sketch, Step, awkward, lines_example, written }
-import ./tokens
 
 const letters = `
   paper A5
@@ -40,7 +40,7 @@ test "a word's dots are numbered after its letters, and no join lands on one" {
 
 test "a mark takes room on the page" {
   figure = "figure f \{ draw elif; draw nokta at {each("(0, 900)", "(-900, 0)")} mark }; row f"
-  expect svg_of(letters + figure) fails tokens.Mistake { message, .. }
+  expect svg_of(letters + figure) fails Mistake { message, .. }
     and message.contains("'f' needs at least")
 }
 

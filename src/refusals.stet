@@ -5,9 +5,9 @@ import ./edges { Reach }
 import ./figure { Figure }
 import ./frame { Frame }
 import ./layout { Extent, Lack }
+import ./mistakes { Mistake }
 import ./pen { Pen }
 import ./sheet { Model }
-import ./tokens { Mistake }
 
 pub fn does_not_fit(model: Model, lack: Lack, frame: Frame) -> Mistake {
   var setting = "a {dots.show(frame.pen.width)} mm pen"

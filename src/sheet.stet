@@ -3,10 +3,11 @@ import ./dots { Exact, Number }
 import ./expression { Expression, Scope }
 import ./figure { Figure }
 import ./interpreter { Library }
+import ./mistakes { Mistake }
 import ./pen { Pen }
 import ./stretch
 import ./syntax { Constant, ModelLine, set_once }
-import ./tokens { Mistake, Name, Tokens }
+import ./tokens { Name, Tokens }
 
 pub data Sheet { title: Text?, pens: List<Pen>, paper: Paper, indent: Indent?, rows: List<Row> }
 
@@ -63,14 +64,20 @@ pub fn read(text: Str) -> Sheet {
     pens: source.pens else [Pen { width: 3 }],
     paper: source.paper else Paper { size: :a4 },
     indent: source.indent,
-    rows: source.rows.map(row => Row {
-      caption: row.caption,
-      models: row.models.map(line => Model {
-        name: line.call.name,
-        figure: stretch.draw(source.library, line, row.at),
-      }),
-    }),
+    rows: source.rows.map(line => run_row(line, source.library)),
   }
+}
+
+fn run_row(row: RowLine, library: Library) -> Row {
+  models = row.models.map(line => {
+    figure = stretch.draw(library, line) catch stretch.FailedTry { value, mistake } {
+      fail mistake.caused_by(row.at, "while trying the value {dots.show(value)}, for the row")
+    }
+
+    Model { name: line.call.name, figure }
+  })
+
+  Row { caption: row.caption, models }
 }
 
 fn Source.define_constants(edit self) {

@@ -136,9 +136,9 @@ test "a mistake at any value is reported as usual, even far from the best one" {
   source = line + "figure f(n) \{ draw line(n); draw line(8 - n) };"
   stretched = source + "\nrow f(5 to 9) width 6"
   expect mistake_in(stretched, read) == mistake_in(source + "\nrow f(8)", read)
-  expect read(stretched) fails Mistake { calls, trial, .. }
-    and trial?.value == 8
-    and calls.map(call => call.text) == ["line", "f"]
+  expect read(stretched) fails Mistake { causes, .. }
+    and causes.map(cause => cause.text)
+      == ["in 'line', called", "in 'f', called", "while trying the value 8, for the row"]
 }
 
 // Values, and the ways to set a comma between two of them. Some end or start with a digit, and

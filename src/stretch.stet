@@ -3,14 +3,17 @@ import ./dots { Exact, Number }
 import ./expression { Scope }
 import ./figure { Figure }
 import ./interpreter { Library }
+import ./mistakes { Mistake }
 import ./syntax { Call, ModelLine }
-import ./tokens { Mistake, Trial }
 
 const step: Number = 0.1
 const max_span = 100
 
+// A mistake in what a call draws, and the value of its range that was being tried.
+pub data FailedTry { value: Number, mistake: Mistake }
+
 // Draws a row's model, which is stretched if it has a range.
-pub fn draw(library: Library, line: ModelLine, row_at: Size) -> Figure {
+pub fn draw(library: Library, line: ModelLine) -> Figure {
   stretch = line.stretch else return library.draw(line.call)
   scope = Scope { sheet: library.constants }
   tries = values(scope.number(stretch.from), scope.number(stretch.to)) catch RangeError(error) {
@@ -24,7 +27,11 @@ pub fn draw(library: Library, line: ModelLine, row_at: Size) -> Figure {
   }
 
   limit = scope.number(stretch.width)
-  best_of(library, line.call, stretch.position, tries, limit, row_at) catch Misfit(misfit) {
+
+  // A mistake in the row's own call is the same at every value, so it isn't blamed on one.
+  library.check(with_value(copy line.call, stretch.position, tries[0]))
+
+  best_of(library, line.call, stretch.position, tries, limit) catch Misfit(misfit) {
     (how, nearest): (Str, Exact) = match misfit {
       :too_wide(width) => ("wider", width)
       :too_narrow(width) => ("narrower", width)
@@ -47,22 +54,13 @@ fn with_value(take call: Call, position: Size, value: Number) -> Call {
 
 // Every value is run, so a mistake at any value is reported. The best is then run again, which
 // saves keeping a thousand figures.
-fn best_of(
-  library: Library,
-  call: Call,
-  position: Size,
-  tries: [Number],
-  limit: Exact,
-  row_at: Size,
-) -> Figure {
+fn best_of(library: Library, call: Call, position: Size, tries: [Number], limit: Exact) -> Figure {
   // A stretched model is never wider than was asked.
   claim if succeeds { result.width() <= limit }
 
   widths = tries.map(value => {
     library.draw(with_value(copy call, position, value)).width() catch mistake {
-      // A mistake in the row's own call comes before the figure is run, whatever the value.
-      if mistake.calls.is_empty() { fail mistake }
-      fail Mistake { ..mistake, trial: Trial { value, row_at } }
+      fail FailedTry { value, mistake }
     }
   })
 

@@ -1,7 +1,8 @@
 // Reads the definitions of strokes and figures, and the calls of them. README.md has the language.
 import ./expression { Expression }
 import ./measure { Axis }
-import ./tokens { Mistake, Name, Tokens }
+import ./mistakes { Mistake }
+import ./tokens { Name, Tokens }
 
 // A stroke is one movement of the pen, and a figure puts strokes and other figures together.
 pub type Kind = stroke | figure

@@ -2,17 +2,7 @@
 import scan
 import unicode
 import ./dots { Exact, Number }
-
-// Something for the teacher to mend. `at` is a byte offset in her file.
-pub data Mistake {
-  at: Size,
-  message: Text,
-  calls: List<Name> = [],  // The calls that led there, innermost first.
-  trial: Trial? = none,
-}
-
-// The value of a range that was being tried, and the offset of its row.
-pub data Trial { value: Number, row_at: Size }
+import ./mistakes { Mistake }
 
 pub data Name { at: Size, text: Text }
 
