@@ -98,6 +98,7 @@ test "each model has its own range and width, and they can be worked out" {
     `row "Three" line(n: 1 to 9) width 4, line(2), line(y: 1, n: six / 4 to six) width six - 1 / 3`
   expect ends_in(line + row) == "-3.5 -2 -5.1"
   expect ends_in(line + "row line(2, 4 to 5) width 2.5") == "-2"
+  expect ends_in(line + "row line(3 to 5, 2) width 4") == "-3.5"
 }
 
 test "a width is met exactly at either end of a range, and is never passed" {

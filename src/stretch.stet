@@ -4,7 +4,7 @@ import ./expression { Scope }
 import ./figure { Figure }
 import ./interpreter { Library }
 import ./mistakes { Mistake }
-import ./syntax { Call, ModelLine }
+import ./syntax { Argument, Call, ModelLine, Range, Stretch }
 
 const step: Number = 0.1
 const max_span = 100
@@ -14,11 +14,11 @@ pub data FailedTry { value: Number, mistake: Mistake }
 
 // Draws a row's model, which is stretched if it has a range.
 pub fn draw(library: Library, line: ModelLine) -> Figure {
-  stretch = line.stretch else return library.draw(line.call)
+  Stretch { range, width } = line.stretch else return library.draw(line.call)
   scope = Scope { sheet: library.constants }
-  tries = values(scope.number(stretch.from), scope.number(stretch.to)) catch RangeError(error) {
+  tries = values(scope.number(range.from), scope.number(range.to)) catch RangeError(error) {
     fail Mistake {
-      at: stretch.from.at,
+      at: range.from.at,
       message: match error {
         :backward => "this range runs backward"
         :too_long => "a range can span at most {max_span}"
@@ -26,15 +26,15 @@ pub fn draw(library: Library, line: ModelLine) -> Figure {
     }
   }
 
-  limit = scope.number(stretch.width)
+  limit = scope.number(width)
 
   // A mistake in the row's own call is the same at every value, so it isn't blamed on one.
-  library.check(with_value(copy line.call, stretch.position, tries[0]))
+  library.check(with_value(copy line.call, range, tries[0]))
 
-  best_of(library, line.call, stretch.position, tries, limit) catch Misfit(misfit) {
+  best_of(library, line.call, range, tries, limit) catch Misfit(misfit) {
     (how, nearest): (Str, Exact) = match misfit {
-      :too_wide(width) => ("wider", width)
-      :too_narrow(width) => ("narrower", width)
+      :too_wide(narrowest) => ("wider", narrowest)
+      :too_narrow(widest) => ("narrower", widest)
     }
 
     fail Mistake {
@@ -46,25 +46,25 @@ pub fn draw(library: Library, line: ModelLine) -> Figure {
 }
 
 // The call as it would be written by hand, with this value in place of its range.
-fn with_value(take call: Call, position: Size, value: Number) -> Call {
-  edit argument = call.arguments[position]
-  (argument.value, argument.to) = (expression.literal(value, argument.value.at), none)
+fn with_value(take call: Call, range: Range, value: Number) -> Call {
+  argument = Argument { label: range.label, value: expression.literal(value, range.from.at) }
+  call.arguments.insert(range.position, argument)
   call
 }
 
 // Every value is run, so a mistake at any value is reported. The best is then run again, which
 // saves keeping a thousand figures.
-fn best_of(library: Library, call: Call, position: Size, tries: [Number], limit: Exact) -> Figure {
+fn best_of(library: Library, call: Call, range: Range, tries: [Number], limit: Exact) -> Figure {
   // A stretched model is never wider than was asked.
   claim if succeeds { result.width() <= limit }
 
   widths = tries.map(value => {
-    library.draw(with_value(copy call, position, value)).width() catch mistake {
+    library.draw(with_value(copy call, range, value)).width() catch mistake {
       fail FailedTry { value, mistake }
     }
   })
 
-  library.draw(with_value(call, position, tries[choose(widths, limit)]))
+  library.draw(with_value(call, range, tries[choose(widths, limit)]))
 }
 
 type RangeError = backward | too_long

@@ -40,19 +40,21 @@ pub data MeasureLine { axis: Axis, from: Expression, to: Expression, shift: Expr
 
 pub data Call { name: Name, arguments: List<Argument> }
 
-// Only a row's calls can have a range, which runs from `value` up to `to`.
-pub data Argument { label: Name?, value: Expression, to: Expression? }
+pub data Argument { label: Name?, value: Expression }
 
-// What a row asks for.
+// What a row asks for. If it's stretched, its call has all the arguments but the range.
 pub data ModelLine { call: Call, stretch: Stretch? }
 
-// The range is the call's argument at this position.
-pub data Stretch { position: Size, from: Expression, to: Expression, width: Expression }
+pub data Stretch { range: Range, width: Expression }
+
+// A range stands in place of the call's argument at this position.
+pub data Range { position: Size, label: Name?, from: Expression, to: Expression }
 
 // Reads what follows the word `stroke` or `figure`.
 pub fn parse_definition(edit input: Tokens, kind: Kind) -> Definition {
   name = input.need_name()
-  var definition = Definition { kind, name, parameters: parse_list(edit input, parse_parameter) }
+  var definition = Definition { kind, name, parameters: [] }
+  for_each_item(edit input, (edit list) => definition.parameters.push(parse_parameter(edit list)))
   input.need('{')
   loop {
     while input.eat_line_end() {}
@@ -84,15 +86,12 @@ pub fn need_line_end(edit input: Tokens) {
 }
 
 // Reads items in parentheses, which can be left out if there are none.
-fn parse_list<T>(edit input: Tokens, parse_item: fn(edit Tokens) -> T fails Mistake) -> List<T> {
-  var items = List<T>()
-  if not input.eat('(') { return items }
+fn for_each_item(edit input: Tokens, parse_item: fn(edit Tokens) fails Mistake) {
+  if not input.eat('(') { return }
   while not input.eat(')') {
-    items.push(parse_item(edit input))
+    parse_item(edit input)
     if not input.eat(',') and not input.is_at(')') { fail input.expected("',' or ')'") }
   }
-
-  items
 }
 
 fn parse_parameter(edit input: Tokens) -> Parameter {
@@ -130,10 +129,6 @@ fn parse_figure_line(edit input: Tokens, take label: Name?) -> Statement {
 
 fn parse_draw(edit input: Tokens, take label: Name?) -> DrawLine {
   call = parse_call(edit input)
-  if call.arguments.first_where(each => each.to is not none) is some(range) {
-    fail Mistake { at: range.value.at, message: "a range can only be in a row" }
-  }
-
   placement = parse_placement(edit input)
   has_mark_first = input.eat_word("mark")
   is_bare = input.eat_word("bare")
@@ -195,44 +190,56 @@ fn parse_measure(edit input: Tokens) -> MeasureLine {
 }
 
 pub fn parse_model(edit input: Tokens) -> ModelLine {
-  call = parse_call(edit input)
+  (call, ranges) = parse_call_and_ranges(edit input)
   width_at = input.at()
-  width: Expression? = if input.eat_word("width") { expression.parse(edit input) } else { none }
+  if not input.eat_word("width") {
+    range = ranges.first() else return ModelLine { call, stretch: none }
+    fail Mistake { at: range.from.at, message: "a range needs a 'width' after its call" }
+  }
 
-  var stretch: Stretch? = none
-  for position, argument in call.arguments {
-    (from, some(to)) = (argument.value, argument.to) else continue
-    if stretch is not none {
-      fail Mistake { at: from.at, message: "a call can have only one range" }
+  width = expression.parse(edit input)
+  match ranges {
+    [range] => ModelLine { call, stretch: Stretch { range, width } }
+    [] => fail Mistake {
+      at: width_at,
+      message: "'width' needs a range in its call, such as 3 to 12",
     }
-
-    limit = width
-      else fail Mistake { at: from.at, message: "a range needs a 'width' after its call" }
-    stretch = Stretch { position, from, to, width: limit }
+    [_, second, ..] => fail Mistake {
+      at: second.from.at,
+      message: "a call can have only one range",
+    }
   }
-
-  if width is not none and stretch is none {
-    fail Mistake { at: width_at, message: "'width' needs a range in its call, such as 3 to 12" }
-  }
-
-  ModelLine { call, stretch }
 }
 
 pub fn parse_call(edit input: Tokens) -> Call {
-  name = input.need_name()
-  Call { name, arguments: parse_list(edit input, parse_argument) }
+  (call, ranges) = parse_call_and_ranges(edit input)
+  range = ranges.first() else return call
+  fail Mistake { at: range.from.at, message: "a range can only be in a row" }
 }
 
-fn parse_argument(edit input: Tokens) -> Argument {
-  label = input.eat_label()
-  value = expression.parse(edit input)
-  to: Expression? = if input.eat_word("to") { expression.parse(edit input) } else { none }
+fn parse_call_and_ranges(edit input: Tokens) -> (Call, List<Range>) {
+  var call = Call { name: input.need_name(), arguments: [] }, ranges = List<Range>()
+  for_each_item(edit input, (edit list) => {
+    label = list.eat_label()
+    value = expression.parse(edit list)
+    if list.eat_word("to") {
+      position = call.arguments.size + ranges.size
+      ranges.push(Range { position, label, from: value, to: expression.parse(edit list) })
+    } else {
+      call.arguments.push(Argument { label, value })
+    }
+
+    refuse_decimal_comma(list)
+  })
+
+  (call, ranges)
+}
+
+fn refuse_decimal_comma(input: Tokens) {
   if input.is_at_decimal_comma() {
     fail Mistake {
       at: input.at(),
       message: "a comma between digits is unclear: write a decimal as 1.5, or two values as 1, 5",
     }
   }
-
-  Argument { label, value, to }
 }
