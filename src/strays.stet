@@ -152,6 +152,13 @@ pub fn tie(edit drawing: Drawing, neighbors: [Chain]) {
 
   chains = chains_of(drawing, neighbors)
   for i, edit count in drawing.counts {
+    invariant every done in 0..i {
+      if chains[done].nearest_middle(drawing.counts[done].center) is some(dot) {
+        (drawing.counts[done].tie is some(line) and identical(line.to, dot))
+          or not is_stray(drawing.counts[done].center, done, chains)
+      }
+    }
+
     if is_stray(count.center, i, chains) { count.tie = line_to_dots(count, chains[i]) }
   }
 }
