@@ -269,8 +269,8 @@ fn pages_of(lines: [Line], area: Area) -> List<Page> {
   pages
 }
 
-spec fn has_only_models_before(line: Line, entry: Int) -> Bool {
-  every item in line.items { not item.is_tracing and item.entry < entry }
+spec fn can_end_with(line: Line, later: Item) -> Bool {
+  every item in line.items { can_precede(item, later) }
 }
 
 // Sets a row from right to left, as Arabic is read: its models, one tracing of each, and as many
@@ -296,61 +296,98 @@ fn lines_of(row: Row, index: Size, area: Area) -> List<Line> {
     blamed == index and entry < row.entries.size and not fits_alone(row, entry, area)
   }
 
-  count = row.entries.size
-  var lines = List<Line>(), line = empty_line(index, row.has_caption), free = Place(area.width)
-  for i in 0..2 * count + area.width / figure_gap {
-    invariant if i == 0 {
-      line == empty_line(index, row.has_caption) and free.units == thousandths(area.width)
-    }
-
-    invariant line.row == index
-      and line.top == 0
-      and free.units <= thousandths(area.width + area.overhang)
-
-    // The line so far is in place, and the room that's left ends one gap before its last figure.
+  var lines = List<Line>(), line = empty_line(index, row.has_caption)
+  required = models_then_tracings(row)
+  for i, item in required {
+    invariant if i == 0 { line == empty_line(index, row.has_caption) } else { line.items.size > 0 }
+    invariant line.row == index and line.top == 0
     invariant is_well_set(line, row, area) and is_aligned(line, row)
-    invariant if line.items.last() is some(last) {
-      free.units == left_side(last, row) - thousandths(figure_gap)
-    }
-
-    invariant every entry in 0..min(i, count) {
-      shows(line, entry, false) or any each in lines { shows(each, entry, false) }
-    }
-
-    invariant every entry in 0..min(i - count, count) {
-      shows(line, entry, true) or any each in lines { shows(each, entry, true) }
-    }
-
     invariant every each in lines { comes_before(each, line) }
-    invariant if i < count {
-      has_only_models_before(line, i) and every each in lines { has_only_models_before(each, i) }
+
+    // The figures so far are shown, and can all precede those that are still to come.
+    invariant every done in required[..i] {
+      shows(line, done.entry, done.is_tracing)
+        or any each in lines { shows(each, done.entry, done.is_tracing) }
     }
 
-    item = Item { entry: i % count, is_tracing: i >= count, x: 0 }
-    extent = row.extent(item)
+    invariant every later in required[i..] {
+      can_end_with(line, later) and every each in lines { can_end_with(each, later) }
+    }
 
-    // A tall figure and a deep one may each fit the page, and yet not on one baseline.
-    if i > 0 and (Place(extent.width()) > free or line.height_with(extent) > area.height) {
-      if i >= 2 * count { break }
+    if i > 0 and not line.has_room_for(item, row, area) {
       lines.push(line)
-      (line, free) = (empty_line(index, false), Place(area.width))
+      line = empty_line(index, false)
     }
 
-    start = if line.items.is_empty() { row.entries[item.entry].start } else { none }
-    x = start else (free - Place(extent.right))
-    height = line.height_with(extent)
-    if area.lack_for(extent, x, height) is some(lack) {
+    (extent, x) = (row.extent(item), line.next_place(item, row, area))
+    if area.lack_for(extent, x, line.height_with(extent)) is some(lack) {
       fail DoesNotFit { row: index, entry: item.entry, lack }
     }
 
-    line.baseline = line.baseline_with(extent)
-    line.height = height
-    line.items.push(Item { ..item, x })
-    free = x - Place(extent.left + figure_gap)
+    line.add(Item { ..item, x }, extent)
   }
 
+  line.fill(row, area)
   lines.push(line)
   lines
+}
+
+// What every row has to show. These items have no place yet.
+fn models_then_tracings(row: Row) -> List<Item> {
+  models = List.filled_by(row.entries.size, entry => Item { entry, is_tracing: false, x: 0 })
+  models + models.map(model => Item { ..model, is_tracing: true })
+}
+
+spec fn only_gains_tracings(before: Line, after: Line) -> Bool {
+  after.row == before.row
+    and after.top == before.top
+    and after.items.size >= before.items.size
+    and every i, item in before.items { after.items[i] == item }
+    and every i in before.items.size..after.items.size { after.items[i].is_tracing }
+}
+
+// Adds tracings of the row's models in turn, until the next one has no room. Each takes at least a
+// gap's width, so that always happens.
+fn Line.fill(edit self, row: Row, area: Area) {
+  proved require @top == 0 and @items.size > 0
+  proved require is_well_set(self, row, area) and is_aligned(self, row)
+
+  claim is_well_set(self, row, area) and is_aligned(self, row)
+  claim only_gains_tracings(old self, self)
+
+  var tracing = Item { entry: 0, is_tracing: true, x: 0 }
+  while @has_room_for(tracing, row, area) {
+    invariant tracing.is_tracing and tracing.entry < row.entries.size
+    invariant is_well_set(self, row, area) and is_aligned(self, row)
+    invariant only_gains_tracings(old self, self)
+
+    @add(Item { ..tracing, x: @next_place(tracing, row, area) }, row.extent(tracing))
+    tracing.entry = (tracing.entry + 1) % row.entries.size
+  }
+}
+
+// Where the next figure's right side goes: one gap left of the last figure, or at the area's side.
+fn Line.next_right_side(self, row: Row, area: Area) -> Place {
+  last = @items.last() else return Place(area.width)
+  last.x - Place(row.extent(last).left + figure_gap)
+}
+
+// A tall figure and a deep one may each fit the page, and yet not on one baseline.
+fn Line.has_room_for(self, item: Item, row: Row, area: Area) -> Bool {
+  extent = row.extent(item)
+  Place(extent.width()) <= @next_right_side(row, area) and @height_with(extent) <= area.height
+}
+
+// Where a figure's origin goes if it's added. A line's first figure goes at its start, if it has
+// one.
+fn Line.next_place(self, item: Item, row: Row, area: Area) -> Place {
+  start = if @items.is_empty() { row.entries[item.entry].start } else { none }
+  start else (@next_right_side(row, area) - Place(row.extent(item).right))
+}
+
+fn Line.add(edit self, item: Item, extent: Extent) {
+  (@baseline, @height) = (@baseline_with(extent), @height_with(extent))
+  @items.push(item)
 }
 
 pub fn Area.below_caption(self) -> Area { Area { ..self, height: @height - caption_height } }
