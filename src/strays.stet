@@ -1,18 +1,10 @@
 // A count is a stray unless it's nearer to its own dots than to any other measure's. A stray is
 // moved if there's a free place for it, and is otherwise tied to its dots. All is in millimeters.
 import ./chain { Chain }
+import ./clearest { clearest_place, least_lead }
 import ./dots { Vector }
-import ./drawing { Drawing, Gauge, PrintedCount, ThinLine, extent_around, clearance, count_half }
+import ./drawing { Drawing, PrintedCount, ThinLine, extent_around, count_half }
 import ./layout { Area, Extent, Place }
-
-// How much nearer its own dots have to be, for that to hold once the sheet's numbers are rounded.
-const least_lead = 0.003
-
-// How far a moved count's middle can be from the outline of its dots.
-const max_distance = 10.0
-
-// The places that are tried are this far apart.
-const spacing = 0.5
 
 // A count of 0 has no dots to stray from.
 fn is_stray(middle: Vector, own: Size, chains: [Chain]) -> Bool {
@@ -78,55 +70,6 @@ pub fn move(edit drawing: Drawing, neighbors: [Chain], limit: Limit) {
     if unmoved.size == strays.size { return }
     strays = unmoved
   }
-}
-
-// Returns the free place where other dots are the most times as far away as the count's own.
-// Nothing is gained by standing closer to them than a count usually does.
-fn clearest_place(
-  gauge: Gauge,
-  own: Size,
-  chains: [Chain],
-  half: Vector,
-  is_free: fn(Vector) -> Bool,
-) -> Vector? {
-  Chain { start, step, length } = gauge.chain
-  (along, dot_size) = (step.normalize_or_zero().scale(spacing), step.length())
-  usual = dot_size / 2.0 + half.y + clearance
-  rings = gauge.dots()
-  aside = tries_within(dot_size / 2.0 + max_distance)
-
-  // The rival of one place rules out most places near it, which saves asking every measure.
-  var best: Vector? = none, best_ratio = 0.0, rival = nearest_other(start, own, chains)
-  for i in -tries_within(max_distance)..=tries_within(length * dot_size + max_distance) {
-    for j in -aside..=aside {
-      place = start + along.scale(F64(i)) + along.perpendicular().scale(F64(j))
-      distance = gauge.chain.distance_to(place)
-      to_beat = max(distance + least_lead, best_ratio * max(distance, usual))
-      if chains[rival].distance_to(place) <= to_beat { continue }
-      if not is_free(place) { continue }
-      if gauge.chain.distance_to_outline(rings, place) > max_distance { continue }
-
-      rival = nearest_other(place, own, chains)
-      other = chains[rival].distance_to(place)
-      if other > to_beat { (best, best_ratio) = (place, other / max(distance, usual)) }
-    }
-  }
-
-  best
-}
-
-fn tries_within(distance: F64) -> Int {
-  (distance / spacing).to_int() else panic("a drawing is finite")
-}
-
-fn nearest_other(point: Vector, own: Size, chains: [Chain]) -> Size {
-  var nearest: Size? = none, least = F64.infinity()
-  for i, chain in chains {
-    distance = chain.distance_to(point)
-    if i != own and distance < least { (nearest, least) = (i, distance) }
-  }
-
-  nearest else panic("a stray has other dots near it")
 }
 
 // Ties each stray to the middle of its nearest dot.
