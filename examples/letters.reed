@@ -48,7 +48,7 @@ stroke boat(length) {
 figure be(length = 6) {
   head: draw tooth
   body: draw boat(length) at head.end
-  draw nokta with middle at (-length / 2, -1.4)
+  draw nokta with middle at (-length / 2, -1.4) mark
   measure width from body.start to body.end shift 2.3
 }
 
@@ -67,7 +67,7 @@ stroke çanak(width = 5, depth = 2.5) {
 figure nun {
   head: draw neck(1.5)
   bowl: draw çanak at head.end
-  draw nokta with middle at (-2.4, 1.3)
+  draw nokta with middle at (-2.4, 1.3) mark
   measure width from bowl.start to bowl.flank shift -3.9
   measure height from bowl.start to bowl.bottom shift 1.4
 }

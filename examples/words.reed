@@ -43,14 +43,14 @@ stroke boat(length) {
 figure be(length = 6) {
   head: draw tooth
   draw boat(length) at head.end
-  draw nokta with middle at (-length / 2, -1.4)
+  draw nokta with middle at (-length / 2, -1.4) mark
 }
 
 figure ba(stretch = 3) {
   head: draw tooth
   line: draw keşide(stretch) at head.end
   elif: draw rising_elif at line.end
-  draw nokta with middle at (-0.8, -1.2)
+  draw nokta with middle at (-0.8, -1.2) mark
   foot: elif.start
 }
 

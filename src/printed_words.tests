@@ -2,7 +2,7 @@
 import ./dots { Number }
 import ./mistakes { Mistake }
 import ./printer { print, svg_of }
-import ./samples { Sketch, Step, awkward, lines_example, written }
+import ./samples { Sketch, Step, awkward, lines_example, words_example, written }
 
 const letters = `
   paper A5
@@ -163,4 +163,16 @@ test "the example's two lines are printed 40 dots wide, to within one step of th
     xs = model.only("ink").rings().flat_map(ring => ring.map(point => point.x)).sorted_by(x => x)
     expect 39.89 < (xs[xs.size - 1] - xs[0]) / (3.0 * 2.0.sqrt()) < 40.01
   }
+}
+
+test "the example's bab has both of its letters numbered before their dots" {
+  bab = print(words_example).flat_map(page => page.all("model"))[2]
+  is_dot = bab.all("route").map(route => {
+    trail = route.trails[0]
+
+    // It's as long as the pen is wide.
+    (trail.end() - trail.points[0]).length().is_near(3.0, 0.002)
+  })
+
+  expect is_dot == [false, false, false, false, false, true, true]
 }
