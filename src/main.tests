@@ -83,6 +83,25 @@ test "a web page has a leaf for each --pen, with the title, the caption and that
   })
 }
 
+const readme: Str = embed "../README.md"
+
+test "README.md's first lesson runs as it's shown, and gives the sheets that it says"
+    with scenarios {
+  [first] = readme.split_text("```reed\n").list()[1..] else panic("one lesson")
+  with_tool(() => {
+    write_file("be.reed", first.cut_text("```").0)
+    for command in readme.lines().filter_map(line => line.strip_prefix("tmp/main ")) {
+      expect run_command(command) == CommandResult {}
+    }
+
+    [page] = images_in(read_file("be.html") else panic("it's saved")) else panic("one page")
+    expect page.all("model").map(model => (model.all("guide").size, model.all("dot").size))
+      == [(3, 5), (3, 9)]
+    expect page.all("tracing").size >= 2
+    expect images_in(read_file("pens.html") else panic("it's saved")).size == 2
+  })
+}
+
 test "a mistake is reported with its place, and the old sheet is kept" with scenarios {
   with_tool(() => {
     write_file("bad.reed", lesson.replace("lean: -1", "lean: (0, 0)"))
