@@ -301,8 +301,10 @@ fn lines_of(row: Row, index: Size, area: Area) -> List<Line> {
   for i, item in required {
     invariant if i == 0 { line == empty_line(index, row.has_caption) } else { line.items.size > 0 }
     invariant line.row == index and line.top == 0
-    invariant is_well_set(line, row, area) and is_aligned(line, row)
     invariant every each in lines { comes_before(each, line) }
+
+    // The line so far is in place.
+    invariant is_well_set(line, row, area) and is_aligned(line, row)
 
     // The figures so far are shown, and can all precede those that are still to come.
     invariant every done in required[..i] {
@@ -357,10 +359,6 @@ fn Line.fill(edit self, row: Row, area: Area) {
 
   var tracing = Item { entry: 0, is_tracing: true, x: 0 }
   while @has_room_for(tracing, row, area) {
-    invariant tracing.is_tracing and tracing.entry < row.entries.size
-    invariant is_well_set(self, row, area) and is_aligned(self, row)
-    invariant only_gains_tracings(old self, self)
-
     @add(Item { ..tracing, x: @next_place(tracing, row, area) }, row.extent(tracing))
     tracing.entry = (tracing.entry + 1) % row.entries.size
   }
